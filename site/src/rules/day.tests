@@ -1,0 +1,34 @@
+import ../city/lines { Line }
+import ./helpers { tap }
+
+fn exits_of(taps: [Tap]) -> List<Stop?> { Day(taps, 400).rides.map(ride => ride.exit_stop()) }
+
+test "each exit comes from the next boarding, and the last from the day's first stop" {
+  taps = [
+    tap("a", "07:30", Line.market.outbound(), :highfield),
+    tap("a", "07:50", Line.crosstown.outbound(), :old_market),
+    tap("a", "17:00", Line.northern.inbound(), :st_annes),
+    tap("a", "17:30", Line.market.inbound(), :elm_cross),
+  ]
+  expect exits_of(taps) == [:old_market, :hospital, :elm_cross, :highfield]
+  expect exits_of(taps.reversed()) == exits_of(taps)
+}
+
+test "one card's taps say nothing about another's" {
+  taps = [
+    tap("a", "07:30", Line.ferry.outbound(), :pinecrest),
+    tap("b", "17:00", Line.ferry.inbound(), :central),
+  ]
+  expect Day(taps, 400).rides.all(ride => ride.exit == :unknown(:only_tap))
+}
+
+test "a ride after midnight is the day's last" {
+  taps = [
+    tap("a", "00:20", Line.ferry.inbound(), :central),
+    tap("a", "19:00", Line.ferry.outbound(), :pinecrest),
+  ]
+  expect Day(taps, 400).rides.map(ride => ride.clue)
+    == [:next_boarding(:central, 1460), :first_stop(:pinecrest)]
+}
+
+expect Day([], 400).rides.is_empty()

@@ -1,0 +1,89 @@
+// Guesses where one ride ended, from where its card turned up afterward.
+import ../city/stops { Stop, are_within, squared_meters }
+import ./taps { Tap }
+
+// Where the card was seen after a ride. The day's last ride has no next boarding, so it's taken to
+// be the ride home, to the stop where the day began.
+pub type Clue = next_boarding(stop: Stop, minute: Int) | first_stop(stop: Stop) | nothing
+
+// Why a ride has no believable exit.
+pub type Doubt = only_tap | too_far | no_closer | too_soon
+
+pub type Exit = inferred(position: Int) | unknown(doubt: Doubt)
+
+pub fn Clue.stop(self) -> Stop? {
+  match self {
+    :next_boarding(stop, _) | :first_stop(stop) => stop
+    :nothing => none
+  }
+}
+
+// Whether someone could have got off at `position` and gone on to where the clue has them.
+pub spec fn is_believable(tap: Tap, clue: Clue, walk: Int, position: Int) -> Bool {
+  target = clue.stop() else return false
+  if not tap.position < position < tap.route.calls().size { return false }
+  remaining = squared_meters(tap.route.stop_at(position), target)
+  is_in_time = if clue is :next_boarding(_, minute) {
+    tap.arrival_at(position) <= minute
+  } else {
+    true
+  }
+
+  remaining <= walk * walk and remaining < squared_meters(tap.stop(), target) and is_in_time
+}
+
+// `walk` is the most meters that anyone is thought to walk between two buses.
+pub fn guess_exit(tap: Tap, clue: Clue, walk: Int) -> Exit {
+  // An exit is believable, and no believable one leaves a shorter walk.
+  claim if result is :inferred(exit) { is_believable(tap, clue, walk, exit) }
+  claim if result is :inferred(exit) and clue.stop() is some(target) {
+    every other in 0..tap.route.calls().size {
+      not is_believable(tap, clue, walk, other)
+        or squared_meters(tap.route.stop_at(exit), target)
+          <= squared_meters(tap.route.stop_at(other), target)
+    }
+  }
+
+  // A ride is only given up on when there's nothing to believe.
+  claim if result is :unknown(_) {
+    every other in 0..tap.route.calls().size { not is_believable(tap, clue, walk, other) }
+  }
+
+  target = clue.stop() else return :unknown(:only_tap)
+  positions = List.filled_by(tap.route.calls().size, position => position)
+  believable = positions.filter(
+    position => position > tap.position
+      and is_a_walk_from(target, tap, position, walk)
+      and is_in_time_for(clue, tap, position)
+  )
+  exit = believable.min_by(position => squared_meters(tap.route.stop_at(position), target))
+    else return :unknown(doubt_about(tap, target, walk))
+  :inferred(exit)
+}
+
+// Nobody rides a bus to end up further from where they're going. Without that test, two people who
+// share a card would seem to ride one stop and walk back.
+fn is_a_walk_from(target: Stop, tap: Tap, position: Int, walk: Int) -> Bool {
+  stop = tap.route.stop_at(position)
+  are_within(walk, stop, target)
+    and squared_meters(stop, target) < squared_meters(tap.stop(), target)
+}
+
+fn is_in_time_for(clue: Clue, tap: Tap, position: Int) -> Bool {
+  :next_boarding(_, minute) = clue else return true
+  tap.arrival_at(position) <= minute
+}
+
+// Names the test that even the stop nearest to the target failed.
+fn doubt_about(tap: Tap, target: Stop, walk: Int) -> Doubt {
+  nearest = nearest_later_stop(tap, target) else return :too_far
+  if not are_within(walk, nearest, target) { return :too_far }
+  if squared_meters(nearest, target) >= squared_meters(tap.stop(), target) { return :no_closer }
+  :too_soon
+}
+
+// This is none for a tap at the end of the route.
+pub fn nearest_later_stop(tap: Tap, target: Stop) -> Stop? {
+  later = tap.route.calls()[tap.position + 1..]
+  later.min_by(call => squared_meters(call.stop, target))?.stop
+}

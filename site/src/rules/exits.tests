@@ -1,0 +1,47 @@
+import ../city/lines { Line }
+import ./helpers { at, tap }
+
+// The bus reaches Central at 08:12, after four stretches of three minutes.
+const eastbound = tap("a", "08:00", Line.crosstown.outbound(), :orchard_row)
+
+fn exit_toward(stop: Stop, time: Str, walk: Int) -> Text {
+  match guess_exit(eastbound, :next_boarding(stop, at(time)), walk) {
+    :inferred(position) => eastbound.route.stop_at(position).label
+    :unknown(doubt) => doubt.name
+  }
+}
+
+test "a rider gets off at the stop where they next board" {
+  expect exit_toward(:central, "17:00", 0) == "Central"
+}
+
+test "or at the nearest stop to it, if that's within a walk" {
+  expect exit_toward(:arcade, "17:00", 362) == "Eastbank"
+  expect exit_toward(:arcade, "17:00", 361) == "too_far"
+  expect exit_toward(:st_annes, "17:00", 1000) == "Hospital"
+}
+
+test "a stop that the bus has already passed is no exit" {
+  expect exit_toward(:westgate, "17:00", 600) == "too_far"
+}
+
+test "a card that's tapped twice at one stop didn't ride a stop and walk back" {
+  expect exit_toward(:orchard_row, "08:30", 600) == "no_closer"
+}
+
+test "the bus has to arrive before the next boarding" {
+  expect exit_toward(:central, "08:12", 400) == "Central"
+  expect exit_toward(:central, "08:11", 400) == "too_soon"
+}
+
+test "of two stops that are as near, the earlier is chosen" {
+  // The Theater and Central are both 510 m from the Guildhall.
+  boarding = tap("a", "08:00", Line.campus.outbound(), :heath_end)
+  expect guess_exit(boarding, :first_stop(:guildhall), 600) == :inferred(4)
+}
+
+test "a lone tap, or one at the end of the route, has no exit" {
+  expect guess_exit(eastbound, :nothing, 1000) == :unknown(:only_tap)
+  at_terminus = tap("a", "08:00", Line.crosstown.outbound(), :larkhill)
+  expect guess_exit(at_terminus, :first_stop(:larkhill), 1000) == :unknown(:too_far)
+}

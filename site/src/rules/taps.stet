@@ -1,0 +1,48 @@
+// What a card reader records: who boarded which route, where and when. It never sees an exit.
+import ../city/lines { Route }
+import ../city/stops { Stop }
+
+// A service day runs from 04:00 to 04:00, so a ride home after midnight belongs to the evening
+// before. Times count from the first midnight, which makes 00:30 the minute 1470.
+pub const first_hour = 4
+pub const last_hour = 27
+
+pub type Minute = Int where first_hour * 60 <= it < (last_hour + 1) * 60
+
+pub data Tap { card: Text, minute: Minute, route: Route, position: Size }
+  where position < route.calls().size
+
+pub fn Tap.stop(self) -> Stop { @route.stop_at(@position) }
+
+pub fn Tap.hour(self) -> Int { @minute / 60 }
+
+// When the bus that was boarded reaches another position on its route.
+pub fn Tap.arrival_at(self, position: Int) -> Int {
+  @minute + @route.minutes_between(@position, position)
+}
+
+pub fn clock_time(minute: Int) -> Text {
+  "{(minute / 60 % 24).zero_pad(2)}:{(minute % 60).zero_pad(2)}"
+}
+
+// Reads a time such as "07:45". Half past midnight can be "00:30" or, as timetables have it,
+// "24:30".
+pub fn parse_time(text: Str) -> Minute? {
+  (hour_text, some(minute_text)) = text.cut(':') else return none
+  if not 1 <= hour_text.size <= 2 or minute_text.size != 2 { return none }
+  hour = try hour_text.parse_digits(10)
+  minute = try minute_text.parse_digits(10)
+  if minute >= 60 { return none }
+  Minute.of((if hour < first_hour { hour + 24 } else { hour }) * 60 + minute)
+}
+
+expect parse_time("7:45") == 465 and parse_time("04:00") == 240
+expect parse_time("00:30") == 1470 and parse_time("24:30") == 1470 and clock_time(1470) == "00:30"
+
+test "what isn't a time is refused" {
+  expect parse_time(each("", "7", "7:5", "07:60", "28:00", "-7:45", "7:45pm", "007:45")) is none
+}
+
+test "a time reads back as it was written" (minute: Minute) {
+  expect parse_time(clock_time(minute)) == minute
+}
