@@ -1,0 +1,35 @@
+// What the planner has picked. Each part that's set narrows the taps that the page describes.
+import ../city/lines { Line }
+import ../city/stops { Stop }
+import ./day { Ride }
+import ./taps { Tap }
+
+pub data Selection { stop: Stop? = none, line: Line? = none, hour: Int? = none }
+
+pub fn Selection.is_everything(self) -> Bool { self == Selection {} }
+
+pub fn Selection.includes(self, tap: Tap) -> Bool {
+  (@line is none or @line == tap.route.line)
+    and (@hour is none or @hour == tap.hour())
+    and (@stop is none or @stop == tap.stop())
+}
+
+pub fn Selection.rides_among(self, rides: [Ride]) -> List<Ride> {
+  rides.filter(ride => @includes(ride.tap))
+}
+
+// Picking something a second time lets go of it. Nobody can board a line at a stop that it doesn't
+// serve, so the newer of two such picks replaces the older.
+pub fn Selection.toggle_stop(edit self, stop: Stop) {
+  @stop = if @stop == stop { none } else { stop }
+  if @stop is not none and @line is some(line) and not line.serves(stop) { @line = none }
+}
+
+pub fn Selection.toggle_line(edit self, line: Line) {
+  @line = if @line == line { none } else { line }
+  if @line is not none and @stop is some(stop) and not line.serves(stop) { @stop = none }
+}
+
+pub fn Selection.toggle_hour(edit self, hour: Int) {
+  @hour = if @hour == hour { none } else { hour }
+}

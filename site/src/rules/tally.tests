@@ -1,0 +1,23 @@
+import ../city/lines { Line }
+import ./day { Day }
+import ./helpers { tap, taps_from, Boarding }
+
+test "rides are counted in the hour of their tap" {
+  day = Day(
+    [
+      tap("a", "07:59", Line.ferry.outbound(), :pinecrest),
+      tap("a", "00:10", Line.ferry.inbound(), :central),
+      tap("b", "07:00", Line.ferry.outbound(), :museum),
+    ],
+    400,
+  )
+  busy = by_hour(day.rides).filter(it => it.tally.taps > 0)
+  expect busy.map(it => (it.hour, it.tally.inferred, it.tally.unknown)) == [(7, 1, 1), (24, 1, 0)]
+}
+
+test "the hours and the doubts add up to the taps" (boardings: List<Boarding>) {
+  rides = Day(taps_from(boardings), 400).rides
+  expect by_hour(rides).sum(it => it.tally.taps) == boardings.size
+  expect Tally(rides).inferred + Doubt.all.sum(doubt => count_doubted(rides, doubt))
+    == boardings.size
+}
