@@ -1,5 +1,5 @@
 // Shorthand for the tests of the rules.
-import ../city/lines { Route }
+import ../city/lines { Line, Route }
 import ../city/stops { Stop }
 import ./taps { Tap, Minute, parse_time }
 
@@ -23,3 +23,24 @@ pub fn taps_from(boardings: [Boarding]) -> List<Tap> {
     position: Int(it.position) % it.route.calls().size,
   })
 }
+
+// Highfield to the Hospital in the morning, changing at Old Market, and back the same way.
+pub fn nurse(card: Str) -> List<Tap> {
+  [
+    tap(card, "07:00", Line.market.outbound(), :highfield),
+    tap(card, "07:19", Line.crosstown.outbound(), :old_market),
+    tap(card, "17:03", Line.crosstown.inbound(), :hospital),
+    tap(card, "17:27", Line.market.inbound(), :old_market),
+  ]
+}
+
+// Pinecrest to Central and back, on one bus each way.
+pub fn clerk(card: Str) -> List<Tap> {
+  [
+    tap(card, "08:00", Line.ferry.outbound(), :pinecrest),
+    tap(card, "17:10", Line.ferry.inbound(), :central),
+  ]
+}
+
+// One ride from Pinecrest, to nobody knows where.
+pub fn visitor(card: Str) -> List<Tap> { [tap(card, "08:00", Line.ferry.outbound(), :pinecrest)] }

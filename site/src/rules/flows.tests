@@ -1,0 +1,21 @@
+import ./day { Day }
+import ./helpers { clerk, nurse, visitor }
+import ./journeys { link }
+
+const trips = link(Day(nurse("a") + nurse("b") + clerk("c") + visitor("d"), 400).rides)
+
+test "a destination is where the whole journey ends, and not where it changes buses" {
+  found = destinations(trips)
+  expect found.known.map(it => (it.stop, it.journeys))
+    == [(:highfield, 2), (:hospital, 2), (:central, 1), (:pinecrest, 1)]
+  expect found.unknown == 1
+}
+
+test "transfers are counted by their stop and their two lines" {
+  expect transfers(trips) == [
+    Transfer { change: Change { stop: :old_market, from: :crosstown, to: :market }, riders: 2 },
+    Transfer { change: Change { stop: :old_market, from: :market, to: :crosstown }, riders: 2 },
+  ]
+}
+
+expect destinations([]) == Destinations { known: [], unknown: 0 } and transfers([]).is_empty()

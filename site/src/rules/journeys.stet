@@ -1,0 +1,69 @@
+// Joins rides into whole journeys, across the changes of bus between them.
+import ../city/stops { Stop, are_within }
+import ./day { Ride }
+import ./selection { Selection }
+
+// Someone who takes longer than this to board again had something to do there.
+pub const max_transfer_minutes = 30
+
+// Two stops this close count as the same place, whatever walk the exits were inferred with.
+pub const neighborhood_meters = 400
+
+pub data Journey { rides: List<Ride> } where rides.size > 0
+
+pub fn Journey.origin(self) -> Stop { @rides[0].tap.stop() }
+
+pub fn Journey.last_ride(self) -> read Ride { @rides[@rides.size - 1] }
+
+// This is none if the last ride's exit is unknown.
+pub fn Journey.destination(self) -> Stop? { @last_ride().exit_stop() }
+
+// The minutes from the first tap to the last exit.
+pub fn Journey.minutes(self) -> Int? { (try @last_ride().arrival()) - @rides[0].tap.minute }
+
+// Boarding the same line again is a stopover or the way back, and not a change of bus.
+fn is_transfer(earlier: Ride, later: Ride) -> Bool {
+  arrival = earlier.arrival() else return false
+  earlier.tap.card == later.tap.card
+    and earlier.tap.route.line != later.tap.route.line
+    and 0 <= later.tap.minute - arrival <= max_transfer_minutes
+}
+
+// A quick errand, out on one line and home on another, is two journeys.
+fn Journey.goes_on_with(self, ride: Ride) -> Bool {
+  if not is_transfer(@last_ride(), ride) { return false }
+  exit = ride.exit_stop() else return true
+  not are_within(neighborhood_meters, @origin(), exit)
+}
+
+// `rides` are a Day's, so each card's are together and in order.
+pub fn link(rides: [Ride]) -> List<Journey> {
+  // Every ride is in exactly one journey.
+  claim result.flat_map(journey => journey.rides) == rides
+
+  // A journey is never two people's, and never goes on past an exit that's unknown.
+  claim every journey in result {
+    every i in 1..journey.rides.size {
+      journey.rides[i - 1].tap.card == journey.rides[i].tap.card
+        and journey.rides[i - 1].exit is :inferred(_)
+    }
+  }
+
+  var journeys = List<Journey>()
+  for at, ride in rides {
+    invariant journeys.flat_map(journey => journey.rides) == rides[..at]
+
+    if edit journeys.last() is some(journey) and journey.goes_on_with(ride) {
+      journey.rides.push(ride)
+    } else {
+      journeys.push(Journey { rides: [ride] })
+    }
+  }
+
+  journeys
+}
+
+// A journey is selected, from end to end, if any of its taps is.
+pub fn selected(journeys: [Journey], selection: Selection) -> List<Journey> {
+  journeys.filter(journey => journey.rides.any(ride => selection.includes(ride.tap)))
+}

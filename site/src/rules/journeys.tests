@@ -1,0 +1,48 @@
+import ../city/lines { Line }
+import ./day { Day }
+import ./helpers { tap }
+import ./taps { Tap }
+
+fn journeys_of(taps: [Tap]) -> List<Journey> { link(Day(taps, 400).rides) }
+
+fn ends_of(taps: [Tap]) -> List<(Stop, Stop?)> {
+  journeys_of(taps).map(it => (it.origin(), it.destination()))
+}
+
+// The first bus reaches Old Market at 07:11, and the second takes 18 minutes.
+fn commute(changes_at: Str) -> List<Tap> {
+  [
+    tap("a", "07:00", Line.market.outbound(), :highfield),
+    tap("a", changes_at, Line.crosstown.outbound(), :old_market),
+    tap("a", "17:00", Line.crosstown.inbound(), :hospital),
+  ]
+}
+
+test "a change of bus within half an hour is one journey" {
+  expect ends_of(commute("07:41")) == [(:highfield, :hospital), (:hospital, none)]
+  expect journeys_of(commute("07:41")).map(it => it.minutes()) == [59, none]
+  expect ends_of(commute("07:42"))
+    == [(:highfield, :old_market), (:old_market, :hospital), (:hospital, none)]
+}
+
+test "boarding the same line again starts a new journey" {
+  expect ends_of([
+    tap("a", "09:00", Line.ferry.outbound(), :pinecrest),
+    tap("a", "09:20", Line.ferry.outbound(), :museum),
+  ]) == [(:pinecrest, :museum), (:museum, none)]
+}
+
+test "an errand that comes home on another line is two journeys" {
+  expect ends_of([
+    tap("a", "09:00", Line.crosstown.outbound(), :eastbank),
+    tap("a", "09:20", Line.northern.inbound(), :st_annes),
+    tap("a", "09:30", Line.eastside.outbound(), :vicarage),
+  ]) == [(:eastbank, :vicarage), (:vicarage, :arcade)]
+}
+
+test "a journey is selected whole, by any of its taps" {
+  journeys = journeys_of(commute("07:20"))
+  expect selected(journeys, Selection { stop: :old_market }).map(it => it.origin()) == [:highfield]
+  expect selected(journeys, Selection { line: :crosstown }).size == 2
+  expect selected(journeys, Selection { stop: :highfield, line: :crosstown }).is_empty()
+}
