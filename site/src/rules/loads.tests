@@ -1,0 +1,61 @@
+import ./day { Day }
+import ./helpers { Boarding, at, clerk, nurse, tap, taps_from, visitor }
+import ./journeys { link }
+
+const southbound = Line.ferry.outbound()
+
+// This rider takes the 07:45 from Pinecrest, which leaves Central at 07:56 and the Fish Market at
+// 08:01.
+const sailor = [
+  tap("sailor", "07:51", southbound, :linden_park),
+  tap("sailor", "18:02", Line.ferry.inbound(), :ferry_quay),
+]
+
+const rides = Day(clerk("a") + clerk("b") + visitor("c") + sailor, 400).rides
+
+test "riders are aboard from their tap to their exit, and unknown rides are kept apart" {
+  stretches = along(southbound, rides, Selection { stop: :linden_park })
+  expect stretches.map(it => it.aboard) == [2, 2, 3, 3, 1, 1, 1, 0]
+  expect stretches.map(it => it.from_selected_stop) == [0, 0, 1, 1, 1, 1, 1, 0]
+  expect stretches.map(it => it.maybe_aboard) == [1, 1, 1, 1, 1, 1, 1, 1]
+}
+
+test "the fullest bus counts only those who were on it together" {
+  stretches = along(southbound, rides, Selection {})
+  expect stretches[2].fullest == Peak { riders: 2, minute: at("08:06") }
+  expect stretches[7].fullest is none
+}
+
+test "an hour takes in the buses that leave each stop during it" {
+  expect along(southbound, rides, Selection { hour: 7 }).map(it => it.aboard)
+    == [0, 0, 1, 1, 1, 1, 0, 0]
+  expect along(southbound, rides, Selection { hour: 8 }).map(it => it.aboard)
+    == [2, 2, 2, 2, 0, 0, 1, 0]
+}
+
+test "a tap belongs to the nearest bus in the timetable" {
+  expect bus_of(tap("a", each("07:59", "08:06", "08:13"), southbound, :linden_park)).departure
+    == at("08:00")
+  expect bus_of(tap("a", "08:14", southbound, :linden_park)).departure == at("08:15")
+}
+
+test "a bus is packed only above its comfortable load" {
+  expect [36, 37, 55, 56].map(crowding) == [:seated, :standing, :standing, :packed]
+}
+
+test "traffic adds up both directions" {
+  expect traffic(:market, link(Day(nurse("a"), 400).rides)) == [2, 2, 2, 2, 0, 0, 0, 0]
+}
+
+test "the load is everyone who got on, less everyone who got off" (boardings: List<Boarding>) {
+  day = Day(taps_from(boardings), 1000)
+  for route in lines.routes {
+    inferred = day.rides.filter(ride => ride.tap.route == route and ride.exit is :inferred(_))
+    var aboard = 0
+    for position, stretch in along(route, day.rides, Selection {}) {
+      aboard += inferred.count(ride => ride.tap.position == position)
+      aboard -= inferred.count(ride => ride.exit == :inferred(position))
+      expect stretch.aboard == aboard
+    }
+  }
+}
