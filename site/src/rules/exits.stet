@@ -7,7 +7,11 @@ import ./taps { Tap }
 pub type Clue = next_boarding(stop: Stop, minute: Int) | first_stop(stop: Stop) | nothing
 
 // Why a ride has no believable exit.
-pub type Doubt = only_tap | too_far | no_closer | too_soon
+pub type Doubt =
+  | only_tap   // The card wasn't seen again.
+  | no_closer  // The bus goes no nearer to the clue than where it was boarded.
+  | too_far    // It goes nearer, but not within a walk.
+  | too_soon   // It passes within a walk, but only after the card's next boarding.
 
 pub type Exit = inferred(position: Int) | unknown(doubt: Doubt)
 
@@ -76,10 +80,9 @@ fn is_in_time_for(clue: Clue, tap: Tap, position: Int) -> Bool {
 
 // Names the test that even the stop nearest to the target failed.
 fn doubt_about(tap: Tap, target: Stop, walk: Int) -> Doubt {
-  nearest = nearest_later_stop(tap, target) else return :too_far
-  if not are_within(walk, nearest, target) { return :too_far }
+  nearest = nearest_later_stop(tap, target) else return :no_closer
   if squared_meters(nearest, target) >= squared_meters(tap.stop(), target) { return :no_closer }
-  :too_soon
+  if are_within(walk, nearest, target) { :too_soon } else { :too_far }
 }
 
 // This is none for a tap at the end of the route.

@@ -22,11 +22,11 @@ test "or at the nearest stop to it, if that's within a walk" {
 }
 
 test "a stop that the bus has already passed is no exit" {
-  expect exit_toward(:westgate, "17:00", 600) == "too_far"
+  expect exit_toward(:westgate, "17:00", 1000) == "no_closer"
 }
 
 test "a card that's tapped twice at one stop didn't ride a stop and walk back" {
-  expect exit_toward(:orchard_row, "08:30", 600) == "no_closer"
+  expect exit_toward(:orchard_row, "08:30", each(400, 600)) == "no_closer"
 }
 
 test "the bus has to arrive before the next boarding" {
@@ -43,5 +43,5 @@ test "of two stops that are as near, the earlier is chosen" {
 test "a lone tap, or one at the end of the route, has no exit" {
   expect guess_exit(eastbound, :nothing, 1000) == :unknown(:only_tap)
   at_terminus = tap("a", "08:00", Line.crosstown.outbound(), :larkhill)
-  expect guess_exit(at_terminus, :first_stop(:larkhill), 1000) == :unknown(:too_far)
+  expect guess_exit(at_terminus, :first_stop(:larkhill), 1000) == :unknown(:no_closer)
 }
