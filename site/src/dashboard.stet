@@ -1,0 +1,33 @@
+// What the page knows: the taps that are open and what's selected. All else follows from those.
+import ./city/lines { Line }
+import ./city/stops { Stop }
+import ./rules/day { Day }
+import ./rules/journeys
+import ./rules/selection { Selection }
+import ./rules/tally { Tally }
+import ./sample/sample
+
+pub const longest_walk = 1000
+const usual_walk = 400
+
+var source = sample.make_up(1)
+
+pub var walk = usual_walk
+pub var selection = Selection {}
+
+pub live day = Day(@source.taps, @walk)
+pub live all_journeys = journeys.link(@day.rides)
+
+pub live selected_rides = @selection.rides_among(@day.rides)
+pub live selected_journeys = journeys.selected(@all_journeys, @selection)
+pub live selected_tally = Tally(@selected_rides)
+
+pub fn set_walk(meters: Int) { @walk = meters }
+
+pub fn toggle_stop(stop: Stop) { @selection.toggle_stop(stop) }
+
+pub fn toggle_line(line: Line) { @selection.toggle_line(line) }
+
+pub fn toggle_hour(hour: Int) { @selection.toggle_hour(hour) }
+
+pub fn clear_selection() { @selection = Selection {} }

@@ -1,0 +1,16 @@
+.map { display: flex; flex-direction: column; min-height: 0; background: var(--land) }
+.frame { position: relative; flex: 1; min-height: 0; user-select: none }
+.frame svg { overflow: visible }
+
+.lines { display: flex; gap: 6px; padding: 10px 14px 4px; overflow-x: auto; scrollbar-width: none }
+
+.lines button {
+  flex: none;
+  gap: 6px;
+  min-height: 30px;
+  padding: 0 11px 0 4px;
+  border-radius: 15px;
+  font-size: 0.8125rem;
+}
+
+.lines button[aria-pressed="true"] { background: var(--line); border-color: var(--line); color: var(--on-line) }

@@ -1,0 +1,44 @@
+// The map, with a button for each line above it.
+import extra/zoomable { Zoomable }
+import ../badges { LineBadge }
+import ../city/lines { Line }
+import ../dashboard
+import ./network
+import ./scenery { Scenery }
+
+pub view TownMap() {
+  <section class="map" aria-label="Map">
+    <LineButtons/>
+    <div class="frame">
+      <Zoomable label="Map of Alder Bay" fills={true} most={4.0}>
+        <svg
+          viewBox="0 0 {scenery.width} {scenery.height}"
+          width={scenery.width}
+          height={scenery.height}
+          role="group"
+          aria-label="Stops"
+        >
+          <Scenery/>
+          <network.Lines journeys={dashboard.selected_journeys}/>
+          <network.Stops/>
+        </svg>
+      </Zoomable>
+    </div>
+  </section>
+}
+
+view LineButtons() {
+  <div class="lines" role="group" aria-label="Lines">
+    for line in Line.all {
+      <button
+        class="line-{line.name}"
+        aria-label="Line {line.number} {line.label}"
+        aria-pressed={dashboard.selection.line == line}
+        on.click={dashboard.toggle_line(line)}
+      >
+        <LineBadge line={line}/>
+        {line.label}
+      </button>
+    }
+  </div>
+}
