@@ -1,14 +1,16 @@
 // The page's layout.
+import uploads
+import widgets/toasts
 import ./map/map { TownMap }
+import ./masthead { Masthead }
 
 view Page() {
-  <div class="app">
-    <header class="masthead">
-      <h1>"Where Riders Got Off"</h1>
-    </header>
+  <uploads.DropZone class="app" on.files={masthead.open_first(value)}>
+    <Masthead/>
     <main>
       <div class="stage"><TownMap/></div>
       <div class="findings"></div>
     </main>
-  </div>
+    <toasts.ToastList/>
+  </uploads.DropZone>
 }

@@ -1,21 +1,19 @@
-// What the page knows: the taps that are open and what's selected. All else follows from those.
+// What the planner has chosen, and all that follows from that and the open taps.
 import ./city/lines { Line }
 import ./city/stops { Stop }
 import ./rules/day { Day }
 import ./rules/journeys
 import ./rules/selection { Selection }
 import ./rules/tally { Tally }
-import ./sample/sample
+import ./source
 
 pub const longest_walk = 1000
 const usual_walk = 400
 
-var source = sample.make_up(1)
-
 pub var walk = usual_walk
 pub var selection = Selection {}
 
-pub live day = Day(@source.taps, @walk)
+pub live day = Day(source.taps, @walk)
 pub live all_journeys = journeys.link(@day.rides)
 
 pub live selected_rides = @selection.rides_among(@day.rides)

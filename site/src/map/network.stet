@@ -14,6 +14,7 @@ pub fn path_through(stops: [Stop]) -> Text {
 }
 
 // Every line is drawn faintly, and over that, as wide as the riders that `journeys` put on it.
+// Clicking one is a shortcut for its button, which is what a keyboard reaches.
 pub view Lines(journeys: [Journey]) {
   live traffic = Line.all.map(line => loads.traffic(line, journeys))
   live most = @traffic.flatten().max() else 0
@@ -21,7 +22,12 @@ pub view Lines(journeys: [Journey]) {
   for line in Line.all {
     stops = line.outbound().calls().map(call => call.stop)
     is_aside = dashboard.selection.line is some(chosen) and chosen != line
-    <g class="line line-{line.name}" class.aside={is_aside} on.click={dashboard.toggle_line(line)}>
+    <g
+      role="presentation"
+      class="line line-{line.name}"
+      class.aside={is_aside}
+      on.click={dashboard.toggle_line(line)}
+    >
       <path class="reach" d={path_through(stops)}/>
       <path class="track" d={path_through(stops)}/>
       for position, riders in @traffic[Int(line)] key position {

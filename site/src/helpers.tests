@@ -1,0 +1,35 @@
+// A day that's small enough to work out by hand, for the page's tests.
+import test_tabs { BrowserTab, css, open_tab }
+
+// ann and bo change at Old Market between Highfield and the Hospital, there and back.
+// cy rides to Central, walks 390 m to the Museum, and changes at Central on the way home.
+// di taps only once.
+// ed rides to Eastbank, walks 362 m to the Arcade, and takes line 7 to nobody knows where.
+pub const small_day = """
+  card,time,line,toward,stop
+  ann,07:00,3,Dunes,Highfield
+  bo,07:00,3,Dunes,Highfield
+  ann,07:19,1,Larkhill,Old Market
+  bo,07:29,1,Larkhill,Old Market
+  cy,08:03,1,Larkhill,Orchard Row
+  di,08:00,3,Dunes,Highfield
+  ed,08:00,1,Larkhill,Westgate
+  ed,08:45,7,East Pier,Arcade
+  ann,17:03,1,Westgate,Hospital
+  bo,17:03,1,Westgate,Hospital
+  ann,17:27,3,Highfield,Old Market
+  bo,17:27,3,Highfield,Old Market
+  cy,17:38,2,Lighthouse,Museum
+  cy,17:45,1,Westgate,Central
+  """
+
+pub fn open_file(tab: BrowserTab, name: Str, text: Str) {
+  tab.add_file(name, "text/csv", text.bytes)
+  tab.drop_files(css(".app"), [name])
+}
+
+pub fn open_small_day() -> BrowserTab {
+  tab = open_tab("/")
+  open_file(tab, "small.csv", small_day)
+  tab
+}

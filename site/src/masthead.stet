@@ -1,0 +1,46 @@
+// The bar along the top, which says whose taps these are and opens others.
+import browser
+import icons { Icon }
+import uploads
+import ./dashboard
+import ./rules/tap_file
+import ./source
+
+pub view Masthead() {
+  <header>
+    <div class="brand">
+      <span class="mark"><Icon name={icons.bus_front}/></span>
+      <hgroup>
+        <h1>"Where Riders Got Off"</h1>
+        <p>
+          "Riders tap on and never tap off. Each exit here is inferred from the card's next boarding."
+        </p>
+      </hgroup>
+    </div>
+    <div class="actions">
+      <span class="badge source">{source.name}</span>
+      <button class="ghost" on.click={source.make_up_another()}>
+        <Icon name={icons.dices}/><span>"New day"</span>
+      </button>
+      <uploads.FileButton
+        class="ghost"
+        accept=".csv,text/csv"
+        multiple={false}
+        on.files={open_first(value)}
+      >
+        <Icon name={icons.folder_open}/><span>"Open taps"</span>
+      </uploads.FileButton>
+      <button class="ghost" on.click={download()}>
+        <Icon name={icons.download}/><span>"Download"</span>
+      </button>
+    </div>
+  </header>
+}
+
+pub fn open_first(files: [File]) {
+  if files.first() is some(file) { source.open_file(file) }
+}
+
+fn download() {
+  Files.download(File([tap_file.write_rides(dashboard.day.rides)], "rides.csv"))
+}

@@ -1,0 +1,38 @@
+import test_tabs { css, open_tab }
+import ./helpers { open_file, open_small_day, small_day }
+
+with test_tabs
+
+test "the page starts with a made-up day, and can make up another or open a file" {
+  tab = open_tab("/")
+  expect tab.texts(css(".source")) == ["Made-up day 1"]
+  tab.click("New day")
+  expect tab.texts(css(".source")) == ["Made-up day 2"]
+  tab.add_file("small.csv", "text/csv", small_day.bytes)
+  tab.type(css("input[type=file]"), "small.csv")
+  expect tab.texts(css(".source")) == ["small.csv"]
+  tab.click("New day")
+  expect tab.texts(css(".source")) == ["Made-up day 1"]
+}
+
+test "a bad file is refused with the reason, and the open taps stay" {
+  tab = open_small_day()
+  open_file(tab, "bad.csv", small_day + "\nfay,09:00,8,Dunes,Highfield")
+  expect tab.is_visible("bad.csv wasn't opened. Row 16: there's no line “8”.")
+  tab.add_file("photo.png", "image/png", [0x89, 0xff, 0xfe])
+  tab.drop_files(css(".app"), ["photo.png"])
+  expect tab.is_visible("photo.png wasn't opened. It isn't UTF-8 text.")
+  open_file(tab, "huge.csv", "x".repeat(10_000_001))
+  expect tab.is_visible("huge.csv wasn't opened. It's over 10 MB.")
+  expect tab.texts(css(".source")) == ["small.csv"]
+}
+
+test "the download has a row for every tap, whatever is selected" {
+  tab = open_small_day()
+  tab.click("Central")
+  tab.click("Download")
+  rows = tab.downloads()[0].text().lines()
+  expect rows.size == 15
+  expect rows[1] == "ann,07:00,3,Dunes,Highfield,Old Market,07:11,"
+  expect rows[14] == "ed,08:45,7,East Pier,Arcade,,,too_far"
+}

@@ -1,0 +1,43 @@
+import ./day { Day }
+import ./helpers { Boarding, clerk, tap, taps_from, visitor }
+
+const header = "card,time,line,toward,stop\n"
+
+fn refusal(text: Str) -> Text {
+  _ = read_taps(text) catch e { return e.reason }
+  "accepted"
+}
+
+test "columns are found by name, whatever their case, order or separator" {
+  expect read_taps("Stop;Line;fare;Toward;Time;Card\n central ;2;1.50;PINECREST;7:05;x1\n")
+    == [tap("x1", "07:05", Line.ferry.inbound(), :central)]
+}
+
+test "a file is refused with the reason, and the row that it's in" {
+  good = header + "a,08:00,2,Lighthouse,Central\n"
+  expect refusal(good) == "accepted"
+  expect refusal(each("", header)) == "It has no taps."
+  expect refusal("card,time,line,stop\n") == "It has no column called “toward”."
+  expect refusal(good + " ,08:00,2,Lighthouse,Central") == "Row 3: the card is blank."
+  expect refusal(good + "a,8am,2,Lighthouse,Central") == "Row 3: “8am” isn't a time such as 07:45."
+  expect refusal(good + "a,08:00,9,Lighthouse,Central") == "Row 3: there's no line “9”."
+  expect refusal(good + "a,08:00,2,Central,Museum") == "Row 3: line 2 doesn't end at Central."
+  expect refusal(good + "a,08:00,2,Lighthouse,Dunes") == "Row 3: line 2 doesn't call at Dunes."
+  expect refusal(good + "a,08:00,2,Lighthouse,Mars") == "Row 3: there's no stop called “Mars”."
+  expect refusal(good + "a,08:00,2").starts_with("It isn't valid CSV")
+}
+
+test "rides are written with their exits, or why they have none" {
+  expect write_rides(Day(clerk("a") + visitor("b"), 400).rides).lines() == [
+    "card,time,line,toward,stop,exit_stop,exit_time,why_unknown",
+    "a,08:00,2,Lighthouse,Pinecrest,Central,08:11,",
+    "a,17:10,2,Pinecrest,Central,Pinecrest,17:21,",
+    "b,08:00,2,Lighthouse,Pinecrest,,,only_tap",
+  ]
+}
+
+test "written rides read back as the same taps" (boardings: List<Boarding>) {
+  taps = taps_from(boardings) + visitor(each("007", "1E5", "=1+1", "'a", "a,b"))
+  rides = Day(taps, 400).rides
+  expect read_taps(write_rides(rides)) == rides.map(ride => ride.tap)
+}

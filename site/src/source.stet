@@ -1,0 +1,47 @@
+// The taps that are open, which are either made up here or read from a file.
+import widgets/toasts
+import ./rules/tap_file
+import ./sample/sample { Sample }
+import ./rules/taps { Tap }
+
+// A day of taps in a town this size is under a megabyte, and a far larger file would hang the page.
+const most_megabytes = 10
+
+pub type Source = made_up(number: Int, sample: Sample) | file(name: Text, taps: List<Tap>)
+
+pub var source = made_up(1)
+
+pub live taps = match @source {
+  :made_up(_, sample) => sample.taps
+  :file(_, taps) => taps
+}
+
+pub live name = match @source {
+  :made_up(number, _) => "Made-up day {number}"
+  :file(name, _) => name
+}
+
+fn made_up(number: Int) -> Source { :made_up(number, sample.make_up(number)) }
+
+pub fn make_up_another() {
+  open_file.stop()
+  @source = made_up(if @source is :made_up(number, _) { number + 1 } else { 1 })
+}
+
+// A file that can't be read leaves the open taps as they were.
+pub action open_file(file: File) {
+  restart if running
+
+  file_name = Files.name(file)
+  if Files.size(file) > most_megabytes * 1_000_000 {
+    return refuse(file_name, "It's over {most_megabytes} MB.")
+  }
+
+  text = await Files.read_text(file) else return refuse(file_name, "It isn't UTF-8 text.")
+  found = tap_file.read_taps(text) catch e { return refuse(file_name, e.reason) }
+  @source = :file(file_name, found)
+}
+
+fn refuse(file_name: Str, reason: Str) {
+  toasts.show("{file_name} wasn't opened. {reason}", kind: :error, duration: 15s)
+}
