@@ -8,6 +8,9 @@
   --park: light-dark(#e4ebd5, #1a2620);
   --water: light-dark(#cfe3ea, #122c3a);
   --water-ink: light-dark(#5a8494, #5388a0);
+  --inferred: light-dark(#1d4e63, #8cc7de);
+  --unknown: light-dark(#8d8474, #9d978a);
+  --unknown-soft: light-dark(#ece7dc, #33322f);
   --on-line: light-dark(#fff, #14171a);
 }
 
@@ -32,3 +35,8 @@
   font-weight: 700;
   line-height: 1;
 }
+
+/* Wherever they appear, inferred rides are solid and unknown ones are hatched. */
+.inferred { background: var(--inferred) }
+.unknown { background: repeating-linear-gradient(135deg, var(--unknown) 0 1.5px, var(--unknown-soft) 1.5px 4px) }
+.swatch { display: inline-block; width: 10px; height: 10px; margin-right: 5px; border-radius: 2px; vertical-align: -1px }

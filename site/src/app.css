@@ -1,4 +1,22 @@
-.app { display: grid; grid-template-rows: auto minmax(0, 1fr); height: 100dvh }
-main { display: grid; grid-template-columns: minmax(0, 1fr) clamp(27rem, 39vw, 42rem) }
+.app { display: grid; grid-template: auto minmax(0, 1fr) / minmax(0, 1fr); height: 100dvh }
+main { display: grid; grid-template-columns: minmax(0, 1fr) clamp(29rem, 40vw, 42rem) }
 .stage { display: grid; grid-template: minmax(0, 1fr) auto / minmax(0, 1fr); min-height: 0 }
-.findings { overflow-y: auto; border-left: 1px solid var(--border); background: var(--card) }
+
+.timeline {
+  display: flex;
+  gap: 12px;
+  padding: 6px 14px;
+  border-top: 1px solid var(--border);
+  background: var(--card);
+}
+
+.findings {
+  display: grid;
+  grid-template-columns: minmax(0, 1fr);
+  align-content: start;
+  gap: 10px;
+  padding: 12px 20px 20px;
+  overflow-y: auto;
+  border-left: 1px solid var(--border);
+  background: var(--card);
+}

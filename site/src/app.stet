@@ -1,16 +1,27 @@
 // The page's layout.
 import uploads
 import widgets/toasts
+import widgets/tooltips
+import ./hours { Hours }
 import ./map/map { TownMap }
 import ./masthead { Masthead }
+import ./panels/heading { Heading }
+import ./panels/ledger { Ledger }
 
 view Page() {
   <uploads.DropZone class="app" on.files={masthead.open_first(value)}>
     <Masthead/>
     <main>
-      <div class="stage"><TownMap/></div>
-      <div class="findings"></div>
+      <div class="stage">
+        <TownMap/>
+        <div class="timeline"><Hours/></div>
+      </div>
+      <div class="findings">
+        <Heading/>
+        <Ledger/>
+      </div>
     </main>
     <toasts.ToastList/>
+    <tooltips.Tooltips/>
   </uploads.DropZone>
 }

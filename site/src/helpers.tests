@@ -33,3 +33,6 @@ pub fn open_small_day() -> BrowserTab {
   open_file(tab, "small.csv", small_day)
   tab
 }
+
+// The taps, the inferred exits and the unknown ones.
+pub fn ledger_of(tab: BrowserTab) -> List<Text> { tab.texts(css(".ledger .term b")) }

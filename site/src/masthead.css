@@ -8,7 +8,7 @@ header {
   background: var(--card);
 }
 
-.brand { display: flex; align-items: center; gap: 12px; min-width: 0 }
+.title { display: flex; align-items: center; gap: 12px; min-width: 0 }
 
 .mark {
   display: grid;

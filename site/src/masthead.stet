@@ -8,7 +8,7 @@ import ./source
 
 pub view Masthead() {
   <header>
-    <div class="brand">
+    <div class="title">
       <span class="mark"><Icon name={icons.bus_front}/></span>
       <hgroup>
         <h1>"Where Riders Got Off"</h1>

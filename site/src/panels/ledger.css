@@ -1,0 +1,16 @@
+.ledger { display: flex; flex-wrap: wrap; align-items: center; justify-content: space-between; gap: 7px 12px }
+p { margin: 0 }
+
+.sum { display: flex; align-items: baseline; gap: 10px }
+.term { display: grid }
+.term b { font-size: 1.5rem; font-variant-numeric: tabular-nums; letter-spacing: -0.02em; line-height: 1.15 }
+.term small { color: var(--muted-foreground); white-space: nowrap }
+.sign { color: var(--muted-foreground); font-size: 1.25rem }
+
+.walk { flex: 0 1 8.75rem; gap: 2px; font-size: 0.8125rem; font-weight: 400; white-space: nowrap }
+.walk input { width: 100% }
+
+.bar { display: flex; width: 100%; height: 10px; overflow: hidden; border-radius: 5px; background: var(--muted) }
+.bar span { transition: width 0.3s }
+.score { width: 100%; color: var(--muted-foreground); font-size: 0.8125rem }
+.score b { color: var(--foreground) }
