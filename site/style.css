@@ -11,6 +11,8 @@
   --inferred: light-dark(#1d4e63, #8cc7de);
   --unknown: light-dark(#8d8474, #9d978a);
   --unknown-soft: light-dark(#ece7dc, #33322f);
+  --hatching: repeating-linear-gradient(135deg, var(--unknown) 0 1.5px, var(--unknown-soft) 1.5px 4px);
+  --ending: light-dark(#f5b800, #ffcf3d);
   --on-line: light-dark(#fff, #14171a);
 }
 
@@ -38,5 +40,8 @@
 
 /* Wherever they appear, inferred rides are solid and unknown ones are hatched. */
 .inferred { background: var(--inferred) }
-.unknown { background: repeating-linear-gradient(135deg, var(--unknown) 0 1.5px, var(--unknown-soft) 1.5px 4px) }
+.unknown { background: var(--hatching) }
 .swatch { display: inline-block; width: 10px; height: 10px; margin-right: 5px; border-radius: 2px; vertical-align: -1px }
+
+h3 { margin: 0; font-size: 0.9375rem; line-height: 1.3 }
+.note { margin: 0; color: var(--muted-foreground); font-size: 0.8125rem; line-height: 1.4 }

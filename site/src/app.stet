@@ -5,6 +5,7 @@ import widgets/tooltips
 import ./hours { Hours }
 import ./map/map { TownMap }
 import ./masthead { Masthead }
+import ./panels/flows { Flows }
 import ./panels/heading { Heading }
 import ./panels/ledger { Ledger }
 
@@ -19,6 +20,7 @@ view Page() {
       <div class="findings">
         <Heading/>
         <Ledger/>
+        <Flows/>
       </div>
     </main>
     <toasts.ToastList/>

@@ -2,6 +2,7 @@
 import ./city/lines { Line }
 import ./city/stops { Stop }
 import ./rules/day { Day }
+import ./rules/flows
 import ./rules/journeys
 import ./rules/selection { Selection }
 import ./rules/tally { Tally }
@@ -19,6 +20,8 @@ pub live all_journeys = journeys.link(@day.rides)
 pub live selected_rides = @selection.rides_among(@day.rides)
 pub live selected_journeys = journeys.selected(@all_journeys, @selection)
 pub live selected_tally = Tally(@selected_rides)
+pub live destinations = flows.destinations(@selected_journeys)
+pub live transfers = flows.transfers(@selected_journeys)
 
 pub fn set_walk(meters: Int) { @walk = meters }
 

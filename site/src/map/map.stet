@@ -3,6 +3,7 @@ import extra/zoomable { Zoomable }
 import ../badges { LineBadge }
 import ../city/lines { Line }
 import ../dashboard
+import ./destinations
 import ./network
 import ./scenery { Scenery }
 
@@ -19,7 +20,9 @@ pub view TownMap() {
           aria-label="Stops"
         >
           <Scenery/>
+          <destinations.Bubbles/>
           <network.Lines journeys={dashboard.selected_journeys}/>
+          <destinations.Arcs/>
           <network.Stops/>
         </svg>
       </Zoomable>
