@@ -8,6 +8,7 @@ import ./masthead { Masthead }
 import ./panels/flows { Flows }
 import ./panels/heading { Heading }
 import ./panels/ledger { Ledger }
+import ./panels/load { Load }
 
 view Page() {
   <uploads.DropZone class="app" on.files={masthead.open_first(value)}>
@@ -21,6 +22,7 @@ view Page() {
         <Heading/>
         <Ledger/>
         <Flows/>
+        <Load/>
       </div>
     </main>
     <toasts.ToastList/>

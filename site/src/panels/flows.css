@@ -1,6 +1,5 @@
 .flows { display: grid; grid-template-columns: repeat(auto-fit, minmax(12.5rem, 1fr)); gap: 16px 20px }
 section { display: grid; align-content: start; gap: 6px }
-h3 small { margin-left: 4px; color: var(--muted-foreground); font-size: 0.8125rem; font-weight: 400 }
 
 ol { display: grid; gap: 2px; margin: 0; padding: 0; list-style: none }
 li { position: relative; display: flex; align-items: center; justify-content: space-between; height: 24px; margin: 0; padding: 0 6px }

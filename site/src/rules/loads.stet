@@ -5,8 +5,8 @@ import ./journeys { Journey }
 import ./selection { Selection }
 import ./taps { Tap }
 
-pub const seats = 36
-pub const comfortable_load = 55
+pub const seats = 32
+pub const comfortable_load = 48
 
 pub type Crowding = seated | standing | packed
 

@@ -40,7 +40,7 @@ test "a tap belongs to the nearest bus in the timetable" {
 }
 
 test "a bus is packed only above its comfortable load" {
-  expect [36, 37, 55, 56].map(crowding) == [:seated, :standing, :standing, :packed]
+  expect [32, 33, 48, 49].map(crowding) == [:seated, :standing, :standing, :packed]
 }
 
 test "traffic adds up both directions" {

@@ -1,0 +1,64 @@
+import test_tabs { BrowserTab, css }
+import ../helpers { open_file, open_small_day }
+
+with test_tabs
+
+// These read down the page, which is against the direction of travel on the inbound side.
+fn column(tab: BrowserTab, selector: Str) -> Text { tab.texts(css(".load {selector}")).join(" ") }
+
+test "the busiest line is charted, with riders and the fullest bus for each direction" {
+  tab = open_small_day()
+  expect column(tab, "h3").starts_with("Load along line 1")
+  expect column(tab, ".directions b") == "↓ to Larkhill ↑ to Westgate"
+
+  // Outbound, ed rides from Westgate to Eastbank, and cy is on the same bus from Orchard Row to
+  // Central. ann and bo take different buses from Old Market to the Hospital.
+  expect column(tab, ".outbound .aboard") == "1 2 2 4 4 3 3 2 2 0"
+  expect column(tab, ".outbound .peak") == "1 2 2 2 2 1 1 1 1 0"
+  expect column(tab, ".inbound .aboard") == "0 1 1 3 3 2 2 2 2 0"
+  expect column(tab, ".fullest")
+    == "The fullest bus left Orchard Row for Larkhill at 08:03, with 2 inferred riders."
+}
+
+test "an hour narrows the load to the buses that ran in it" {
+  tab = open_small_day()
+  tab.click("Line 1 Crosstown")
+  tab.click("07:00–07:59")
+  expect column(tab, ".outbound .aboard") == "0 0 0 2 2 2 2 2 2 0"
+  expect column(tab, ".inbound .aboard") == "0 0 0 0 0 0 0 0 0 0"
+}
+
+test "a stop's own riders stand out, and unknown rides are drawn but not counted" {
+  tab = open_small_day()
+  tab.click("Highfield")
+  expect column(tab, ".outbound .aboard") == "2 2 2 2 0 0 0 0"
+  expect tab.attribute(css(".load li.selected .outbound .bars"), "data-tip")
+    == "2 aboard (2 from Highfield), and up to 1 more whose exit is unknown"
+  expect tab.attribute(css(".load li:nth-child(8) .outbound .unknown"), "style") is some(style)
+    and style.starts_with("width: 33.3")
+}
+
+test "another line can be charted without selecting it, until a stop is picked" {
+  tab = open_small_day()
+  tab.click("Chart line 2")
+  expect column(tab, ".outbound .aboard") == "0 0 0 1 0 0 0 0" and tab.count(css(".pick")) == 0
+  tab.click("Central")
+  expect column(tab, "h3").starts_with("Load along line 1")
+    and column(tab, ".choices button") == "1 2 4"
+  tab.click("Chart line 2")
+  tab.click("Line 4 Campus")
+  expect column(tab, "h3").starts_with("Load along line 4") and tab.count(css(".fullest")) == 0
+}
+
+test "a bus is marked when its riders have to stand, and when it's packed" {
+  var text = "card,time,line,toward,stop\n"
+  for card in 0..49 {
+    work = if card < 16 { "Reservoir" } else { "Linden Park" }
+    text.add("{card},08:00,2,Lighthouse,Pinecrest\n{card},{10 + card % 8}:00,2,Pinecrest,{work}\n")
+  }
+
+  tab = open_small_day()
+  open_file(tab, "rush.csv", text)
+  expect column(tab, ".peak.crowding-packed") == "49"
+    and column(tab, ".peak.crowding-standing") == "33"
+}
