@@ -12,6 +12,7 @@ const runs_an_errand = 0.1
 const strolls_to_another_stop = 0.4
 const shares_the_card = 0.01
 
+const errand_choices = 4
 const longest_stroll_meters = 900
 const earliest_start = 5 * 60
 const latest_start = 23 * 60 + 30
@@ -35,7 +36,8 @@ pub fn make_up(seed: Int) -> Sample {
         party: if rng.chance(shares_the_card) { 2 } else { 1 },
       }
 
-      rider.spend_the_day(crowd, pick(edit rng, places), edit rng, edit sample)
+      place = handiest(edit rng, rider.stop, places, crowd.choices)
+      rider.spend_the_day(crowd, place, edit rng, edit sample)
     }
   }
 
@@ -46,6 +48,12 @@ pub fn make_up(seed: Int) -> Sample {
 fn card_name(number: Int) -> Text { (0x1000 + 7 * number).hex(4).upper_ascii() }
 
 fn pick(edit rng: Rng, stops: [Stop]) -> Stop { stops[rng.below(stops.size)] }
+
+// Of a few places picked at random, this is the one that takes the fewest legs to reach.
+fn handiest(edit rng: Rng, from: Stop, places: [Stop], choices: Int) -> Stop {
+  considered = List.filled_by(choices, _ => pick(edit rng, places))
+  considered.min_by(place => legs_between(from, place).size) else panic("there's always a choice")
+}
 
 // Four dice make a fair bell curve, and unlike `rng.normal`, they're the same in every browser.
 fn around(edit rng: Rng, mean: Int, spread: Int) -> Int {
@@ -61,7 +69,7 @@ fn Rider.spend_the_day(edit self, crowd: Crowd, place: Stop, edit rng: Rng, edit
   @minute += max(40, around(edit rng, crowd.stays, crowd.spread))
   if rng.chance(strolls_to_another_stop) { @stroll(edit rng) }
   if rng.chance(runs_an_errand) {
-    @travel_to(pick(edit rng, Stop.all), edit sample)
+    @travel_to(handiest(edit rng, @stop, Stop.all, errand_choices), edit sample)
     @minute += rng.between(35, 90)
   }
 

@@ -2,17 +2,17 @@
 import ../city/stops { Stop }
 
 // Times are in minutes. People set out around `leaves` and stay for about `stays`, and `spread` is
-// the standard deviation of both.
-pub table Crowd  | people: Int | leaves: Int | stays: Int | spread: Int {
-  office_workers | 2200        | 470         | 530        | 36
-  students       | 750         | 555         | 380        | 85
-  early_nurses   | 260         | 375         | 500        | 30
-  late_nurses    | 200         | 800         | 480        | 30
-  dockers        | 330         | 375         | 510        | 38
-  pupils         | 190         | 465         | 430        | 18
-  shoppers       | 1000        | 730         | 110        | 125
-  night_owls     | 520         | 1135        | 170        | 55
-  wanderers      | 550         | 760         | 200        | 170
+// the standard deviation of both. Each considers `choices` places, and goes to the handiest.
+pub table Crowd  | people: Int | leaves: Int | stays: Int | spread: Int | choices: Int {
+  office_workers | 2700        | 470         | 530        | 36          | 3
+  students       | 750         | 555         | 380        | 85          | 1
+  early_nurses   | 260         | 375         | 500        | 30          | 1
+  late_nurses    | 200         | 800         | 480        | 30          | 1
+  dockers        | 330         | 375         | 510        | 38          | 1
+  pupils         | 120         | 465         | 430        | 18          | 1
+  shoppers       | 1200        | 730         | 110        | 125         | 4
+  night_owls     | 520         | 1135        | 170        | 55          | 2
+  wanderers      | 600         | 760         | 200        | 170         | 3
 }
 
 const suburbs: List<Stop> = [
