@@ -4,6 +4,7 @@
 
 :root {
   --font-size: 14px;
+  --background: var(--card);
   --land: light-dark(#f6f2e9, #171b1f);
   --park: light-dark(#e4ebd5, #1a2620);
   --water: light-dark(#cfe3ea, #122c3a);

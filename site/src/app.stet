@@ -5,10 +5,9 @@ import widgets/tooltips
 import ./hours { Hours }
 import ./map/map { TownMap }
 import ./masthead { Masthead }
-import ./panels/flows { Flows }
 import ./panels/heading { Heading }
 import ./panels/ledger { Ledger }
-import ./panels/load { Load }
+import ./panels/topics { Topics }
 
 view Page() {
   <uploads.DropZone class="app" on.files={masthead.open_first(value)}>
@@ -21,8 +20,7 @@ view Page() {
       <div class="findings">
         <Heading/>
         <Ledger/>
-        <Flows/>
-        <Load/>
+        <Topics/>
       </div>
     </main>
     <toasts.ToastList/>

@@ -11,6 +11,12 @@ import ./source
 pub const longest_walk = 1000
 const usual_walk = 400
 
+pub table Topic | label: Str {
+  riders        | "Riders"
+  links         | "Missing links"
+}
+
+pub var topic = Topic.riders
 pub var walk = usual_walk
 pub var selection = Selection {}
 
@@ -22,6 +28,8 @@ pub live selected_journeys = journeys.selected(@all_journeys, @selection)
 pub live selected_tally = Tally(@selected_rides)
 pub live destinations = flows.destinations(@selected_journeys)
 pub live transfers = flows.transfers(@selected_journeys)
+
+pub fn show(next: Topic) { @topic = next }
 
 pub fn set_walk(meters: Int) { @walk = meters }
 

@@ -3,7 +3,7 @@ import extra/zoomable { Zoomable }
 import ../badges { LineBadge }
 import ../city/lines { Line }
 import ../dashboard
-import ./destinations
+import ./layers { Key, Layers }
 import ./network
 import ./scenery { Scenery }
 
@@ -20,12 +20,11 @@ pub view TownMap() {
           aria-label="Stops"
         >
           <Scenery/>
-          <destinations.Bubbles/>
-          <network.Lines journeys={dashboard.selected_journeys}/>
-          <destinations.Arcs/>
+          <Layers/>
           <network.Stops/>
         </svg>
       </Zoomable>
+      <Key/>
     </div>
   </section>
 }

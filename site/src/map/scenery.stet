@@ -22,7 +22,7 @@ pub view Scenery() {
     <path class="river" d={river}/>
     <path class="water" d={bay}/>
     <text class="place" x="640" y="685">"Alder Bay"</text>
-    <path class="scale" d="M 24 690 v 6 h {500.0 / F64(stops.meters_per_unit)} v -6"/>
-    <text class="scale" x="24" y="684">"500 m"</text>
+    <path class="scale" d="M 24 60 v 6 h {500.0 / F64(stops.meters_per_unit)} v -6"/>
+    <text class="scale" x="24" y="54">"500 m"</text>
   </g>
 }

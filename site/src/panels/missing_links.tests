@@ -1,0 +1,60 @@
+import test_tabs { BrowserTab, css, open_tab }
+import ../helpers { open_file, small_day }
+
+with test_tabs
+
+// Besides the small day's, fay goes from Pinecrest to the University by way of Central, and back.
+fn open_ranking() -> BrowserTab {
+  tab = open_tab("/")
+  open_file(
+    tab,
+    "links.csv",
+    small_day + "\n" + """
+      fay,09:00,2,Lighthouse,Pinecrest
+      fay,09:40,4,Science Park,Central
+      fay,15:00,4,Heath End,University
+      fay,15:30,2,Pinecrest,Central
+      """,
+  )
+  tab.click("Missing links")
+  tab
+}
+
+fn rows_of(tab: BrowserTab) -> List<Text> { tab.texts(css(".links tbody tr")) }
+
+test "journeys without a direct bus are ranked, and one that only changed by choice isn't" {
+  tab = open_ranking()
+
+  // ann and bo take 37, 47, 35 and 35 minutes, and fay takes 50 and 41. cy could have walked to
+  // line 1.
+  expect rows_of(tab) == ["1 Highfield ↔ Hospital 3 1 37 4", "2 Pinecrest ↔ University 2 4 50 2"]
+  expect tab.has_text(css(".summary"), "Of the 8 journeys whose end is known, 6 (75%) have no")
+  expect tab.texts(css(".focus span"))
+    == ["They're 4.3 km apart, and the trip typically takes 37 minutes and 1 change of bus."]
+}
+
+test "a row that's clicked is drawn on the map, until it drops out of the ranking" {
+  tab = open_ranking()
+  tab.click("Pinecrest ↔ University")
+  expect tab.texts(css(".focus b")) == ["Pinecrest ↔ University"]
+  expect tab.attribute(css(".link.focused"), "d") == "M 415 50 Q 587 14 720 130"
+  expect ["ferry", "campus", "market"].map(line => tab.count(css(".line-{line} .traffic")))
+    == [4, 3, 0]
+
+  tab.click("07:00–07:59")
+  expect rows_of(tab) == ["1 Highfield ↔ Hospital 3 1 47 2"]
+  expect tab.texts(css(".focus b")) == ["Highfield ↔ Hospital"]
+}
+
+test "sorting by minutes keeps each row's rank" {
+  tab = open_ranking()
+  for _ in 0..2 { tab.click("Minutes") }
+  expect rows_of(tab).map(row => row.first_bytes(1)) == ["2", "1"]
+}
+
+test "an empty ranking says so, and draws no link" {
+  tab = open_ranking()
+  tab.click("Orchard Row")
+  expect tab.has_text(css(".links"), "There are none here.")
+    and tab.count(css(".link.focused")) == 0
+}

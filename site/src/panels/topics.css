@@ -1,0 +1,1 @@
+.topic { display: grid; grid-template-columns: minmax(0, 1fr); gap: 14px; padding: 2px 0 0 }

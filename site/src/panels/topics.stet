@@ -1,0 +1,27 @@
+// The tabs beside the map.
+import widgets/tabs
+import ../dashboard { Topic }
+import ./flows { Flows }
+import ./load { Load }
+import ./missing_links { MissingLinks }
+
+pub view Topics() {
+  <tabs.Tabs
+    id="topics"
+    aria-label="Topics"
+    items={Topic.all}
+    selected={dashboard.topic}
+    on.select={dashboard.show(value)}
+  >
+    view label(topic) { {topic.label} }
+  </tabs.Tabs>
+  <tabs.Panel id="topics" class="topic">
+    match dashboard.topic {
+      :riders => {
+        <Flows/>
+        <Load/>
+      }
+      :links => <MissingLinks/>
+    }
+  </tabs.Panel>
+}
