@@ -13,7 +13,7 @@ main { display: grid; grid-template-columns: minmax(0, 1fr) clamp(29rem, 40vw, 4
 .findings {
   display: grid;
   grid-template-columns: minmax(0, 1fr);
-  align-content: start;
+  grid-auto-rows: max-content;
   gap: 10px;
   padding: 12px 20px 20px;
   overflow-y: auto;

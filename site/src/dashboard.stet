@@ -14,6 +14,7 @@ const usual_walk = 400
 pub table Topic | label: Str {
   riders        | "Riders"
   links         | "Missing links"
+  cards         | "Follow a card"
 }
 
 pub var topic = Topic.riders

@@ -1,5 +1,6 @@
 // The taps that are open, which are either made up here or read from a file.
 import widgets/toasts
+import ./city/stops { Stop }
 import ./rules/tap_file
 import ./sample/sample { Sample }
 import ./rules/taps { Tap }
@@ -44,4 +45,10 @@ pub action open_file(file: File) {
 
 fn refuse(file_name: Str, reason: Str) {
   toasts.show("{file_name} wasn't opened. {reason}", kind: :error, duration: 15s)
+}
+
+// Only a made-up rider's true exit is known.
+pub fn true_exit(tap: Tap) -> Stop? {
+  :made_up(_, made) = @source else return none
+  made.true_exits.get(tap)
 }

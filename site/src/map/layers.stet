@@ -3,7 +3,8 @@ import ../dashboard
 import ../ranking
 import ./destinations { Arcs, Bubbles }
 import ./links { Links }
-import ./network { Lines }
+import ./network { Lines, Stops }
+import ./trail { Pins, Trail }
 
 pub view Layers() {
   match dashboard.topic {
@@ -16,7 +17,13 @@ pub view Layers() {
       <Lines journeys={ranking.focused?.journeys else []}/>
       <Links/>
     }
+    :cards => {
+      <Lines journeys={[]}/>
+      <Trail/>
+    }
   }
+  <Stops/>
+  if dashboard.topic == :cards { <Pins/> }
 }
 
 pub view Key() {
@@ -30,6 +37,7 @@ pub view Key() {
         <span><i class="wanted"></i>"The bus that's missing"</span>
         <span><i class="riders"></i>"The way that riders go now"</span>
       }
+      :cards => <span><i class="ending"></i>"Within a walk of where the card turned up"</span>
     }
   </p>
 }

@@ -4,7 +4,6 @@ import ../badges { LineBadge }
 import ../city/lines { Line }
 import ../dashboard
 import ./layers { Key, Layers }
-import ./network
 import ./scenery { Scenery }
 
 pub view TownMap() {
@@ -21,7 +20,6 @@ pub view TownMap() {
         >
           <Scenery/>
           <Layers/>
-          <network.Stops/>
         </svg>
       </Zoomable>
       <Key/>

@@ -1,6 +1,7 @@
 // The tabs beside the map.
 import widgets/tabs
 import ../dashboard { Topic }
+import ./cards { Cards }
 import ./flows { Flows }
 import ./load { Load }
 import ./missing_links { MissingLinks }
@@ -22,6 +23,7 @@ pub view Topics() {
         <Load/>
       }
       :links => <MissingLinks/>
+      :cards => <Cards/>
     }
   </tabs.Panel>
 }

@@ -1,0 +1,70 @@
+import test_tabs { BrowserTab, css, open_tab }
+import ../helpers { open_small_day }
+
+with test_tabs
+
+fn open_cards() -> BrowserTab {
+  tab = open_small_day()
+  tab.click("Follow a card")
+  tab
+}
+
+fn card_of(tab: BrowserTab) -> Text {
+  tab.texts(css(".diary h3")).join("").replace(" with such a ride", "")
+}
+
+test "the outcomes add up to the taps, and each leads to its cards" {
+  tab = open_cards()
+  expect tab.texts(css(".outcome b")) == ["9", "3", "1", "0", "1", "0"]
+  expect tab.is_disabled("The bus heads away 0")
+  tab.click("Too far to walk 1")
+  expect card_of(tab) == "Card ed 1 of 1" and tab.is_disabled("Next card")
+  expect tab.texts(css(".ends")) == ["08:00 1 Westgate → Eastbank", "08:45 7 Arcade → unknown"]
+  expect tab.texts(css(".ride[aria-pressed=true] .why")) == [
+    "This is the day's last ride, and the day began at Westgate. This bus gets no nearer than Ropewalk, 3,902 m away.",
+  ]
+}
+
+test "the map draws the ride in focus, and the walk that it allows" {
+  tab = open_cards()
+  tab.click("Too far to walk 1")
+  expect tab.attribute(css(".focused .ride.lost"), "d") == "M 720 315 L 720 445 L 720 530 L 720 610"
+  expect tab.texts(css(".pin")) == ["on", "?"]
+
+  tab.click(css(".diary li:first-child button"))
+  expect tab.texts(css(".pin")) == ["on", "off"]
+  expect tab.attribute(css(".stroll"), "d") == "M 680 360 L 720 315"
+  expect ["cx", "cy", "r"].map(name => tab.attribute(css(".walkable"), name))
+    == ["720", "315", "66.7"]
+
+  // The same ride stays in focus when a shorter walk takes its exit away.
+  tab.type("Longest walk", "300")
+  expect tab.texts(css(".ride[aria-pressed=true] .ends")) == ["08:00 1 Westgate → unknown"]
+  expect tab.attribute(css(".walkable"), "r") == "50.0" and card_of(tab) == "Card ed 2 of 2"
+  expect tab.texts(css(".outcome b")) == ["7", "3", "1", "0", "3", "0"]
+}
+
+test "the cards go round in a circle, and follow the selection" {
+  tab = open_cards()
+  expect card_of(tab) == "Card ann 1 of 4"
+  tab.click("Previous card")
+  expect card_of(tab) == "Card ed 4 of 4"
+  tab.click("Next card")
+  tab.click("Next card")
+  tab.click("Highfield")
+  expect card_of(tab) == "Card bo 2 of 2"
+  tab.click("08:00–08:59")
+  expect card_of(tab) == "Card di 1 of 1"
+  expect tab.texts(css(".why")) == ["The card wasn't tapped again, so there's nothing to go on."]
+  tab.click("12:00–12:59")
+  expect tab.is_visible("Nobody boarded, so there's no card to follow.")
+    and tab.count(css(".pin")) == 0
+}
+
+test "a made-up rider's true exit is given when the guess missed it" {
+  tab = open_tab("/")
+  tab.click("Follow a card")
+  tab.click(css(".outcomes section:last-child .outcome:first-of-type"))
+  expect tab.has_text(css(".truth"), "This made-up rider really got off at ")
+  expect open_cards().count(css(".truth")) == 0
+}

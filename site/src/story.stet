@@ -1,0 +1,49 @@
+// Puts into words how a ride's exit was inferred, or why it couldn't be.
+import ./city/stops { Stop, meters_between }
+import ./rules/day { Ride }
+import ./rules/exits { nearest_later_stop }
+import ./rules/taps { clock_time }
+
+pub table Outcome | label: Str                | is_inferred: Bool {
+  next_boarding   | "By the next boarding"    | true
+  ride_home       | "By the day's first stop" | true
+  only_tap        | "The card's only tap"     | false
+  no_closer       | "The bus heads away"      | false
+  too_far         | "Too far to walk"         | false
+  too_soon        | "Tapped again too soon"   | false
+}
+
+pub fn outcome_of(ride: Ride) -> Outcome {
+  match ride.exit {
+    :inferred(_) => if ride.clue is :first_stop(_) { :ride_home } else { :next_boarding }
+    :unknown(:only_tap) => :only_tap
+    :unknown(:no_closer) => :no_closer
+    :unknown(:too_far) => :too_far
+    :unknown(:too_soon) => :too_soon
+  }
+}
+
+pub fn explain(ride: Ride) -> Text {
+  target = ride.clue.stop() else return "The card wasn't tapped again, so there's nothing to go on."
+  evidence = if ride.clue is :next_boarding(_, minute) {
+    "The card next boards at {target.label}, at {clock_time(minute)}."
+  } else {
+    "This is the day's last ride, and the day began at {target.label}."
+  }
+
+  "{evidence} {reasoning(ride, target)}"
+}
+
+fn reasoning(ride: Ride, target: Stop) -> Text {
+  if ride.exit == :unknown(:no_closer) { return "This bus goes no nearer to it." }
+  if ride.exit == :unknown(:too_soon) { return "This bus couldn't have got there by then." }
+  nearest = ride.exit_stop()
+    else nearest_later_stop(ride.tap, target)
+    else panic("a ride that's too far has a nearest stop")
+  meters = meters_between(nearest, target).with_commas()
+  match ride.exit {
+    :inferred(_) if nearest == target => "This bus calls there."
+    :inferred(_) => "That's a walk of {meters} m from {nearest.label}."
+    :unknown(_) => "This bus gets no nearer than {nearest.label}, {meters} m away."
+  }
+}
