@@ -14,6 +14,7 @@
   --unknown-soft: light-dark(#ece7dc, #33322f);
   --hatching: repeating-linear-gradient(135deg, var(--unknown) 0 1.5px, var(--unknown-soft) 1.5px 4px);
   --ending: light-dark(#f5b800, #ffcf3d);
+  --bus-yellow: #ffcf3d;
   --on-line: light-dark(#fff, #14171a);
 }
 

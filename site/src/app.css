@@ -2,14 +2,6 @@
 main { display: grid; grid-template-columns: minmax(0, 1fr) clamp(29rem, 40vw, 42rem) }
 .stage { display: grid; grid-template: minmax(0, 1fr) auto / minmax(0, 1fr); min-height: 0 }
 
-.timeline {
-  display: flex;
-  gap: 12px;
-  padding: 6px 14px;
-  border-top: 1px solid var(--border);
-  background: var(--card);
-}
-
 .findings {
   display: grid;
   grid-template-columns: minmax(0, 1fr);

@@ -2,7 +2,7 @@
 import uploads
 import widgets/toasts
 import widgets/tooltips
-import ./hours { Hours }
+import ./hours { Timeline }
 import ./map/map { TownMap }
 import ./masthead { Masthead }
 import ./panels/heading { Heading }
@@ -15,7 +15,7 @@ view Page() {
     <main>
       <div class="stage">
         <TownMap/>
-        <div class="timeline"><Hours/></div>
+        <Timeline/>
       </div>
       <div class="findings">
         <Heading/>

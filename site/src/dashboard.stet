@@ -40,4 +40,4 @@ pub fn toggle_line(line: Line) { @selection.toggle_line(line) }
 
 pub fn toggle_hour(hour: Int) { @selection.toggle_hour(hour) }
 
-pub fn clear_selection() { @selection = Selection {} }
+pub fn set_hour(hour: Int?) { @selection.hour = hour }

@@ -1,6 +1,30 @@
+.timeline {
+  display: flex;
+  gap: 12px;
+  padding: 6px 14px;
+  border-top: 1px solid var(--border);
+  background: var(--card);
+}
+
+.play { display: grid; flex: none; place-content: center; justify-items: center; gap: 6px; width: 4.75rem; font-size: 0.8125rem }
+
+.disc {
+  display: grid;
+  place-items: center;
+  width: 44px;
+  height: 44px;
+  border-radius: 50%;
+  background: var(--bus-yellow);
+  color: #1c1a14;
+  font-size: 18px;
+  transition: scale 0.15s;
+}
+
+.play:hover .disc { scale: 1.08 }
+
 .hours { display: flex; flex: 1; min-width: 0 }
 
-button {
+.hours button {
   display: grid;
   flex: 1;
   grid-template-columns: 100%;
@@ -13,8 +37,8 @@ button {
   text-align: center;
 }
 
-button:hover { background: var(--secondary) }
-button[aria-pressed="true"] { background: var(--accent); color: var(--foreground); font-weight: 700 }
+.hours button:hover { background: var(--secondary) }
+.hours button[aria-pressed="true"] { background: var(--accent); color: var(--foreground); font-weight: 700 }
 
 .column { display: flex; flex-direction: column; justify-content: end; height: 64px; border-bottom: 1px solid var(--border) }
 .column span { transition: height 0.3s, opacity 0.2s }

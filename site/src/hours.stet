@@ -1,10 +1,24 @@
 // The day's taps by hour, as a bar chart whose bars are buttons.
+import icons { Icon }
 import ./dashboard
+import ./playback
 import ./rules/selection { Selection }
 import ./rules/tally { HourTally }
 import ./words { hour_span, share }
 
-pub view Hours() {
+pub view Timeline() {
+  <div class="timeline">
+    <button class="plain play" on.click={playback.toggle()}>
+      <span class="disc">
+        <Icon name={if playback.is_playing { icons.pause } else { icons.play }}/>
+      </span>
+      if playback.is_playing { "Pause" } else { "Play the day" }
+    </button>
+    <Hours/>
+  </div>
+}
+
+view Hours() {
   // The chart keeps every hour in view, so it follows the selection's other parts only.
   live all_day = Selection { ..dashboard.selection, hour: none }
   live hours = tally.by_hour(@all_day.rides_among(dashboard.day.rides))

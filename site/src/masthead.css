@@ -17,7 +17,7 @@ header {
   width: 38px;
   height: 38px;
   border-radius: 10px;
-  background: #ffcf3d;
+  background: var(--bus-yellow);
   color: #1c1a14;
   font-size: 20px;
 }

@@ -3,6 +3,7 @@ import extra/zoomable { Zoomable }
 import ../badges { LineBadge }
 import ../city/lines { Line }
 import ../dashboard
+import ./buses { Buses, TimeOfDay }
 import ./layers { Key, Layers }
 import ./scenery { Scenery }
 
@@ -20,9 +21,11 @@ pub view TownMap() {
         >
           <Scenery/>
           <Layers/>
+          <Buses/>
         </svg>
       </Zoomable>
       <Key/>
+      <TimeOfDay/>
     </div>
   </section>
 }

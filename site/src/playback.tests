@@ -1,0 +1,57 @@
+import test_tabs { BrowserTab, css, wait }
+import ./helpers { open_small_day }
+
+with test_tabs
+
+fn picks_of(tab: BrowserTab) -> List<Text> { tab.texts(css(".pick")) }
+
+fn playing() -> BrowserTab {
+  tab = open_small_day()
+  tab.set_frame_rate(10)
+  tab.click("Play the day")
+  tab
+}
+
+test "the day plays from its first hour, with the buses that are on the road" {
+  tab = playing()
+  wait(1s)
+  tab.click("Pause")
+  expect picks_of(tab) == ["07:00–07:59"]
+
+  // Only ann and bo are out so early, on line 3.
+  expect tab.texts(css(".bus.line-market")) == ["2"] and tab.count(css(".bus")) == 1
+  paused_at = tab.texts(css(".clock time"))
+  wait(5s)
+  expect tab.texts(css(".clock time")) == paused_at and paused_at[0].starts_with("07:0")
+
+  tab.click("Play the day")
+  wait(10s)
+  expect picks_of(tab) == ["08:00–08:59"]
+}
+
+test "picking an hour jumps there, and the day stops after its last" {
+  tab = playing()
+  tab.click("17:00–17:59")
+  wait(1s)
+  expect tab.texts(css(".clock time"))[0].starts_with("17:0")
+  wait(10s)
+  expect tab.is_visible("Play the day")
+    and picks_of(tab).is_empty()
+    and tab.count(css(".clock")) == 0
+}
+
+test "letting go of the hour stops the day, and puts the buses away" {
+  tab = playing()
+  wait(1s)
+  expect tab.count(css(".bus")) == 1
+  tab.click("All day")
+  wait(1s)
+  expect tab.is_visible("Play the day") and picks_of(tab).is_empty() and tab.count(css(".bus")) == 0
+}
+
+test "from an hour after the last tap, the day plays from its start" {
+  tab = open_small_day()
+  tab.click("22:00–22:59")
+  tab.click("Play the day")
+  expect picks_of(tab) == ["07:00–07:59"]
+}
