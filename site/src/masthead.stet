@@ -3,10 +3,13 @@ import browser
 import icons { Icon }
 import uploads
 import ./dashboard
+import ./help { Help }
 import ./rules/tap_file
 import ./source
 
 pub view Masthead() {
+  var shows_help = false
+
   <header>
     <div class="title">
       <span class="mark"><Icon name={icons.bus_front}/></span>
@@ -33,8 +36,12 @@ pub view Masthead() {
       <button class="ghost" on.click={download()}>
         <Icon name={icons.download}/><span>"Download"</span>
       </button>
+      <button class="ghost" on.click={@shows_help = true}>
+        <Icon name={icons.circle_question_mark}/><span>"How it works"</span>
+      </button>
     </div>
   </header>
+  if @shows_help { <Help on.close={@shows_help = false}/> }
 }
 
 pub fn open_first(files: [File]) {

@@ -1,0 +1,12 @@
+.help { width: min(36rem, calc(100vw - 2rem)); max-width: none }
+h2 { outline: none }
+p, ul, pre { margin: 0 }
+
+svg { width: 100%; flex: none }
+path { fill: none; stroke: var(--line); stroke-linecap: round }
+.route { stroke-opacity: 0.3; stroke-width: 3 }
+.ride { stroke-width: 7 }
+.stroll { stroke: var(--foreground); stroke-dasharray: 1 6; stroke-width: 3 }
+.walkable { fill: var(--ending); fill-opacity: 0.22; stroke: var(--ending) }
+.stop { fill: var(--card); stroke: var(--foreground); stroke-width: 2 }
+text { fill: var(--foreground); font-size: 13px; font-weight: 600 }

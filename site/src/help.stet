@@ -1,0 +1,62 @@
+// Explains how the page gets its answers, and what a file of taps has to look like.
+import widgets/dialog { Dialog }
+import ./dashboard
+import ./rules/journeys { max_transfer_minutes }
+
+const example_file = """
+  card,time,line,toward,stop
+  A1,07:30,2,Lighthouse,Pinecrest
+  A1,17:10,2,Pinecrest,Central
+  """
+
+pub view Help(on.close) {
+  <Dialog class="help" aria-label="How it works" on.close={on.close()}>
+    <h2 tabindex="-1" autofocus>"How it works"</h2>
+    <Diagram/>
+    <p>
+      "People mostly board their next bus close to where they left the last one. So a ride's exit "
+      "is taken to be the stop on its route that's nearest to the card's next boarding. The day's "
+      "last ride is taken to go home, to the stop where the day began."
+    </p>
+    <h3>"An exit is only believed if it is"</h3>
+    <ul>
+      <li>"later on the same route,"</li>
+      <li>
+        "within the longest walk of that next stop, now {dashboard.walk.with_commas()} m in a straight line,"
+      </li>
+      <li>"nearer to it than the stop where the ride began, and"</li>
+      <li>"reached by the time of the next boarding."</li>
+    </ul>
+    <p>
+      "Any other ride stays unknown, and is drawn hatched. Boarding another line within "
+      "{max_transfer_minutes} minutes of an exit is a transfer, which joins two rides into a journey."
+    </p>
+    <h3>"Your own taps"</h3>
+    <p>
+      "Open or drop a CSV file of one day's taps on Alder Bay's lines. Download gives you one to start from."
+    </p>
+    <pre>{example_file}</pre>
+    <footer><button class="primary" on.click={on.close()}>"Close"</button></footer>
+  </Dialog>
+}
+
+view Diagram() {
+  <svg
+    viewBox="0 0 480 128"
+    role="img"
+    aria-label="A ride that ends a short walk from where its card next boards"
+  >
+    <circle class="walkable" cx="330" cy="76" r="50"/>
+    <g class="line-ferry">
+      <path class="route" d="M 10 40 H 470"/>
+      <path class="ride" d="M 60 40 H 312"/>
+    </g>
+    <path class="ride line-market" d="M 330 76 L 400 122"/>
+    <path class="stroll" d="M 312 40 L 330 76"/>
+    for x in [60, 144, 228, 312, 410] { <circle class="stop" cx={x} cy="40" r="6"/> }
+    <circle class="stop" cx="330" cy="76" r="6"/>
+    <text x="60" y="20" text-anchor="middle">"1. Taps on"</text>
+    <text x="272" y="90" text-anchor="end">"2. Next taps on here"</text>
+    <text x="312" y="20" text-anchor="middle">"3. So got off here"</text>
+  </svg>
+}

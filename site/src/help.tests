@@ -1,0 +1,16 @@
+import test_tabs { css, open_tab }
+import ./helpers { ledger_of, open_file }
+
+with test_tabs
+
+test "the help gives the walk that's in use, and its example file can be opened" {
+  tab = open_tab("/")
+  tab.type("Longest walk", "650")
+  tab.click("How it works")
+  expect tab.has_text(css("dialog"), "now 650 m in a straight line")
+  tab.press("escape")
+  expect tab.count(css("dialog")) == 0
+
+  open_file(tab, "example.csv", example_file)
+  expect ledger_of(tab) == ["2", "2", "0"]
+}
