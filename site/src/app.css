@@ -12,3 +12,13 @@ main { display: grid; grid-template-columns: minmax(0, 1fr) clamp(29rem, 40vw, 4
   border-left: 1px solid var(--border);
   background: var(--card);
 }
+
+.app.dropping { outline: 4px dashed var(--bus-yellow); outline-offset: -4px }
+.app.dropping main { opacity: 0.5 }
+
+/* On a narrow screen the findings go under the map, and the page scrolls as a whole. */
+@media (width < 60rem) {
+  .app { display: block; height: auto }
+  main, .stage { display: block }
+  .findings { padding-inline: 14px; overflow: visible; border-left: 0; border-top: 1px solid var(--border) }
+}

@@ -1,4 +1,5 @@
-import test_tabs { css, open_tab }
+import test_tabs { css, open_tab, wait }
+import ./helpers { ledger_of, open_small_day }
 
 with test_tabs
 
@@ -10,4 +11,47 @@ test "a stop and a line are picked by a click, and let go by another" {
   tab.click("Central")
   tab.click("Line 2 Ferry")
   expect tab.count(css(".map [aria-pressed=true]")) == 0
+}
+
+test "a stop can be picked from the keyboard" {
+  tab = open_tab("/")
+  tab.press_in("Museum", "enter")
+  expect tab.texts(css(".pick")) == ["From Museum"]
+  tab.press_in("Museum", "space")
+  expect tab.count(css(".pick")) == 0
+}
+
+test "clicking a line on the map picks it, and dragging a zoomed map picks nothing" {
+  tab = open_tab("/")
+  tab.click(css(".line-docks .traffic:last-child"))
+  expect tab.texts(css(".pick")) == ["6 Docks"]
+  tab.click("Zoom in")
+  wait(1s)
+  tab.drag("Central", "Museum")
+  expect tab.texts(css(".pick")) == ["6 Docks"]
+}
+
+test "every tab fits a phone, a tablet and a small laptop" {
+  set_time_limit(120s)
+  tab = open_tab("/")
+  for width in [360, 800, 1024] {
+    tab.resize(width, 700)
+    for topic in ["Missing links", "Follow a card", "Riders"] {
+      tab.click(topic)
+      expect not tab.overflows_horizontally(css("html"))
+        and not tab.overflows_horizontally(css(".findings"))
+    }
+  }
+}
+
+test "whatever is clicked, the inferred and the unknown add up to the taps" {
+  set_time_limit(120s)
+  tab = open_small_day()
+  always(() => adds_up(ledger_of(tab)), () => tab.run_random_steps(60))
+}
+
+fn adds_up(figures: [Text]) -> Bool {
+  [taps, inferred, unknown] =
+    figures.filter_map(figure => figure.replace(",", "").to_int()) else return figures.is_empty()
+  inferred + unknown == taps
 }

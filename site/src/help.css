@@ -1,6 +1,7 @@
 .help { width: min(36rem, calc(100vw - 2rem)); max-width: none }
 h2 { outline: none }
-p, ul, pre { margin: 0 }
+p, ul, pre { margin: 8px 0 0 }
+h3 { margin-top: 14px }
 
 svg { width: 100%; flex: none }
 path { fill: none; stroke: var(--line); stroke-linecap: round }

@@ -43,3 +43,10 @@
 .column { display: flex; flex-direction: column; justify-content: end; height: 64px; border-bottom: 1px solid var(--border) }
 .column span { transition: height 0.3s, opacity 0.2s }
 .narrowed button[aria-pressed="false"] .column span { opacity: 0.35 }
+
+@media (width < 40rem) {
+  .timeline { flex-direction: column; gap: 2px; padding-inline: 8px }
+  .play { display: flex; align-items: center; justify-content: start; width: auto; padding: 2px 6px }
+  .disc { width: 34px; height: 34px; font-size: 15px }
+  .hours button { padding-inline: 1px; font-size: 0.625rem }
+}

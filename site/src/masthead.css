@@ -28,3 +28,14 @@ hgroup p { margin: 0; color: var(--muted-foreground); font-size: 0.8125rem }
 
 .actions { display: flex; flex: none; align-items: center; gap: 2px }
 .source { display: block; max-width: 12rem; margin-right: 8px; overflow: hidden; text-overflow: ellipsis }
+
+/* The buttons keep their words for screen readers when there's only room for their icons. */
+@media (width < 76rem) {
+  .actions :global(button > span) { position: absolute; width: 1px; height: 1px; overflow: hidden; clip-path: inset(50%) }
+}
+
+@media (width < 40rem) {
+  header { flex-wrap: wrap }
+  .actions { width: 100% }
+  .source { margin-right: auto }
+}

@@ -22,21 +22,30 @@ pub view Masthead() {
     </div>
     <div class="actions">
       <span class="badge source">{source.name}</span>
-      <button class="ghost" on.click={source.make_up_another()}>
+      <button
+        class="ghost"
+        data-tip="Make up another day of taps"
+        on.click={source.make_up_another()}
+      >
         <Icon name={icons.dices}/><span>"New day"</span>
       </button>
       <uploads.FileButton
         class="ghost"
+        data-tip="Open a CSV file of taps"
         accept=".csv,text/csv"
         multiple={false}
         on.files={open_first(value)}
       >
         <Icon name={icons.folder_open}/><span>"Open taps"</span>
       </uploads.FileButton>
-      <button class="ghost" on.click={download()}>
+      <button
+        class="ghost"
+        data-tip="Download every tap with its exit, as CSV"
+        on.click={download()}
+      >
         <Icon name={icons.download}/><span>"Download"</span>
       </button>
-      <button class="ghost" on.click={@shows_help = true}>
+      <button class="ghost" data-tip="How exits are inferred" on.click={@shows_help = true}>
         <Icon name={icons.circle_question_mark}/><span>"How it works"</span>
       </button>
     </div>

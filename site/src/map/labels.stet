@@ -25,3 +25,10 @@ pub table side_of(stop: Stop) -> Side {
   :brickfields or :theater or :courthouse or :ropewalk or :foundry_lane or :linden_park => :below_right
   else                         => :right
 }
+
+// The stops that are named even on a small map.
+pub const landmarks: List<Stop> = [
+  :central, :old_market, :elm_cross, :brickfields, :university, :hospital, :highfield, :pinecrest,
+  :westgate, :heath_end, :dunes, :lighthouse, :ropewalk, :container_port, :observatory, :courthouse,
+  :science_park,
+]

@@ -1,8 +1,8 @@
-.map { display: flex; flex-direction: column; min-height: 0; background: var(--land) }
+.map { position: relative; display: flex; flex-direction: column; min-height: 0; background: var(--land) }
 .frame { position: relative; flex: 1; min-height: 0; user-select: none }
 .frame svg { overflow: visible }
 
-.lines { display: flex; gap: 6px; padding: 10px 14px 4px; overflow-x: auto; scrollbar-width: none }
+.lines { display: flex; flex-wrap: wrap; gap: 6px; padding: 10px 14px 4px }
 
 .lines button {
   flex: none;
@@ -14,3 +14,7 @@
 }
 
 .lines button[aria-pressed="true"] { background: var(--line); border-color: var(--line); color: var(--on-line) }
+
+@media (width < 60rem) {
+  .frame { flex: none; aspect-ratio: 1020 / 780 }
+}

@@ -8,14 +8,17 @@ import ./layers { Key, Layers }
 import ./scenery { Scenery }
 
 pub view TownMap() {
+  var zoom = zoomable.Zoom.new()
+
   <section class="map" aria-label="Map">
     <LineButtons/>
     <div class="frame">
-      <Zoomable label="Map of Alder Bay" fills={true} most={4.0}>
+      <Zoomable label="Map of Alder Bay" fills={true} most={4.0} zoom={edit @zoom}>
         <svg
           viewBox="0 0 {scenery.width} {scenery.height}"
           width={scenery.width}
           height={scenery.height}
+          class.zoomed={@zoom.scale >= 2.0}
           role="group"
           aria-label="Stops"
         >
@@ -24,9 +27,9 @@ pub view TownMap() {
           <Buses/>
         </svg>
       </Zoomable>
-      <Key/>
       <TimeOfDay/>
     </div>
+    <Key/>
   </section>
 }
 

@@ -28,3 +28,9 @@
 .stop.aside { opacity: 0.5 }
 .stop[aria-pressed="true"] .dot { r: 9px; fill: var(--foreground); stroke: var(--card); stroke-width: 3 }
 .stop[aria-pressed="true"] text { font-size: 15px; font-weight: 700 }
+
+/* A phone has no room for every name until the map is zoomed, so it shows a few, and larger. */
+@media (width < 40rem) {
+  :global(svg:not(.zoomed)) .stop text { font-size: 21px; stroke-width: 6 }
+  :global(svg:not(.zoomed)) .stop:not(.landmark, [aria-pressed="true"]) text { display: none }
+}

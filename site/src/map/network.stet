@@ -4,7 +4,7 @@ import ../city/stops { Stop }
 import ../dashboard
 import ../rules/journeys { Journey }
 import ../rules/loads
-import ./labels { side_of }
+import ./labels { landmarks, side_of }
 
 const thinnest = 2.5
 const thickest = 13.0
@@ -54,6 +54,7 @@ view StopMark(stop: Stop) {
   <g
     class="stop"
     class.interchange={@is_interchange}
+    class.landmark={landmarks.has(stop)}
     class.aside={@is_aside}
     transform="translate({stop.x} {stop.y})"
     role="button"

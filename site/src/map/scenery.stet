@@ -21,7 +21,7 @@ pub view Scenery() {
     <ellipse class="water" cx="530" cy="72" rx="30" ry="20"/>
     <path class="river" d={river}/>
     <path class="water" d={bay}/>
-    <text class="place" x="640" y="685">"Alder Bay"</text>
+    <text class="place" x="606" y="640">"Alder Bay"</text>
     <path class="scale" d="M 24 60 v 6 h {500.0 / F64(stops.meters_per_unit)} v -6"/>
     <text class="scale" x="24" y="54">"500 m"</text>
   </g>

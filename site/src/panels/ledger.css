@@ -1,4 +1,4 @@
-.ledger { display: flex; flex-wrap: wrap; align-items: center; justify-content: space-between; gap: 7px 12px }
+.ledger { container-type: inline-size; display: flex; flex-wrap: wrap; align-items: center; justify-content: space-between; gap: 7px 12px }
 p { margin: 0 }
 
 .sum { display: flex; align-items: baseline; gap: 10px }
@@ -14,3 +14,10 @@ p { margin: 0 }
 .bar span { transition: width 0.3s }
 .score { width: 100%; color: var(--muted-foreground); font-size: 0.8125rem }
 .score b { color: var(--foreground) }
+
+/* The slider's place doesn't depend on the figures, or it would jump while it's being dragged. */
+@container (width < 31.5rem) {
+  .walk { display: flex; flex: 1 0 100%; order: 1; align-items: center; gap: 12px }
+  .walk span { flex: 0 0 8.25rem }
+  .score { order: 2 }
+}

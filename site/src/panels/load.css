@@ -29,3 +29,12 @@ li { display: grid; grid-template-columns: 1fr var(--names) 1fr; height: 19px; m
 
 .legend { display: flex; flex-wrap: wrap; gap: 0 12px; margin-top: 4px; font-size: 0.75rem }
 .fullest { color: var(--foreground) }
+
+@media (width < 30rem) {
+  .load { --names: 6rem }
+  li { font-size: 0.75rem }
+  .aboard { width: 2.5rem; padding: 0 3px }
+  .directions { grid-template-columns: 1fr 1fr }
+  .directions span { order: 1 }
+  .directions span:last-child { text-align: end }
+}

@@ -10,4 +10,10 @@
 
 .focus b { font-size: 1rem }
 .lines { display: flex; gap: 3px }
-.links :global(td), .links :global(th) { height: 32px; padding-block: 0 }
+.links :global(td), .links :global(th) { height: 32px; padding: 2px 6px; line-height: 1.25 }
+.links :global(th:nth-child(2)) { width: 100% }
+
+/* A phone keeps the figures, and leaves the usual way to the map. */
+@media (width < 32rem) {
+  .links :global(.way), .links :global(th:nth-child(3)) { display: none }
+}

@@ -69,9 +69,9 @@ view Ranking() {
     i => link_for(ranking.gaps_found[i], i + 1),
   )
   live columns = [
-    data_table.column("rank", "#", sortable: false, width: 48),
+    data_table.column("rank", "#", sortable: false),
     data_table.column("name", "Between", sortable: false, cell_class: "wrap"),
-    data_table.column("usual_way", "Usual way", has_data: false),
+    data_table.column("usual_way", "Usual way", cell_class: "way", has_data: false),
     data_table.column("minutes", "Minutes"),
     data_table.column("journeys", "Journeys"),
   ]
