@@ -1,15 +1,18 @@
 // The ride that's being followed, and the other cards that have a ride like it.
 import ./dashboard
-import ./rules/taps { Tap }
+import ./rules/day { Ride }
 import ./story { Outcome, outcome_of }
 
-// This is a tap and not a ride, so that it stays in view while a change of walk changes its exit.
-var picked: Tap? = none
+var picked: Ride? = none
+
+// The exit isn't compared, so that a ride stays in view while a change of walk changes that. The
+// clue tells apart two taps that a shared card made in the same minute.
+fn is_same(a: Ride, b: Ride) -> Bool { a.tap == b.tap and a.clue == b.clue }
 
 // A card is followed for as long as any of its taps is selected.
-pub live focused = if @picked is some(tap)
-    and dashboard.selected_rides.any(ride => ride.tap.card == tap.card) {
-  dashboard.day.rides.first_where(ride => ride.tap == tap) else dashboard.selected_rides.first()
+pub live focused = if @picked is some(it)
+    and dashboard.selected_rides.any(ride => ride.tap.card == it.tap.card) {
+  dashboard.day.rides.first_where(ride => is_same(ride, it)) else dashboard.selected_rides.first()
 } else {
   dashboard.selected_rides.first()
 }
@@ -23,14 +26,14 @@ pub live outcome = @focused.map(ride => outcome_of(ride))
 pub live alike = dashboard.selected_rides
   .filter(ride => outcome_of(ride) == @outcome)
   .chunks_by(ride => ride.tap.card[..])
-  .map(of_card => of_card[0].tap)
+  .map(of_card => of_card[0])
 
-pub live position = @alike.find_where(tap => tap.card == @focused?.tap.card)
+pub live position = @alike.find_where(ride => ride.tap.card == @focused?.tap.card)
 
-pub fn focus(tap: Tap) { @picked = tap }
+pub fn focus(ride: Ride) { @picked = ride }
 
 pub fn look_for(wanted: Outcome) {
-  @picked = dashboard.selected_rides.first_where(ride => outcome_of(ride) == wanted)?.tap
+  @picked = dashboard.selected_rides.first_where(ride => outcome_of(ride) == wanted)
 }
 
 // The cards go round in a circle, in either direction.

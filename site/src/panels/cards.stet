@@ -51,7 +51,7 @@ view Outcomes(title: Str, is_inferred: Bool) {
 }
 
 view Pager(card: Str) {
-  live is_alone = following.alike.all(tap => tap.card == card)
+  live is_alone = following.alike.all(ride => ride.tap.card == card)
 
   <header>
     <h3>
@@ -83,7 +83,7 @@ view Pager(card: Str) {
 
 view RideStory(ride: Ride, is_focused: Bool) {
   <li class="line-{ride.tap.route.line.name}">
-    <button class="plain ride" aria-pressed={is_focused} on.click={following.focus(ride.tap)}>
+    <button class="plain ride" aria-pressed={is_focused} on.click={following.focus(ride)}>
       <span class="ends">
         <time>{clock_time(ride.tap.minute)}</time>
         <LineBadge line={ride.tap.route.line}/>

@@ -1,5 +1,5 @@
 import test_tabs { BrowserTab, css, open_tab }
-import ../helpers { open_small_day }
+import ../helpers { open_file, open_small_day }
 
 with test_tabs
 
@@ -67,4 +67,21 @@ test "a made-up rider's true exit is given when the guess missed it" {
   tab.click(css(".outcomes section:last-child .outcome:first-of-type"))
   expect tab.has_text(css(".truth"), "This made-up rider really got off at ")
   expect open_cards().count(css(".truth")) == 0
+}
+
+test "each of two taps in the same minute on a shared card can be followed" {
+  tab = open_cards()
+  open_file(
+    tab,
+    "shared.csv",
+    """
+      card,time,line,toward,stop
+      a,08:00,2,Lighthouse,Pinecrest
+      a,08:00,2,Lighthouse,Pinecrest
+      a,17:10,2,Pinecrest,Central
+      """,
+  )
+  expect tab.texts(css(".ride[aria-pressed=true] .ends")) == ["08:00 2 Pinecrest → unknown"]
+  tab.click("By the next boarding 1")
+  expect tab.texts(css(".ride[aria-pressed=true] .ends")) == ["08:00 2 Pinecrest → Central"]
 }
