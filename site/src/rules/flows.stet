@@ -11,10 +11,16 @@ pub data Destinations { known: List<Destination>, unknown: Int }
 pub fn destinations(journeys: [Journey]) -> Destinations {
   claim result.known.sum(it => it.journeys) + result.unknown == journeys.size
   claim result.unknown == journeys.count(journey => journey.destination() is none)
+  claim every it in result.known {
+    it.journeys == journeys.count(journey => journey.destination() == it.stop)
+  }
 
   var counts = Map<Stop, Int>(), unknown = 0
   for at, journey in journeys {
     invariant counts.values().sum() + unknown == at
+    invariant every stop: Stop {
+      (counts.get(stop) else 0) == journeys[..at].count(it => it.destination() == stop)
+    }
 
     if journey.destination() is some(stop) {
       counts.get_or_insert(stop, 0) += 1
