@@ -16,7 +16,7 @@ test "a stop and a line are picked by a click, and let go by another" {
 test "a stop can be picked from the keyboard" {
   tab = open_tab("/")
   tab.press_in("Museum", "enter")
-  expect tab.texts(css(".pick")) == ["From Museum"]
+  expect tab.texts(css(".pick")) == ["Boarding at Museum"]
   tab.press_in("Museum", "space")
   expect tab.count(css(".pick")) == 0
 }

@@ -37,7 +37,14 @@ view Destinations() {
             count={@found.known[usual_rows..].sum(it => it.journeys)}
           />
         }
-        <Row count={@found.unknown} most={@most} class="doubted">"Unknown"</Row>
+        <Row
+          count={@found.unknown}
+          most={@most}
+          class="doubted"
+          data-tip="Journeys whose last ride has no believable exit"
+        >
+          "Unknown"
+        </Row>
       </ol>
     }
   </section>

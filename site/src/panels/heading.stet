@@ -22,7 +22,9 @@ pub view Heading() {
         <h2 class="sr-only">"What's selected"</h2>
       }
       if @selection.stop is some(stop) {
-        <Pick on.remove={dashboard.toggle_stop(stop)} label="Every stop">"From {stop.label}"</Pick>
+        <Pick on.remove={dashboard.toggle_stop(stop)} label="Every stop">
+          "Boarding at {stop.label}"
+        </Pick>
       }
       if @selection.line is some(line) {
         <Pick on.remove={dashboard.toggle_line(line)} label="Every line">

@@ -6,9 +6,9 @@ with test_tabs
 test "each pick is named, and can be let go of by itself" {
   tab = open_small_day()
   for name in ["Old Market", "Line 3 Market", "17:00–17:59"] { tab.click(name) }
-  expect tab.texts(css(".pick")) == ["From Old Market", "3 Market", "17:00–17:59"]
+  expect tab.texts(css(".pick")) == ["Boarding at Old Market", "3 Market", "17:00–17:59"]
   tab.click("Every line")
-  expect tab.texts(css(".pick")) == ["From Old Market", "17:00–17:59"]
+  expect tab.texts(css(".pick")) == ["Boarding at Old Market", "17:00–17:59"]
   tab.click("All day")
   tab.click("Every stop")
   expect tab.is_visible("The whole town, all day")
@@ -19,7 +19,7 @@ test "a stop can be found by typing, and finding it twice keeps it" {
   for _ in 0..2 {
     tab.type("Find a stop", "hosp")
     tab.press("enter")
-    expect tab.texts(css(".pick")) == ["From Hospital"] and ledger_of(tab) == ["2", "2", "0"]
+    expect tab.texts(css(".pick")) == ["Boarding at Hospital"] and ledger_of(tab) == ["2", "2", "0"]
   }
 
   tab.type("Find a stop", "mars bar")

@@ -38,9 +38,9 @@ pub view Ledger() {
     if source.source is :made_up(_, made_up) and @tally.inferred > 0 {
       right = sample.count_right(dashboard.selected_rides, made_up.true_exits)
       <p class="score">
-        "These taps are made up, so the guesses can be checked: "
+        "Checked against the made-up truth, "
         <b>{percent(right, @tally.inferred)}</b>
-        " name the right stop."
+        " of the inferred exits are right."
       </p>
     }
   </section>
