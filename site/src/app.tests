@@ -1,5 +1,5 @@
 import test_tabs { css, open_tab, wait }
-import ./helpers { ledger_of, open_small_day }
+import ./helpers { ledger_of, open_file, open_small_day }
 
 with test_tabs
 
@@ -54,4 +54,20 @@ fn adds_up(figures: [Text]) -> Bool {
   [taps, inferred, unknown] =
     figures.filter_map(figure => figure.replace(",", "").to_int()) else return figures.is_empty()
   inferred + unknown == taps
+}
+
+test "the largest file opens, even when one card has half of its taps" {
+  set_time_limit(180s)
+  var text = "card,time,line,toward,stop\n"
+  for card in 0..75_000 {
+    text.add("r{card},08:00,2,Lighthouse,Pinecrest\nr{card},17:10,2,Pinecrest,Central\n")
+    text.add("cash,{5 + card % 18}:00,3,Dunes,Library\ncash,{5 + card % 18}:30,3,Highfield,Dunes\n")
+  }
+
+  expect 9_000_000 < text.size <= 10_000_000
+  tab = open_tab("/")
+  open_file(tab, "large.csv", text)
+  expect ledger_of(tab)[0] == "300,000"
+  tab.click("Follow a card")
+  expect tab.has_text(css(".diary h3"), "Card cash") and tab.count(css(".diary .ride")) < 100
 }

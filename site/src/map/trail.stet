@@ -9,13 +9,18 @@ pub view Trail() {
   focused = following.focused else return
 
   if focused.clue.stop() is some(target) { <Reach target={target}/> }
-  for i, ride in following.rides key i {
-    if ride.exit is :inferred(_) and ride != focused { <RidePath ride={ride}/> }
-  }
+  for i, ride in distinct_paths(following.rides) key i { <RidePath ride={ride}/> }
   <RidePath ride={focused} class="focused"/>
   if focused.exit_stop() is some(exit) and focused.clue.stop() is some(target) and exit != target {
     <path class="stroll" d={path_through([exit, target])}/>
   }
+}
+
+// A file may give one card thousands of rides, as for cash fares, but they can only take so many
+// paths.
+fn distinct_paths(rides: [Ride]) -> List<Ride> {
+  inferred = rides.filter(ride => ride.exit is :inferred(_))
+  Map.of(inferred, ride => ((ride.tap.route, ride.tap.position, ride.exit), ride)).values()
 }
 
 // The exit has to be inside this circle.

@@ -17,7 +17,7 @@ pub view Cards() {
     <section class="diary">
       <Pager card={focused.tap.card}/>
       <ol>
-        for i, ride in following.rides key i {
+        for i, ride in following.rides key i row_height 58 {
           <RideStory ride={ride} is_focused={ride == focused}/>
         }
       </ol>

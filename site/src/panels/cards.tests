@@ -31,7 +31,7 @@ test "the map draws the ride in focus, and the walk that it allows" {
   expect tab.attribute(css(".focused .ride.lost"), "d") == "M 720 315 L 720 445 L 720 530 L 720 610"
   expect tab.texts(css(".pin")) == ["on", "?"]
 
-  tab.click(css(".diary li:first-child button"))
+  tab.click(css(".diary .ride[aria-pressed=false]"))
   expect tab.texts(css(".pin")) == ["on", "off"]
   expect tab.attribute(css(".stroll"), "d") == "M 680 360 L 720 315"
   expect ["cx", "cy", "r"].map(name => tab.attribute(css(".walkable"), name))
