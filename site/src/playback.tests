@@ -55,3 +55,13 @@ test "from an hour after the last tap, the day plays from its start" {
   tab.click("Play the day")
   expect picks_of(tab) == ["07:00–07:59"]
 }
+
+test "a selected line shows only its own buses" {
+  tab = playing()
+  wait(1s)
+  tab.click("Pause")
+  tab.click("Line 1 Crosstown")
+  expect tab.count(css(".bus")) == 0
+  tab.click("Line 3 Market")
+  expect tab.count(css(".bus")) == 1
+}

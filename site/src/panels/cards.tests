@@ -1,5 +1,8 @@
 import test_tabs { BrowserTab, css, open_tab }
 import ../helpers { open_file, open_small_day }
+import ../rules/day { Day }
+import ../sample/sample
+import ../words { hour_span }
 
 with test_tabs
 
@@ -33,6 +36,8 @@ test "the map draws the ride in focus, and the walk that it allows" {
 
   tab.click(css(".diary .ride[aria-pressed=false]"))
   expect tab.texts(css(".pin")) == ["on", "off"]
+  expect tab.attribute(css(".pin", text: "on"), "transform") == "translate(70 430)"
+  expect tab.attribute(css(".pin", text: "off"), "transform") == "translate(680 360)"
   expect tab.attribute(css(".stroll"), "d") == "M 680 360 L 720 315"
   expect ["cx", "cy", "r"].map(name => tab.attribute(css(".walkable"), name))
     == ["720", "315", "66.7"]
@@ -67,6 +72,34 @@ test "a made-up rider's true exit is given when the guess missed it" {
   tab.click(css(".outcomes section:last-child .outcome:first-of-type"))
   expect tab.has_text(css(".truth"), "This made-up rider really got off at ")
   expect open_cards().count(css(".truth")) == 0
+}
+
+test "a wrong guess is owned up to, and a right one isn't" {
+  made_up = sample.make_up(1)
+  rides = Day(made_up.taps, 400).rides
+  wrong = rides.first_where(
+    ride => ride.exit is :inferred(_) and ride.exit_stop() != made_up.true_exits[ride.tap]
+  ) else panic("some guesses are wrong")
+
+  // These picks make that ride's card the first one.
+  tab = open_tab("/")
+  line = wrong.tap.route.line
+  for name in [
+    "Follow a card",
+    wrong.tap.stop().label,
+    "Line {line.number} {line.label}",
+    hour_span(wrong.tap.hour()),
+  ] {
+    tab.click(name)
+  }
+
+  expect card_of(tab).starts_with("Card {wrong.tap.card} ")
+  missed = rides.filter(
+    ride => ride.tap.card == wrong.tap.card and ride.exit_stop() != made_up.true_exits[ride.tap]
+  )
+  expect tab.texts(css(".truth")) == missed.map(
+    ride => "This made-up rider really got off at {made_up.true_exits[ride.tap].label}."
+  )
 }
 
 test "each of two taps in the same minute on a shared card can be followed" {

@@ -10,6 +10,7 @@ fn transfers_of(tab: BrowserTab) -> List<Text> { tab.texts(css(".transfers li"))
 test "the whole day's destinations and transfers are listed, busiest first" {
   tab = open_small_day()
   expect tab.texts(css(".flows h3 small")) == ["8 journeys", "6 changes of bus"]
+  expect tab.attribute(css(".destinations li:nth-child(3) .fill"), "style") == "width: 50%;"
   expect destinations_of(tab)
     == ["Highfield 2", "Hospital 2", "Central 1", "Orchard Row 1", "Unknown 2"]
   expect transfers_of(tab)
@@ -36,6 +37,10 @@ test "the map draws the same journeys" {
   expect tab.attribute(css(".bubble[data-stop=hospital]"), "r") == "40.0"
   expect tab.attribute(css(".bubble[data-stop=central]"), "r") == "28.3"
   expect tab.count(css(".arc")) == 0
+
+  // One rider leaves Westgate, and line 1's busiest stretch has seven.
+  expect tab.attribute(css(".traffic[d='M 70 430 L 140 360']"), "stroke-width") == "4.0"
+  expect tab.attribute(css(".traffic[d='M 320 360 L 405 360']"), "stroke-width") == "13.0"
 
   // These riders take four stretches of line 3 and six of line 1, to one destination.
   tab.click("Highfield")

@@ -36,6 +36,13 @@ test "a stop's own riders stand out, and unknown rides are drawn but not counted
     == "2 aboard (2 from Highfield), and up to 1 more whose exit is unknown"
   expect tab.attribute(css(".load li:nth-child(8) .outbound .unknown"), "style") is some(style)
     and style.starts_with("width: 33.3")
+
+  // Of the four who leave Old Market for Larkhill, two have just boarded.
+  tab.click("Old Market")
+  tab.click("Line 1 Crosstown")
+  for part in [".from-here", ".others"] {
+    expect tab.attribute(css(".selected .outbound {part}"), "style") == "width: 50%;"
+  }
 }
 
 test "another line can be charted without selecting it, until a stop is picked" {

@@ -31,6 +31,11 @@ test "journeys there and back count together, and the busiest come first" {
   expect gaps[0].usual_lines() == [:market, :crosstown]
 }
 
+test "the usual way reads from the first end, even for those who set out from the second" {
+  homeward = link(Day(nurse("a"), 400).rides)[1..]
+  expect ranking(homeward)[0].usual_lines() == [:market, :crosstown]
+}
+
 test "a change of bus that wasn't needed is no gap" {
   taps = [
     tap("a", "09:00", Line.market.outbound(), :library),
