@@ -1,7 +1,7 @@
 // The ride that's being followed, and the other cards that have a ride like it.
 import ./dashboard
 import ./rules/day { Ride }
-import ./story { Outcome, outcome_of }
+import ./rules/tally { Outcome, outcome_of }
 
 var picked: Ride? = none
 

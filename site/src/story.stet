@@ -4,25 +4,6 @@ import ./rules/day { Ride }
 import ./rules/exits { nearest_later_stop }
 import ./rules/taps { clock_time }
 
-pub table Outcome | label: Str                | is_inferred: Bool {
-  next_boarding   | "By the next boarding"    | true
-  ride_home       | "By the day's first stop" | true
-  only_tap        | "The card's only tap"     | false
-  no_closer       | "The bus heads away"      | false
-  too_far         | "Too far to walk"         | false
-  too_soon        | "Tapped again too soon"   | false
-}
-
-pub fn outcome_of(ride: Ride) -> Outcome {
-  match ride.exit {
-    :inferred(_) => if ride.clue is :first_stop(_) { :ride_home } else { :next_boarding }
-    :unknown(:only_tap) => :only_tap
-    :unknown(:no_closer) => :no_closer
-    :unknown(:too_far) => :too_far
-    :unknown(:too_soon) => :too_soon
-  }
-}
-
 pub fn explain(ride: Ride) -> Text {
   target = ride.clue.stop() else return "The card wasn't tapped again, so there's nothing to go on."
   evidence = if ride.clue is :next_boarding(_, minute) {

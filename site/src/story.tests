@@ -1,6 +1,7 @@
 import ./city/lines { Line }
 import ./rules/day { Day }
 import ./rules/helpers { tap }
+import ./rules/tally { outcome_of }
 
 // The first ride is from Westgate toward Larkhill, and the card is next tapped on line 7.
 fn first_ride(time: Str, stop: Stop) -> Ride {

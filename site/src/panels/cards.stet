@@ -4,9 +4,10 @@ import ../badges { LineBadge }
 import ../dashboard
 import ../following
 import ../rules/day { Ride }
+import ../rules/tally { Outcome }
 import ../rules/taps { clock_time }
 import ../source
-import ../story { Outcome, explain, outcome_of }
+import ../story { explain }
 
 pub view Cards() {
   <div class="outcomes">
@@ -33,7 +34,7 @@ view Outcomes(title: Str, is_inferred: Bool) {
       <i class="swatch" class.inferred={is_inferred} class.unknown={not is_inferred}></i>{title}
     </h3>
     for outcome in Outcome.all if outcome.is_inferred == is_inferred {
-      count = dashboard.selected_rides.count(ride => outcome_of(ride) == outcome)
+      count = tally.count_of(outcome, dashboard.selected_rides)
       <button
         class="plain outcome"
         disabled={count == 0}

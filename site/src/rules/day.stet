@@ -27,6 +27,8 @@ pub type Day { pub readonly walk: Int, pub readonly rides: List<Ride> }
         and are_within(@walk, ride.tap.route.stop_at(exit), target)
     }
   }
+  // Each exit is the best guess that its clue allows.
+  claim every ride in @rides { ride.exit == guess_exit(ride.tap, ride.clue, @walk) }
   // A ride is unknown just when it has no believable exit.
   claim every ride in @rides {
     match ride.exit {

@@ -50,6 +50,11 @@ pub fn ranking(journeys: [Journey]) -> List<Gap> {
     gap.journeys == journeys.filter(it => ends_of(it) == gap.ends)
   }
 
+  // Each pair of ends is ranked once, and only if somebody travels between them.
+  claim every gap in result {
+    gap.journeys.size > 0 and result.count(other => other.ends == gap.ends) == 1
+  }
+
   // No journey that lacks a direct bus is left out, and the busiest come first.
   claim every journey in journeys {
     if ends_of(journey) is some(ends) and not has_direct_service(ends) {
@@ -64,24 +69,35 @@ pub fn ranking(journeys: [Journey]) -> List<Gap> {
     group == journeys.filter(it => ends_of(it) == known_ends)
   }
 
+  unserved(groups).sorted_by(gap => -gap.journeys.size)
+}
+
+// The journeys whose destination is unknown are grouped under none.
+fn unserved(groups: Map<Ends?, List<Journey>>) -> List<Gap> {
+  claim every gap in result {
+    not has_direct_service(gap.ends) and groups.get(gap.ends) == gap.journeys
+  }
+
+  claim every ends: Ends {
+    result.count(gap => gap.ends == ends) == Int(groups.has(ends) and not has_direct_service(ends))
+  }
+
   var gaps = List<Gap>()
   for known_ends, group in groups {
     invariant every gap in gaps {
-      not has_direct_service(gap.ends)
-        and gap.journeys == journeys.filter(it => ends_of(it) == gap.ends)
+      not has_direct_service(gap.ends) and groups.get(gap.ends) == gap.journeys
     }
 
-    invariant every done, _ in groups {
-      if not _rest.has(done) and done is some(ends) and not has_direct_service(ends) {
-        any gap in gaps { gap.ends == ends }
-      }
+    invariant every ends: Ends {
+      gaps.count(gap => gap.ends == ends)
+        == Int(groups.has(ends) and not _rest.has(ends) and not has_direct_service(ends))
     }
 
     ends = known_ends else continue
     if not has_direct_service(ends) { gaps.push(Gap { ends, journeys: group }) }
   }
 
-  gaps.sorted_by(gap => -gap.journeys.size)
+  gaps
 }
 
 // The median, or the longer of the middle two.

@@ -1,6 +1,5 @@
 // Counts rides by whether their exit is known, so that none can go missing from a total.
 import ./day { Ride }
-import ./exits { Doubt }
 import ./taps { first_hour, last_hour }
 
 pub type Tally { pub readonly taps: Int, pub readonly inferred: Int, pub readonly unknown: Int }
@@ -22,19 +21,41 @@ pub fn Tally.new(rides: [Ride]) -> Tally {
   Tally { taps: rides.size, inferred, unknown }
 }
 
-pub fn count_doubted(rides: [Ride], doubt: Doubt) -> Int {
-  rides.count(ride => ride.exit == :unknown(doubt))
+// How a ride's exit was inferred, or why it wasn't.
+pub table Outcome | label: Str                | is_inferred: Bool {
+  next_boarding   | "By the next boarding"    | true
+  ride_home       | "By the day's first stop" | true
+  only_tap        | "The card's only tap"     | false
+  no_closer       | "The bus heads away"      | false
+  too_far         | "Too far to walk"         | false
+  too_soon        | "Tapped again too soon"   | false
 }
 
-// The page lists a count for each doubt, and together they are all of the unknown rides.
-pub proof fn doubts_add_up(rides: [Ride]) {
-  claim count_doubted(rides, :only_tap)
-      + count_doubted(rides, :too_far)
-      + count_doubted(rides, :no_closer)
-      + count_doubted(rides, :too_soon)
+pub fn outcome_of(ride: Ride) -> Outcome {
+  match ride.exit {
+    :inferred(_) => if ride.clue is :first_stop(_) { :ride_home } else { :next_boarding }
+    :unknown(:only_tap) => :only_tap
+    :unknown(:no_closer) => :no_closer
+    :unknown(:too_far) => :too_far
+    :unknown(:too_soon) => :too_soon
+  }
+}
+
+pub fn count_of(outcome: Outcome, rides: [Ride]) -> Int {
+  rides.count(ride => outcome_of(ride) == outcome)
+}
+
+// The page lists a count for each outcome, under the heading Inferred or Unknown.
+pub proof fn outcomes_add_up(rides: [Ride]) {
+  claim count_of(:next_boarding, rides) + count_of(:ride_home, rides)
+    == rides.count(ride => ride.exit is :inferred(_))
+  claim count_of(:only_tap, rides)
+      + count_of(:no_closer, rides)
+      + count_of(:too_far, rides)
+      + count_of(:too_soon, rides)
     == rides.count(ride => ride.exit is :unknown(_))
 
-  if rides.size > 0 { doubts_add_up(rides[..rides.size - 1]) }
+  if rides.size > 0 { outcomes_add_up(rides[..rides.size - 1]) }
 }
 
 pub data HourTally { key hour: Int, tally: Tally }

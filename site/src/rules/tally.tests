@@ -15,9 +15,8 @@ test "rides are counted in the hour of their tap" {
   expect busy.map(it => (it.hour, it.tally.inferred, it.tally.unknown)) == [(7, 1, 1), (24, 1, 0)]
 }
 
-test "the hours and the doubts add up to the taps" (boardings: List<Boarding>) {
+test "the hours and the outcomes add up to the taps" (boardings: List<Boarding>) {
   rides = Day(taps_from(boardings), 400).rides
   expect by_hour(rides).sum(it => it.tally.taps) == boardings.size
-  expect Tally(rides).inferred + Doubt.all.sum(doubt => count_doubted(rides, doubt))
-    == boardings.size
+  expect Outcome.all.sum(outcome => count_of(outcome, rides)) == boardings.size
 }
