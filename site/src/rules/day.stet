@@ -3,7 +3,8 @@ import ../city/stops { Stop, are_within }
 import ./exits { Clue, Exit, guess_exit, is_believable }
 import ./taps { Tap }
 
-pub data Ride { tap: Tap, clue: Clue, exit: Exit }
+pub type Ride { pub readonly tap: Tap, pub readonly clue: Clue, pub readonly exit: Exit }
+  claim if @exit is :inferred(position) { @tap.position < position < @tap.route.calls().size }
 
 pub fn Ride.exit_position(self) -> Int? {
   if @exit is :inferred(position) { position } else { none }

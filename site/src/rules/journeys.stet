@@ -11,12 +11,24 @@ pub const neighborhood_meters = 400
 
 pub data Journey { rides: List<Ride> } where rides.size > 0
 
-pub fn Journey.origin(self) -> Stop { @rides[0].tap.stop() }
+pub fn Journey.origin(self) -> Stop {
+  claim result == @rides[0].tap.route.calls()[@rides[0].tap.position].stop
+
+  @rides[0].tap.stop()
+}
 
 pub fn Journey.last_ride(self) -> read Ride { @rides[@rides.size - 1] }
 
 // This is none if the last ride's exit is unknown.
-pub fn Journey.destination(self) -> Stop? { @last_ride().exit_stop() }
+pub fn Journey.destination(self) -> Stop? {
+  spec last = @rides[@rides.size - 1]
+  claim match last.exit {
+    :inferred(exit) => result == last.tap.route.calls()[exit].stop
+    :unknown(_) => result is none
+  }
+
+  @last_ride().exit_stop()
+}
 
 // The minutes from the first tap to the last exit.
 pub fn Journey.minutes(self) -> Int? { (try @last_ride().arrival()) - @rides[0].tap.minute }
@@ -36,6 +48,20 @@ fn Journey.goes_on_with(self, ride: Ride) -> Bool {
   not are_within(neighborhood_meters, @origin(), exit)
 }
 
+// Whether `next` carries on the journey that `first` began and `last` has continued so far. The
+// limits are README.md's, written out so that a slip in a constant can't change this rule too.
+spec fn carries_on(first: Ride, last: Ride, next: Ride) -> Bool {
+  :inferred(exit) = last.exit else return false
+  arrival = last.tap.arrival_at(exit)
+  is_way_home =
+    next.exit is :inferred(end) and are_within(400, first.tap.stop(), next.tap.route.stop_at(end))
+
+  next.tap.card == last.tap.card
+    and next.tap.route.line != last.tap.route.line
+    and arrival <= next.tap.minute <= arrival + 30
+    and not is_way_home
+}
+
 // `rides` are a Day's, so each card's are together and in order.
 pub fn link(rides: [Ride]) -> List<Journey> {
   // Every ride is in exactly one journey.
@@ -47,6 +73,17 @@ pub fn link(rides: [Ride]) -> List<Journey> {
       journey.rides[i - 1].tap.card == journey.rides[i].tap.card
         and journey.rides[i - 1].exit is :inferred(_)
     }
+  }
+
+  // Two rides in a row are joined if the second carries the journey on, and only then.
+  claim every journey in result {
+    every i in 1..journey.rides.size {
+      carries_on(journey.rides[0], journey.rides[i - 1], journey.rides[i])
+    }
+  }
+
+  claim every i in 1..result.size {
+    not carries_on(result[i - 1].rides[0], result[i - 1].last_ride(), result[i].rides[0])
   }
 
   var journeys = List<Journey>()

@@ -25,6 +25,32 @@ test "a change of bus within half an hour is one journey" {
     == [(:highfield, :old_market), (:old_market, :hospital), (:hospital, none)]
 }
 
+test "a change in the very minute that the first bus arrives is one journey" {
+  expect ends_of(commute("07:11")) == [(:highfield, :hospital), (:hospital, none)]
+
+  // By 07:08 that bus hasn't even reached the Library, which is a short walk from Old Market.
+  expect ends_of(commute("07:08"))[..2] == [(:highfield, none), (:old_market, :hospital)]
+}
+
+test "a journey can change buses twice, and go on to an unknown exit" {
+  journeys = journeys_of([
+    tap("a", "07:00", Line.market.outbound(), :highfield),
+    tap("a", "07:20", Line.crosstown.outbound(), :old_market),
+    tap("a", "07:55", Line.ferry.outbound(), :central),
+  ])
+  expect journeys.map(it => (it.origin(), it.rides.size, it.destination()))
+    == [(:highfield, 3, none)]
+}
+
+test "one card's ride is never carried on by another card's" {
+  // a's last ride gets home to Central at 17:11, where b boards another line.
+  expect ends_of([
+    tap("a", "08:00", Line.ferry.inbound(), :central),
+    tap("a", "17:00", Line.ferry.outbound(), :pinecrest),
+    tap("b", "17:15", Line.crosstown.outbound(), :central),
+  ]) == [(:central, :pinecrest), (:pinecrest, :central), (:central, none)]
+}
+
 test "boarding the same line again starts a new journey" {
   expect ends_of([
     tap("a", "09:00", Line.ferry.outbound(), :pinecrest),
@@ -38,6 +64,19 @@ test "an errand that comes home on another line is two journeys" {
     tap("a", "09:20", Line.northern.inbound(), :st_annes),
     tap("a", "09:30", Line.eastside.outbound(), :vicarage),
   ]) == [(:eastbank, :vicarage), (:vicarage, :arcade)]
+}
+
+test "a ride is the way home if it ends 390 m from the start, but not at 418 m" {
+  expect ends_of([
+    tap("a", "09:00", Line.campus.inbound(), :mill_bridge),
+    tap("a", "09:10", Line.ferry.inbound(), :central),
+    tap("a", "15:00", Line.ferry.inbound(), :museum),
+  ])[..2] == [(:mill_bridge, :central), (:central, :museum)]
+  expect ends_of([
+    tap("a", "09:00", Line.campus.inbound(), :mill_bridge),
+    tap("a", "09:10", Line.crosstown.outbound(), :central),
+    tap("a", "15:00", Line.crosstown.outbound(), :iron_bridge),
+  ])[0] == (:mill_bridge, :iron_bridge)
 }
 
 test "a journey is selected whole, by any of its taps" {
