@@ -1,5 +1,5 @@
 import ./day { Day }
-import ./helpers { clerk, nurse, visitor }
+import ./helpers { clerk, nurse, tap, visitor }
 import ./journeys { link }
 
 const trips = link(Day(nurse("a") + nurse("b") + clerk("c") + visitor("d"), 400).rides)
@@ -19,3 +19,17 @@ test "transfers are counted by their stop and their two lines" {
 }
 
 expect destinations([]) == Destinations { known: [], unknown: 0 } and transfers([]).is_empty()
+
+test "the busiest transfer comes first, and each change of a longer journey is counted" {
+  student = [
+    tap("s", "07:00", Line.market.outbound(), :highfield),
+    tap("s", "07:20", Line.crosstown.outbound(), :old_market),
+    tap("s", "07:40", Line.campus.outbound(), :central),
+  ]
+  found = transfers(link(Day(student + nurse("a"), 400).rides))
+  expect found.map(it => (it.change.from, it.change.to, it.change.stop, it.riders)) == [
+    (:market, :crosstown, :old_market, 2),
+    (:crosstown, :campus, :central, 1),
+    (:crosstown, :market, :old_market, 1),
+  ]
+}
