@@ -11,6 +11,8 @@ pub const comfortable_load = 48
 pub type Crowding = seated | standing | packed
 
 pub fn crowding(riders: Int) -> Crowding {
+  claim (result == :seated) == (riders <= 32) and (result == :packed) == (riders > 48)
+
   if riders <= seats { :seated } else if riders <= comfortable_load { :standing } else { :packed }
 }
 
@@ -19,11 +21,16 @@ pub data Bus { route: Route, departure: Int }
 
 // Buses run a little early or late, so a tap belongs to the nearest one in the timetable.
 pub fn bus_of(tap: Tap) -> Bus {
+  claim result.route == tap.route and result.departure % tap.route.line.headway == 0
+  claim 2 * (result.minute_at(tap.position) - tap.minute).abs() <= tap.route.line.headway
+
   headway = tap.route.line.headway
   Bus { route: tap.route, departure: (tap.arrival_at(0) + headway / 2) / headway * headway }
 }
 
 pub fn Bus.minute_at(self, position: Int) -> Int {
+  claim result == @departure + @route.calls()[position].minutes
+
   @departure + @route.minutes_between(0, position)
 }
 
@@ -42,17 +49,85 @@ pub data Stretch {
   fullest: Peak?,
 }
 
+// Whether a ride has begun by the stop at `position`, on a bus that leaves there during `hour`.
+spec fn has_boarded(ride: Ride, position: Int, hour: Int?) -> Bool {
+  ride.tap.position <= position
+    and (hour is none or hour == bus_of(ride.tap).minute_at(position) / 60)
+}
+
+// Whether it's also known to stay on past that stop.
+spec fn rides_on(ride: Ride, position: Int, hour: Int?) -> Bool {
+  has_boarded(ride, position, hour) and ride.exit is :inferred(exit) and position < exit
+}
+
+// The inferred riders on the one bus that leaves the stop at `position` at `minute`.
+spec fn riders_at(minute: Int, position: Int, rides: [Ride], hour: Int?) -> Int {
+  rides.count(
+    ride => rides_on(ride, position, hour) and bus_of(ride.tap).minute_at(position) == minute
+  )
+}
+
+// Whether a stretch has the right figures for `rides`, which are all of its route's.
+spec fn is_true_to(stretch: Stretch, position: Int, rides: [Ride], selection: Selection) -> Bool {
+  hour = selection.hour
+  has_right_peak = match stretch.fullest {
+    none => stretch.aboard == 0
+    some(peak) => peak.riders > 0
+      and peak.riders == riders_at(peak.minute, position, rides, hour)
+      and every minute: Int { riders_at(minute, position, rides, hour) <= peak.riders }
+  }
+
+  has_right_peak
+    and stretch.aboard == rides.count(ride => rides_on(ride, position, hour))
+    and stretch.from_selected_stop
+      == rides.count(ride => rides_on(ride, position, hour) and selection.stop == ride.tap.stop())
+    and stretch.maybe_aboard
+      == rides.count(ride => has_boarded(ride, position, hour) and ride.exit is :unknown(_))
+}
+
+spec fn rides_of(route: Route, rides: [Ride]) -> [Ride] {
+  rides.filter(ride => ride.tap.route == route)
+}
+
+spec fn is_load_of(
+  stretches: [Stretch],
+  route: Route,
+  rides: [Ride],
+  selection: Selection,
+) -> Bool {
+  stretches.size == route.calls().size - 1 and every position, stretch in stretches {
+    is_true_to(stretch, position, rides_of(route, rides), selection)
+  }
+}
+
 // A route's stretches, in order. An hour picks the buses that leave each stop during it, whenever
 // their riders tapped, since a bus is no emptier for having filled up before the hour struck.
 pub fn along(route: Route, rides: [Ride], selection: Selection) -> List<Stretch> {
+  claim is_load_of(result, route, rides, selection)
+
   on_route = rides.filter(ride => ride.tap.route == route)
   List.filled_by(route.calls().size - 1, position => stretch_at(position, on_route, selection))
 }
 
 fn stretch_at(position: Int, rides: [Ride], selection: Selection) -> Stretch {
+  claim is_true_to(result, position, rides, selection)
+
   var stretch = Stretch { aboard: 0, from_selected_stop: 0, maybe_aboard: 0, fullest: none }
   var by_minute = Map<Int, Int>()
-  for ride in rides {
+  for at, ride in rides {
+    invariant stretch.aboard == rides[..at].count(it => rides_on(it, position, selection.hour))
+    invariant stretch.from_selected_stop == rides[..at].count(
+      it => rides_on(it, position, selection.hour) and selection.stop == it.tap.stop()
+    )
+    invariant stretch.maybe_aboard == rides[..at].count(
+      it => has_boarded(it, position, selection.hour) and it.exit is :unknown(_)
+    )
+    invariant (stretch.aboard == 0) == by_minute.is_empty()
+    invariant every _, riders in by_minute { riders > 0 }
+    invariant every minute: Int {
+      (by_minute.get(minute) else 0) == riders_at(minute, position, rides[..at], selection.hour)
+    }
+
     if ride.tap.position > position { continue }
     minute = bus_of(ride.tap).minute_at(position)
     if selection.hour is some(hour) and minute / 60 != hour { continue }
@@ -72,6 +147,10 @@ fn stretch_at(position: Int, rides: [Ride], selection: Selection) -> Stretch {
 pub data LineLoad { line: Line, outbound: List<Stretch>, inbound: List<Stretch> }
 
 pub fn line_load(line: Line, rides: [Ride], selection: Selection) -> LineLoad {
+  claim result.line == line
+  claim is_load_of(result.outbound, Route { line, is_outbound: true }, rides, selection)
+  claim is_load_of(result.inbound, Route { line, is_outbound: false }, rides, selection)
+
   LineLoad {
     line,
     outbound: along(line.outbound(), rides, selection),
@@ -83,14 +162,69 @@ pub fn line_load(line: Line, rides: [Ride], selection: Selection) -> LineLoad {
 pub data Fullest { route: Route, position: Int, peak: Peak }
 
 pub fn LineLoad.fullest(self) -> Fullest? {
-  var found = List<Fullest>()
-  for (route, stretches) in [(@line.outbound(), @outbound), (@line.inbound(), @inbound)] {
-    for position, stretch in stretches {
-      if stretch.fullest is some(peak) { found.push(Fullest { route, position, peak }) }
-    }
+  // It's the peak of the stretch that it names, and no stretch has a higher one in either
+  // direction.
+  claim if result is some(it) {
+    it.route.line == @line
+      and (if it.route.is_outbound { @outbound } else { @inbound }).get(it.position)?.fullest
+        == it.peak
   }
 
+  claim every stretch in @outbound + @inbound {
+    if stretch.fullest is some(peak) { result is some(it) and it.peak.riders >= peak.riders }
+  }
+
+  found = peaks_along(@line.outbound(), @outbound) + peaks_along(@line.inbound(), @inbound)
   found.max_by(it => it.peak.riders)
+}
+
+fn peaks_along(route: Route, stretches: [Stretch]) -> List<Fullest> {
+  claim every it in result {
+    it.route == route and stretches.get(it.position)?.fullest == it.peak
+  }
+
+  claim every stretch in stretches {
+    stretch.fullest is none or any it in result { stretch.fullest == it.peak }
+  }
+
+  var found = List<Fullest>()
+  for position, stretch in stretches {
+    if stretch.fullest is some(peak) { found.push(Fullest { route, position, peak }) }
+  }
+
+  found
+}
+
+// The inferred riders on one bus as it leaves the stop at `position`.
+pub spec fn load_on(bus: Bus, position: Int, rides: [Ride]) -> Int {
+  rides.count(
+    ride => bus_of(ride.tap) == bus
+      and ride.exit is :inferred(exit)
+      and ride.tap.position <= position < exit
+  )
+}
+
+// A planner is never told that a line's fullest bus is emptier than one that ran in the hour.
+pub proof fn no_bus_is_fuller(bus: Bus, position: Int, rides: [Ride], selection: Selection) {
+  require 0 <= position < bus.route.calls().size - 1
+  require selection.hour is none or selection.hour == bus.minute_at(position) / 60
+  claim if line_load(bus.route.line, rides, selection) returns load
+      and load.fullest() returns named {
+    load_on(bus, position, rides) <= (named?.peak.riders else 0)
+  }
+
+  on_route = rides_of(bus.route, rides)
+  minute = bus.minute_at(position)
+  prove load_on(bus, position, rides) == riders_at(minute, position, on_route, selection.hour)
+  if line_load(bus.route.line, rides, selection) returns load and load.fullest() returns named {
+    stretch = (if bus.route.is_outbound { load.outbound } else { load.inbound })[position]
+    prove is_true_to(stretch, position, on_route, selection)
+    prove riders_at(minute, position, on_route, selection.hour) <= (stretch.fullest?.riders else 0)
+    prove (load.outbound + load.inbound)[
+      if bus.route.is_outbound { position } else { load.outbound.size + position }
+    ] == stretch
+    prove (stretch.fullest?.riders else 0) <= (named?.peak.riders else 0)
+  }
 }
 
 // For each stretch of a line, counted outbound, the riders that these journeys put on it either

@@ -33,6 +33,46 @@ test "an hour takes in the buses that leave each stop during it" {
     == [2, 2, 2, 2, 0, 0, 1, 0]
 }
 
+test "an hour narrows those who are maybe aboard, and those from the selected stop" {
+  // The visitor's bus is on the road from 08:00 to 08:21.
+  early = along(southbound, rides, Selection { stop: :linden_park, hour: 7 })
+  expect early.map(it => it.maybe_aboard) == [0, 0, 0, 0, 0, 0, 0, 0]
+  expect early.map(it => it.from_selected_stop) == [0, 0, 1, 1, 1, 1, 0, 0]
+  expect early[2].fullest == Peak { riders: 1, minute: at("07:51") }
+  expect along(southbound, rides, Selection { hour: 8 }).all(it => it.maybe_aboard == 1)
+}
+
+test "an unknown ride is maybe aboard from its own stop on, and not before" {
+  lone = Day([tap("a", "07:56", southbound, :central)], 400).rides
+  expect along(southbound, lone, Selection {}).map(it => it.maybe_aboard)
+    == [0, 0, 0, 0, 1, 1, 1, 1]
+  expect along(southbound, lone, Selection { hour: 8 }).map(it => it.maybe_aboard)
+    == [0, 0, 0, 0, 0, 0, 1, 1]
+}
+
+test "of two buses that are as full, the earlier is named" {
+  expect along(southbound, Day(clerk("a") + sailor, 400).rides, Selection {})[2].fullest
+    == Peak { riders: 1, minute: at("07:51") }
+}
+
+test "a line's fullest bus can be going either way" {
+  // The clerks go out together, and this rider joins them for the way back.
+  joiner = [
+    tap("j", "12:09", southbound, :museum),
+    tap("j", "17:10", Line.ferry.inbound(), :central),
+  ]
+  expect line_load(:ferry, Day(clerk("a") + clerk("b") + joiner, 400).rides, Selection {}).fullest()
+    == Fullest {
+      route: Line.ferry.inbound(),
+      position: 4,
+      peak: Peak { riders: 3, minute: at("17:10") },
+    }
+
+  expect line_load(:ferry, rides, Selection { hour: 8 }).fullest()
+    == Fullest { route: southbound, position: 0, peak: Peak { riders: 2, minute: at("08:00") } }
+  expect line_load(:ferry, rides, Selection { hour: 12 }).fullest() is none
+}
+
 test "a tap belongs to the nearest bus in the timetable" {
   expect bus_of(tap("a", each("07:59", "08:06", "08:13"), southbound, :linden_park)).departure
     == at("08:00")
