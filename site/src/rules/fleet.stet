@@ -1,12 +1,26 @@
 // Where each bus is at a moment of the day, and how many inferred riders it has.
 import ../city/stops { Stop }
 import ./day { Ride }
-import ./loads { Bus, bus_of, is_aboard }
+import ./loads { Bus, bus_of, is_aboard, load_on }
 
 // A bus that somebody boarded, with its riders on each stretch of its route.
 pub data Run { bus: Bus, aboard: List<Int> }
 
 pub fn runs(rides: [Ride]) -> List<Run> {
+  // Each bus that was boarded has one run, which carries its own riders and nobody else.
+  claim every ride in rides {
+    any run in result { run.bus == bus_of(ride.tap) }
+  }
+
+  claim every i, run in result {
+    every j in 0..i { result[j].bus != run.bus }
+  }
+
+  claim every run in result {
+    run.aboard.size == run.bus.route.calls().size - 1
+      and every position, riders in run.aboard { riders == load_on(run.bus, position, rides) }
+  }
+
   rides.group_by(ride => bus_of(ride.tap)).map((bus, boarded) => Run {
     bus,
     aboard: List.filled_by(
