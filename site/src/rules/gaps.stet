@@ -7,6 +7,13 @@ import ./journeys { Journey, neighborhood_meters }
 pub data Ends { first: Stop, second: Stop }
 
 pub fn ends_of(journey: Journey) -> Ends? {
+  claim (result is none) == (journey.destination() is none)
+  claim if result is some(ends) and journey.destination() is some(to) {
+    Int(ends.first) <= Int(ends.second)
+      and ((ends.first, ends.second) == (journey.origin(), to)
+        or (ends.first, ends.second) == (to, journey.origin()))
+  }
+
   (from, to) = (journey.origin(), try journey.destination())
   if Int(from) <= Int(to) {
     Ends { first: from, second: to }
@@ -15,12 +22,12 @@ pub fn ends_of(journey: Journey) -> Ends? {
   }
 }
 
-// Whether one bus calls a short walk from `from`, and later a short walk from `to`.
+// Whether one bus calls a short walk from `from`, and later a short walk from `to`. The limit is
+// README.md's, written out so that a slip in the constant can't change this rule too.
 spec fn carries(route: Route, from: Stop, to: Stop) -> Bool {
   any on in 0..route.calls().size {
     any off in on + 1..route.calls().size {
-      are_within(neighborhood_meters, route.calls()[on].stop, from)
-        and are_within(neighborhood_meters, route.calls()[off].stop, to)
+      are_within(400, route.calls()[on].stop, from) and are_within(400, route.calls()[off].stop, to)
     }
   }
 }
@@ -39,6 +46,25 @@ pub fn has_direct_service(ends: Ends) -> Bool {
   claim result == any route in lines.routes { carries(route, ends.first, ends.second) }
 
   lines.routes.any(route => goes_between(route, ends.first, ends.second))
+}
+
+// A planner is never told that a bus is missing for a journey that somebody made on one bus.
+pub proof fn one_ride_is_direct(journey: Journey) {
+  require journey.rides.size == 1
+  claim if ends_of(journey) is some(ends) { has_direct_service(ends) }
+
+  ride = journey.rides[0]
+  if ride.exit is :inferred(off) {
+    (route, on) = (ride.tap.route, ride.tap.position)
+    back = Route { line: route.line, is_outbound: not route.is_outbound }
+    last = route.calls().size - 1
+    prove lines.routes[route.index()] == route and lines.routes[back.index()] == back
+    prove back.calls().size == last + 1
+    prove back.calls()[last - on].stop == route.calls()[on].stop
+    prove back.calls()[last - off].stop == route.calls()[off].stop
+    prove carries(route, route.stop_at(on), route.stop_at(off))
+    prove carries(back, route.stop_at(off), route.stop_at(on))
+  }
 }
 
 pub data Gap { ends: Ends, journeys: List<Journey> }
@@ -102,16 +128,49 @@ fn unserved(groups: Map<Ends?, List<Journey>>) -> List<Gap> {
 
 // The median, or the longer of the middle two.
 pub fn Gap.typical_minutes(self) -> Int {
+  spec times = @journeys.filter_map(journey => journey.minutes())
+  claim times.count(it => it < result) <= times.size / 2 < times.count(it => it <= result)
+
   minutes = @journeys.filter_map(journey => journey.minutes()).sorted()
+  proof rank_in_order(minutes, minutes.size / 2)
   minutes[minutes.size / 2]
+}
+
+proof fn rank_in_order(values: [Int], at: Int) {
+  require values.is_sorted()
+  claim if values.get(at) is some(value) {
+    values.count(it => it < value) <= at < values.count(it => it <= value)
+  }
+
+  if values.get(at) is some(value) {
+    prove values[at..].count(it => it < value) == 0
+    prove values[..at + 1].count(it => it <= value) == at + 1
+    prove values == values[..at] + values[at..] and values == values[..at + 1] + values[at + 1..]
+    count_join(values[..at], values[at..], it => it < value)
+    count_join(values[..at + 1], values[at + 1..], it => it <= value)
+  }
+}
+
+// Whether a journey takes these lines, reading from the gap's first end.
+spec fn Gap.is_way_of(self, journey: Journey, way: [Line]) -> Bool {
+  taken = journey.rides.map(ride => ride.tap.route.line)
+  way == if journey.origin() == @ends.first { taken } else { taken.reversed() }
 }
 
 // The lines that most of the journeys take, in order from the first end to the second.
 pub fn Gap.usual_lines(self) -> List<Line> {
+  // Somebody takes this way, and no other way is taken more often.
+  claim any journey in @journeys { @is_way_of(journey, result) }
+  claim every way: List<Line> {
+    @journeys.count(it => @is_way_of(it, way)) <= @journeys.count(it => @is_way_of(it, result))
+  }
+
   ways = @journeys.group_by(journey => {
     taken = journey.rides.map(ride => ride.tap.route.line)
     if journey.origin() == @ends.first { taken } else { taken.reversed() }
   })
 
+  // Stating this keeps the search for the proof short.
+  prove every way, group in ways { group.size == @journeys.count(it => @is_way_of(it, way)) }
   ways.keys().max_by(way => ways[way].size) else panic("a gap has at least one journey")
 }

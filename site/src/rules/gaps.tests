@@ -11,6 +11,29 @@ test "a service is direct if one line passes within a short walk of both ends" {
   expect not has_direct_service(Ends { first: :highfield, second: :hospital })
 }
 
+test "a stop 390 m from a line is served by it, and one 418 m away isn't" {
+  expect has_direct_service(Ends { first: :library, second: :westgate })  // By Old Market.
+
+  // Mill Bridge.
+  expect not has_direct_service(Ends { first: :iron_bridge, second: :science_park })
+}
+
+// Nearer ends are never ranked, since `link` doesn't join rides into a journey that short.
+test "any two stops over 400 m apart are direct just when one line calls near both" {
+  for first in Stop.all {
+    for second in Stop.all {
+      if are_within(400, first, second) { continue }
+      lines_near = [first, second].map(
+        end => Line.all.filter(
+          line => Stop.all.any(stop => line.serves(stop) and are_within(400, stop, end))
+        )
+      )
+      expect has_direct_service(Ends { first, second })
+        == lines_near[0].any(line => lines_near[1].has(line))
+    }
+  }
+}
+
 test "a service is direct both ways or neither" (first: Stop, second: Stop) {
   expect has_direct_service(Ends { first, second })
     == has_direct_service(Ends { first: second, second: first })
@@ -34,6 +57,26 @@ test "journeys there and back count together, and the busiest come first" {
 test "the usual way reads from the first end, even for those who set out from the second" {
   homeward = link(Day(nurse("a"), 400).rides)[1..]
   expect ranking(homeward)[0].usual_lines() == [:market, :crosstown]
+}
+
+// Highfield to the Hospital the long way round, on four lines, with no journey back.
+fn by_the_north(card: Str) -> List<Tap> {
+  [
+    tap(card, "07:00", Line.market.outbound(), :highfield),
+    tap(card, "07:15", Line.northern.outbound(), :elm_cross),
+    tap(card, "07:50", Line.eastside.outbound(), :vicarage),
+    tap(card, "08:15", Line.crosstown.outbound(), :eastbank),
+    tap(card, "17:00", Line.crosstown.outbound(), :hospital),
+  ]
+}
+
+test "the usual way is the commonest, whether or not it's the first one seen" {
+  rare = by_the_north(each("a", "z"))
+  expect ranking_of(rare)[0].usual_lines() == [:market, :northern, :eastside, :crosstown]
+
+  gap = ranking_of(rare + nurse("n"))[0]
+  expect gap.journeys.size == 3 and gap.usual_lines() == [:market, :crosstown]
+  expect gap.typical_minutes() == 37  // They take 35, 37 and 81 minutes.
 }
 
 test "a change of bus that wasn't needed is no gap" {

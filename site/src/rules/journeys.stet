@@ -31,7 +31,15 @@ pub fn Journey.destination(self) -> Stop? {
 }
 
 // The minutes from the first tap to the last exit.
-pub fn Journey.minutes(self) -> Int? { (try @last_ride().arrival()) - @rides[0].tap.minute }
+pub fn Journey.minutes(self) -> Int? {
+  spec last = @rides[@rides.size - 1]
+  claim match last.exit {
+    :inferred(exit) => result == last.tap.arrival_at(exit) - @rides[0].tap.minute
+    :unknown(_) => result is none
+  }
+
+  (try @last_ride().arrival()) - @rides[0].tap.minute
+}
 
 // Boarding the same line again is a stopover or the way back, and not a change of bus.
 fn is_transfer(earlier: Ride, later: Ride) -> Bool {

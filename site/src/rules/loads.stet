@@ -227,12 +227,17 @@ pub proof fn no_bus_is_fuller(bus: Bus, position: Int, rides: [Ride], selection:
   }
 }
 
-// Whether a ride is known to cover the stretch that starts at `stretch` on the line's outbound route.
+// Whether a ride is known to cover the stretch that starts at `stretch` on the line's outbound
+// route.
 spec fn covers(ride: Ride, line: Line, stretch: Int) -> Bool {
   :inferred(exit) = ride.exit else return false
   last = line.outbound().calls().size - 1
   ride.tap.route.line == line
-    and if ride.tap.route.is_outbound { ride.tap.position <= stretch < exit } else { last - exit <= stretch < last - ride.tap.position }
+    and if ride.tap.route.is_outbound {
+      ride.tap.position <= stretch < exit
+    } else {
+      last - exit <= stretch < last - ride.tap.position
+    }
 }
 
 // For each stretch of a line, counted outbound, the riders that these journeys put on it either
@@ -252,7 +257,8 @@ pub fn traffic(line: Line, journeys: [Journey]) -> List<Int> {
     spec before_journey = riders
     for leg, ride in journey.rides {
       invariant every stretch, count in riders {
-        count == before_journey[stretch] + journey.rides[..leg].count(it => covers(it, line, stretch))
+        count
+          == before_journey[stretch] + journey.rides[..leg].count(it => covers(it, line, stretch))
       }
 
       if ride.tap.route.line != line { continue }
@@ -260,7 +266,12 @@ pub fn traffic(line: Line, journeys: [Journey]) -> List<Int> {
       spec before_ride = riders
       for position in ride.tap.position..exit {
         invariant every stretch, count in riders {
-          count == before_ride[stretch] + Int(ride.tap.position <= (if ride.tap.route.is_outbound { stretch } else { riders.size - 1 - stretch }) < position)
+          count
+            == before_ride[stretch] + Int(
+              ride.tap.position
+                <= (if ride.tap.route.is_outbound { stretch } else { riders.size - 1 - stretch })
+                < position
+            )
         }
 
         riders[if ride.tap.route.is_outbound { position } else { riders.size - 1 - position }] += 1
