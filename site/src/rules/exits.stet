@@ -36,6 +36,24 @@ pub spec fn is_believable(tap: Tap, clue: Clue, walk: Int, position: Int) -> Boo
   remaining <= walk * walk and remaining < squared_meters(tap.stop(), target) and is_in_time
 }
 
+// The reason for a ride that has no believable exit, which is the first test that every stop fails.
+spec fn reason_for(tap: Tap, clue: Clue, walk: Int) -> Doubt {
+  target = clue.stop() else return :only_tap
+  calls = tap.route.calls()
+  at_first = squared_meters(tap.stop(), target)
+  if every later in tap.position + 1..calls.size {
+    squared_meters(calls[later].stop, target) >= at_first
+  } {
+    :no_closer
+  } else if every later in tap.position + 1..calls.size {
+    squared_meters(calls[later].stop, target) > walk * walk
+  } {
+    :too_far
+  } else {
+    :too_soon
+  }
+}
+
 // `walk` is the most meters that anyone is thought to walk between two buses.
 pub fn guess_exit(tap: Tap, clue: Clue, walk: Int) -> Exit {
   // An exit is believable, and no believable one leaves a shorter walk.
@@ -53,6 +71,8 @@ pub fn guess_exit(tap: Tap, clue: Clue, walk: Int) -> Exit {
     every other in 0..tap.route.calls().size { not is_believable(tap, clue, walk, other) }
   }
 
+  claim if result is :unknown(doubt) { doubt == reason_for(tap, clue, walk) }
+
   target = clue.stop() else return :unknown(:only_tap)
   positions = List.filled_by(tap.route.calls().size, position => position)
   believable = positions.filter(
@@ -63,6 +83,15 @@ pub fn guess_exit(tap: Tap, clue: Clue, walk: Int) -> Exit {
   exit = believable.min_by(position => squared_meters(tap.route.stop_at(position), target))
     else return :unknown(doubt_about(tap, target, walk))
   :inferred(exit)
+}
+
+// Allowing a longer walk never takes a ride's exit away.
+pub proof fn longer_walk_keeps_exit(tap: Tap, clue: Clue, shorter: Int, longer: Int) {
+  require 0 <= shorter <= longer
+  claim if guess_exit(tap, clue, shorter) returns :inferred(_)
+      and guess_exit(tap, clue, longer) returns exit {
+    exit is :inferred(_)
+  }
 }
 
 // Nobody rides a bus to end up further from where they're going. Without that test, two people who

@@ -45,3 +45,14 @@ test "a lone tap, or one at the end of the route, has no exit" {
   at_terminus = tap("a", "08:00", Line.crosstown.outbound(), :larkhill)
   expect guess_exit(at_terminus, :first_stop(:larkhill), 1000) == :unknown(:no_closer)
 }
+
+test "a nearer stop that the bus reaches too late gives way to one that it reaches in time" {
+  // The Guildhall, at 08:09, is 510 m from Central.
+  expect exit_toward(:central, "08:11", 550) == "Guildhall"
+}
+
+test "a stop that's only as near as the start is no closer" {
+  // The Guildhall is 510 m from both the Theater and Central, which is the next stop.
+  boarding = tap("a", "08:00", Line.campus.outbound(), :theater)
+  expect guess_exit(boarding, :first_stop(:guildhall), 600) == :unknown(:no_closer)
+}

@@ -131,9 +131,15 @@ pub fn Gap.typical_minutes(self) -> Int {
   spec times = @journeys.filter_map(journey => journey.minutes())
   claim times.count(it => it < result) <= times.size / 2 < times.count(it => it <= result)
 
-  minutes = @journeys.filter_map(journey => journey.minutes()).sorted()
-  proof rank_in_order(minutes, minutes.size / 2)
-  minutes[minutes.size / 2]
+  median(@journeys.filter_map(journey => journey.minutes()))
+}
+
+fn median(values: [Int]) -> Int {
+  claim values.count(it => it < result) <= values.size / 2 < values.count(it => it <= result)
+
+  ordered = values.sorted()
+  proof rank_in_order(ordered, ordered.size / 2)
+  ordered[ordered.size / 2]
 }
 
 proof fn rank_in_order(values: [Int], at: Int) {

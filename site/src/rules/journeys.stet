@@ -110,5 +110,8 @@ pub fn link(rides: [Ride]) -> List<Journey> {
 
 // A journey is selected, from end to end, if any of its taps is.
 pub fn selected(journeys: [Journey], selection: Selection) -> List<Journey> {
+  claim result
+    == journeys.filter(journey => any ride in journey.rides { selection.picks(ride.tap) })
+
   journeys.filter(journey => journey.rides.any(ride => selection.includes(ride.tap)))
 }

@@ -215,7 +215,7 @@ pub proof fn no_bus_is_fuller(bus: Bus, position: Int, rides: [Ride], selection:
 
   on_route = rides_of(bus.route, rides)
   minute = bus.minute_at(position)
-  prove load_on(bus, position, rides) == riders_at(minute, position, on_route, selection.hour)
+  one_bus_leaves_at_a_time(bus, position, rides, selection.hour)
   if line_load(bus.route.line, rides, selection) returns load and load.fullest() returns named {
     stretch = (if bus.route.is_outbound { load.outbound } else { load.inbound })[position]
     prove is_true_to(stretch, position, on_route, selection)
@@ -224,6 +224,23 @@ pub proof fn no_bus_is_fuller(bus: Bus, position: Int, rides: [Ride], selection:
       if bus.route.is_outbound { position } else { load.outbound.size + position }
     ] == stretch
     prove (stretch.fullest?.riders else 0) <= (named?.peak.riders else 0)
+  }
+}
+
+// A stretch tells its buses apart by the minute that they leave it.
+proof fn one_bus_leaves_at_a_time(bus: Bus, position: Int, rides: [Ride], hour: Int?) {
+  require 0 <= position < bus.route.calls().size - 1
+  require hour is none or hour == bus.minute_at(position) / 60
+  claim load_on(bus, position, rides)
+    == riders_at(bus.minute_at(position), position, rides_of(bus.route, rides), hour)
+
+  if rides.size > 0 {
+    one_bus_leaves_at_a_time(bus, position, rides[..rides.size - 1], hour)
+    ride = rides[rides.size - 1]
+    prove rides == rides[..rides.size - 1] + [ride]
+    prove (bus_of(ride.tap) == bus)
+      == (ride.tap.route == bus.route
+        and bus_of(ride.tap).minute_at(position) == bus.minute_at(position))
   }
 }
 

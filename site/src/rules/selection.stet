@@ -8,13 +8,24 @@ pub data Selection { stop: Stop? = none, line: Line? = none, hour: Int? = none }
 
 pub fn Selection.is_everything(self) -> Bool { self == Selection {} }
 
+// Whether a tap was made at the picked stop, on the picked line and in the picked hour.
+pub spec fn Selection.picks(self, tap: Tap) -> Bool {
+  if @stop is some(stop) and tap.route.calls()[tap.position].stop != stop { return false }
+  if @line is some(line) and tap.route.line != line { return false }
+  if @hour is some(hour) { hour * 60 <= tap.minute < hour * 60 + 60 } else { true }
+}
+
 pub fn Selection.includes(self, tap: Tap) -> Bool {
+  claim result == @picks(tap)
+
   (@line is none or @line == tap.route.line)
     and (@hour is none or @hour == tap.hour())
     and (@stop is none or @stop == tap.stop())
 }
 
 pub fn Selection.rides_among(self, rides: [Ride]) -> List<Ride> {
+  claim result == rides.filter(ride => @picks(ride.tap))
+
   rides.filter(ride => @includes(ride.tap))
 }
 

@@ -61,6 +61,19 @@ pub proof fn outcomes_add_up(rides: [Ride]) {
 pub data HourTally { key hour: Int, tally: Tally }
 
 pub fn by_hour(rides: [Ride]) -> List<HourTally> {
+  // Every tap is in one hour's tally, from 04:00 round to 04:00.
+  claim result.size == 24 and every index, it in result { it.hour == 4 + index }
+  claim every it in result {
+    it.tally.inferred
+        == rides.count(ride => ride.tap.minute / 60 == it.hour and ride.exit is :inferred(_))
+      and it.tally.unknown
+        == rides.count(ride => ride.tap.minute / 60 == it.hour and ride.exit is :unknown(_))
+  }
+
+  claim every ride in rides {
+    any it in result { it.hour == ride.tap.minute / 60 }
+  }
+
   List.filled_by(last_hour + 1 - first_hour, index => {
     hour = first_hour + index
     HourTally { hour, tally: Tally(rides.filter(ride => ride.tap.hour() == hour)) }

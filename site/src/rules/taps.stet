@@ -18,7 +18,15 @@ pub fn Tap.hour(self) -> Int { @minute / 60 }
 
 // When the bus that was boarded reaches another position on its route.
 pub fn Tap.arrival_at(self, position: Int) -> Int {
+  claim result - @minute == @route.calls()[position].minutes - @route.calls()[@position].minutes
+
   @minute + @route.minutes_between(@position, position)
+}
+
+// Nobody gets off before they got on.
+pub proof fn later_stop_is_reached_later(tap: Tap, position: Int) {
+  require tap.position < position < tap.route.calls().size
+  claim tap.arrival_at(position) > tap.minute
 }
 
 pub fn clock_time(minute: Int) -> Text {
