@@ -36,3 +36,15 @@ test "the download has a row for every tap, whatever is selected" {
   expect rows[1] == "ann,07:00,3,Dunes,Highfield,Old Market,07:11,"
   expect rows[14] == "ed,08:45,7,East Pier,Arcade,,,too_far"
 }
+
+test "the download has the exits for the walk that's in use" {
+  tab = open_small_day()
+  tab.click("Download")
+  tab.type("Longest walk", "350")
+  tab.click("Download")
+
+  // ed's first exit leaves a walk of 362 m.
+  files = tab.downloads().map(file => file.text())
+  expect files[0].lines()[13] == "ed,08:00,1,Larkhill,Westgate,Eastbank,08:21,"
+  expect files[1].lines()[13] == "ed,08:00,1,Larkhill,Westgate,,,too_far"
+}

@@ -33,3 +33,23 @@ test "guesses are marked only where the true exits are known" {
   expect open_tab("/").texts(css(".score b")) == [percent(inferred.size - wrong, inferred.size)]
   expect open_small_day().count(css(".score")) == 0
 }
+
+test "the walk starts at 400 m, and goes from 0 to 1,000 m" {
+  tab = open_small_day()
+  expect tab.value("Longest walk") == "400"
+  expect ["min", "max"].map(name => tab.attribute("Longest walk", name)) == ["0", "1000"]
+}
+
+test "every panel follows the walk" {
+  // With no walk, ed's first ride has no exit, and nor has cy's. So ed's transfer goes too.
+  tab = open_small_day()
+  tab.type("Longest walk", "0")
+  expect tab.texts(css(".destinations li"))
+    == ["Highfield 2", "Hospital 2", "Orchard Row 1", "Unknown 4"]
+  expect tab.texts(css(".transfers li"))
+    == ["1 → 3 Old Market 2", "3 → 1 Old Market 2", "2 → 1 Central 1"]
+  expect tab.texts(css(".load .outbound .aboard")).join(" ") == "0 0 0 2 2 2 2 2 2 0"
+  expect tab.attribute("08:00–08:59", "aria-description") == "0 inferred, 4 unknown"
+  tab.click("Missing links")
+  expect tab.has_text(css(".summary"), "Of the 5 journeys whose end is known, 4 (80%) have no")
+}

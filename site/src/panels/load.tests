@@ -28,6 +28,27 @@ test "an hour narrows the load to the buses that ran in it" {
   expect column(tab, ".inbound .aboard") == "0 0 0 0 0 0 0 0 0 0"
 }
 
+test "the fullest bus is named when it's an inbound one" {
+  // ann and bo share the 17:03 from the Hospital, and cy boards a later bus.
+  tab = open_small_day()
+  tab.click("17:00–17:59")
+  expect column(tab, ".inbound .peak") == "0 1 1 2 2 2 2 2 2 0"
+  expect column(tab, ".fullest")
+    == "The fullest bus left Hospital for Westgate at 17:03, with 2 inferred riders."
+}
+
+test "an unknown ride is maybe aboard only in the hour that its bus runs" {
+  tab = open_small_day()
+  tab.click("Line 3 Market")
+  first_stretch = css(".load li:first-child .outbound .bars")
+  tab.click("07:00–07:59")
+  expect tab.attribute(first_stretch, "data-tip")
+    == "2 aboard, and up to 0 more whose exit is unknown"
+  tab.click("08:00–08:59")
+  expect tab.attribute(first_stretch, "data-tip")
+    == "0 aboard, and up to 1 more whose exit is unknown"
+}
+
 test "a stop's own riders stand out, and unknown rides are drawn but not counted" {
   tab = open_small_day()
   tab.click("Highfield")

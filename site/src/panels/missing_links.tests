@@ -33,6 +33,41 @@ test "journeys without a direct bus are ranked, and one that only changed by cho
     == ["They're 4.3 km apart, and the trip typically takes 37 minutes and 1 change of bus."]
 }
 
+// Each pair goes from line 3 to line 1 by way of Old Market, and the nth has n journeys.
+fn open_pairs(pairs: Int) -> BrowserTab {
+  homes = [
+    ("Highfield", "Dunes"), ("Quarry Road", "Dunes"), ("Saltmarsh", "Highfield"),
+    ("Dunes", "Highfield"),
+  ]
+  places = ["Guildhall", "Iron Bridge", "Foundry Lane", "Larkhill"]
+  var text = "card,time,line,toward,stop\n"
+  for pair in 0..pairs {
+    (home, toward) = homes[pair / 4]
+    for rider in 0..=pair {
+      card = "{pair}-{rider}"
+      text.add("{card},07:00,3,{toward},{home}\n{card},07:20,1,Larkhill,Old Market\n")
+      text.add("{card},17:00,1,Larkhill,{places[pair % 4]}\n")
+    }
+  }
+
+  tab = open_tab("/")
+  open_file(tab, "pairs.csv", text)
+  tab.click("Missing links")
+  tab
+}
+
+test "the ranking shows the top 12, and says when there are more" {
+  tab = open_pairs(13)
+  expect tab.texts(css(".links tbody tr > :last-child")).join(" ") == "13 12 11 10 9 8 7 6 5 4 3 2"
+  expect rows_of(tab)[0] == "1 Dunes ↔ Guildhall 3 1 23 13"
+  expect rows_of(tab)[11] == "12 Highfield ↔ Iron Bridge 3 1 29 2"
+  expect tab.is_visible("These are the top 12 of 13 pairs of stops.")
+  expect tab.has_text(css(".summary"), "91 (100%) have no line that passes within 400 m of both")
+
+  whole = open_pairs(12)
+  expect rows_of(whole).size == 12 and not whole.has_text(css(".links"), "These are the top")
+}
+
 test "a row that's clicked is drawn on the map, until it drops out of the ranking" {
   tab = open_ranking()
   tab.click("Pinecrest ↔ University")
