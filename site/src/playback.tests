@@ -56,6 +56,14 @@ test "from an hour after the last tap, the day plays from its start" {
   expect picks_of(tab) == ["07:00–07:59"]
 }
 
+test "a bus shows all of its riders, wherever the selected ones boarded" {
+  tab = playing()
+  wait(1s)
+  tab.click("Pause")
+  tab.click("Old Market")
+  expect tab.texts(css(".bus")) == ["2"] and tab.attribute(css(".bus circle"), "r") == "7.8"
+}
+
 test "a selected line shows only its own buses" {
   tab = playing()
   wait(1s)

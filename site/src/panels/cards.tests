@@ -66,6 +66,50 @@ test "the cards go round in a circle, and follow the selection" {
     and tab.count(css(".pin")) == 0
 }
 
+test "the outcomes count the selected rides, and lead to a selected one" {
+  tab = open_cards()
+  tab.click("Line 3 Market")
+  expect tab.texts(css(".outcome b")) == ["2", "2", "1", "0", "0", "0"]
+  expect tab.texts(css(".outcome[aria-pressed=true]")) == ["By the next boarding 2"]
+
+  tab.click("Line 1 Crosstown")
+  tab.click("By the day's first stop 1")
+  expect tab.texts(css(".outcome[aria-pressed=true]")) == ["By the day's first stop 1"]
+  expect tab.texts(css(".ride[aria-pressed=true] .ends")) == ["17:45 1 Central → Orchard Row"]
+}
+
+test "a card's whole day is shown, and a ride that isn't selected can be followed" {
+  tab = open_cards()
+  tab.click("Museum")
+  expect tab.texts(css(".ends")) == [
+    "08:03 1 Orchard Row → Central",
+    "17:38 2 Museum → Central",
+    "17:45 1 Central → Orchard Row",
+  ]
+  tab.click(css(".diary time", text: "17:45"))
+  expect tab.texts(css(".ride[aria-pressed=true] .ends")) == ["17:45 1 Central → Orchard Row"]
+
+  // No selected ride has that outcome.
+  expect card_of(tab) == "Card cy" and tab.count(css(".outcome[aria-pressed=true]")) == 0
+}
+
+test "a followed ride gives way to the first selected one when another file lacks it" {
+  tab = open_cards()
+  tab.click("Line 3 Market")
+  tab.click("By the day's first stop 2")
+  open_file(
+    tab,
+    "other.csv",
+    """
+      card,time,line,toward,stop
+      ann,06:00,2,Lighthouse,Pinecrest
+      ann,09:00,3,Dunes,Library
+      bo,10:00,3,Dunes,Weavers
+      """,
+  )
+  expect tab.texts(css(".ride[aria-pressed=true] .ends")) == ["09:00 3 Library → unknown"]
+}
+
 test "a made-up rider's true exit is given when the guess missed it" {
   tab = open_tab("/")
   tab.click("Follow a card")

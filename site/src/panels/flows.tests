@@ -1,5 +1,5 @@
 import test_tabs { BrowserTab, css, open_tab }
-import ../helpers { open_small_day }
+import ../helpers { open_file, open_small_day }
 
 with test_tabs
 
@@ -11,6 +11,7 @@ test "the whole day's destinations and transfers are listed, busiest first" {
   tab = open_small_day()
   expect tab.texts(css(".flows h3 small")) == ["8 journeys", "6 changes of bus"]
   expect tab.attribute(css(".destinations li:nth-child(3) .fill"), "style") == "width: 50%;"
+  expect tab.attribute(css(".doubted .fill"), "style") == "width: 100%;"
   expect destinations_of(tab)
     == ["Highfield 2", "Hospital 2", "Central 1", "Orchard Row 1", "Unknown 2"]
   expect transfers_of(tab)
@@ -46,6 +47,7 @@ test "the map draws the same journeys" {
   tab.click("Highfield")
   expect tab.count(css(".bubble")) == 1
   expect tab.attribute(css(".arc"), "d") == "M 170 60 Q 567 5 850 290"
+  expect tab.attribute(css(".arc"), "stroke-width") == "3.5"
   expect ["market", "crosstown", "ferry"].map(line => tab.count(css(".line-{line} .traffic")))
     == [4, 6, 0]
 }
@@ -61,5 +63,26 @@ test "a long list adds up to its heading, whether it's folded or not" {
     expect tab.count(css("{list} li")) == 7 and tab.texts(css("{list} b")).sum(number_in) == total
     tab.click(css("{list} button"))
     expect tab.count(css("{list} li")) > 20 and tab.texts(css("{list} b")).sum(number_in) == total
+  }
+}
+
+// Each card makes one change of bus. No two make the same one, or are last seen at the same stop.
+const changers = [
+  "a,07:00,1,Larkhill,Westgate\na,07:30,3,Dunes,Old Market\na,17:00,3,Dunes,Saltmarsh\n",
+  "b,07:00,1,Larkhill,Westgate\nb,07:30,2,Lighthouse,Central\nb,17:00,2,Lighthouse,Ferry Quay\n",
+  "c,07:00,1,Larkhill,Westgate\nc,07:30,4,Science Park,Central\nc,17:00,4,Science Park,University\n",
+  "d,07:00,1,Larkhill,Westgate\nd,07:30,7,East Pier,Arcade\nd,17:00,7,East Pier,Marina\n",
+  "e,07:00,1,Larkhill,Westgate\ne,07:30,5,Cedar Heights,St Anne's\ne,17:00,5,Cedar Heights,Stadium\n",
+  "f,07:00,1,Larkhill,Westgate\nf,07:30,2,Pinecrest,Museum\nf,17:00,2,Pinecrest,Reservoir\n",
+  "g,07:00,1,Larkhill,Westgate\ng,07:30,3,Highfield,Library\ng,17:00,3,Highfield,Quarry Road\n",
+]
+
+test "a list is folded only when a row doesn't fit, and says how many are folded away" {
+  tab = open_tab("/")
+  tab.click("Westgate")
+  for (cards, folded) in [(5, ""), (6, "1 more stop 1"), (7, "2 more stops 2, 1 more 1")] {
+    open_file(tab, "changes.csv", "card,time,line,toward,stop\n" + changers[..cards].join(""))
+    expect tab.texts(css(".flows .rest")).join(", ") == folded
+    expect tab.count(css(".arc")) == 5
   }
 }

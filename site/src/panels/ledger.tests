@@ -34,6 +34,21 @@ test "guesses are marked only where the true exits are known" {
   expect open_small_day().count(css(".score")) == 0
 }
 
+test "the guesses that are marked are the selected ones" {
+  made_up = sample.make_up(1)
+  inferred = Day(made_up.taps, 400).rides
+    .filter(ride => ride.exit is :inferred(_) and ride.tap.stop() == :central)
+  right = inferred.count(ride => ride.exit_stop() == made_up.true_exits[ride.tap])
+  tab = open_tab("/")
+  tab.click("Central")
+  expect tab.texts(css(".score b")) == [percent(right, inferred.size)]
+
+  // Nobody boards there so late, so there's nothing to mark.
+  tab.click("Larkhill")
+  tab.click("00:00–00:59")
+  expect ledger_of(tab) == ["0", "0", "0"] and tab.count(css(".score")) == 0
+}
+
 test "the walk starts at 400 m, and goes from 0 to 1,000 m" {
   tab = open_small_day()
   expect tab.value("Longest walk") == "400"
