@@ -1,5 +1,5 @@
 import test_tabs { css, open_tab }
-import ./helpers { open_file, open_small_day, small_day }
+import ./helpers { ledger_of, open_file, open_small_day, small_day }
 
 with test_tabs
 
@@ -25,6 +25,12 @@ test "a bad file is refused with the reason, and the open taps stay" {
   open_file(tab, "huge.csv", "x".repeat(10_000_001))
   expect tab.is_visible("huge.csv wasn't opened. It's over 10 MB.")
   expect tab.texts(css(".source")) == ["small.csv"]
+}
+
+test "a file of exactly 10 MB is opened" {
+  tab = open_tab("/")
+  open_file(tab, "padded.csv", small_day.pad_end(10_000_000))
+  expect ledger_of(tab) == ["14", "12", "2"]
 }
 
 test "the download has a row for every tap, whatever is selected" {

@@ -1,5 +1,5 @@
 import test_tabs { BrowserTab, css, wait }
-import ./helpers { open_small_day }
+import ./helpers { ledger_of, open_file, open_small_day }
 
 with test_tabs
 
@@ -54,6 +54,26 @@ test "from an hour after the last tap, the day plays from its start" {
   tab.click("22:00–22:59")
   tab.click("Play the day")
   expect picks_of(tab) == ["07:00–07:59"]
+}
+
+test "the day plays from the picked hour, even if that's its last" {
+  tab = open_small_day()
+  tab.set_frame_rate(10)
+  tab.click("17:00–17:59")
+  tab.click("Play the day")
+  wait(1s)
+  tab.click("Pause")
+  expect picks_of(tab) == ["17:00–17:59"] and tab.texts(css(".clock time"))[0].starts_with("17:0")
+}
+
+test "a file that's opened while the day plays takes over the buses and the figures" {
+  tab = playing()
+  wait(1s)
+  open_file(tab, "one.csv", "card,time,line,toward,stop\na,07:00,2,Lighthouse,Pinecrest")
+  expect tab.texts(css(".bus.line-ferry")) == ["0"] and tab.count(css(".bus")) == 1
+  expect ledger_of(tab) == ["1", "0", "1"]
+  wait(10s)
+  expect tab.is_visible("Play the day") and picks_of(tab).is_empty()
 }
 
 test "a bus shows all of its riders, wherever the selected ones boarded" {

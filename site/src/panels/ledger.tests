@@ -22,7 +22,7 @@ test "inferred and unknown rides add up to the taps, for whatever is selected" {
 test "a shorter walk leaves more rides unknown" {
   tab = open_small_day()
   tab.type("Longest walk", "350")
-  expect tab.texts(css(".walk b")) == ["350 m"]
+  expect tab.texts(css(".walk b")) == ["350 m"] and tab.value("Longest walk") == "350"
   expect ledger_of(tab) == ["14", "10", "4"]
 }
 
@@ -32,6 +32,12 @@ test "guesses are marked only where the true exits are known" {
   wrong = inferred.count(ride => ride.exit_stop() != made_up.true_exits[ride.tap])
   expect open_tab("/").texts(css(".score b")) == [percent(inferred.size - wrong, inferred.size)]
   expect open_small_day().count(css(".score")) == 0
+}
+
+test "the first made-up day has the figures that README.md gives" {
+  tab = open_tab("/")
+  expect tab.texts(css(".ledger small"))[1] == "inferred, 88%"
+    and tab.texts(css(".score b")) == ["96%"]
 }
 
 test "the guesses that are marked are the selected ones" {

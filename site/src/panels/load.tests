@@ -37,6 +37,16 @@ test "the fullest bus is named when it's an inbound one" {
     == "The fullest bus left Hospital for Westgate at 17:03, with 2 inferred riders."
 }
 
+test "the chart is of the selection's busiest line, with both directions to one scale" {
+  // Line 1 has the most taps of the day, but only line 3 is boarded at Old Market in this hour.
+  tab = open_small_day()
+  expect tab.attribute(css(".load li:nth-child(6) .inbound .others"), "style") == "width: 75%;"
+  tab.click("Old Market")
+  tab.click("17:00–17:59")
+  expect column(tab, "h3").starts_with("Load along line 3")
+  expect column(tab, ".choices [aria-pressed=true]") == "3"
+}
+
 test "an unknown ride is maybe aboard only in the hour that its bus runs" {
   tab = open_small_day()
   tab.click("Line 3 Market")

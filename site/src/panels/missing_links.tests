@@ -72,12 +72,14 @@ test "a row that's clicked is drawn on the map, until it drops out of the rankin
   tab = open_ranking()
   tab.click("Pinecrest ↔ University")
   expect tab.texts(css(".focus b")) == ["Pinecrest ↔ University"]
+  expect tab.texts(css(".links [aria-current=true]")) == ["Pinecrest ↔ University"]
   expect tab.attribute(css(".link.focused"), "d") == "M 415 50 Q 587 14 720 130"
   expect ["ferry", "campus", "market"].map(line => tab.count(css(".line-{line} .traffic")))
     == [4, 3, 0]
 
   tab.click("07:00–07:59")
   expect rows_of(tab) == ["1 Highfield ↔ Hospital 3 1 47 2"]
+  expect tab.has_text(css(".summary"), "Of the 2 journeys whose end is known, 2 (100%) have no")
   expect tab.texts(css(".focus b")) == ["Highfield ↔ Hospital"]
 }
 

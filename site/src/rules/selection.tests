@@ -25,4 +25,7 @@ test "a stop and a line are kept together only if the line calls there" {
   expect selection == Selection { line: :docks, hour: 8 }
   selection.toggle_stop(:central)
   expect selection == Selection { stop: :central, hour: 8 }
+  selection.toggle_line(:ferry)
+  selection.toggle_stop(:museum)
+  expect selection == Selection { stop: :museum, line: :ferry, hour: 8 }
 }

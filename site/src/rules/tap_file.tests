@@ -9,7 +9,7 @@ fn refusal(text: Str) -> Text {
 }
 
 test "columns are found by name, whatever their case, order or separator" {
-  expect read_taps("Stop;Line;fare;Toward;Time;Card\n central ;2;1.50;PINECREST;7:05;x1\n")
+  expect read_taps("Stop; Line ;fare;Toward;Time;Card\n central ;2;1.50;PINECREST;7:05;x1\n")
     == [tap("x1", "07:05", Line.ferry.inbound(), :central)]
 }
 
@@ -40,4 +40,21 @@ test "written rides read back as the same taps" (boardings: List<Boarding>) {
   taps = taps_from(boardings) + visitor(each("007", "1E5", "=1+1", "'a", "a,b"))
   rides = Day(taps, 400).rides
   expect read_taps(write_rides(rides)) == rides.map(ride => ride.tap)
+}
+
+test "a bad row refuses the file wherever it is" (boardings: List<Boarding>, place: u8) {
+  var rows = write_rides(Day(taps_from(boardings), 400).rides).lines().map(row => "{row}")
+  index = 1 + Int(place) % rows.size
+  rows.insert(index, "a,08:00,2,Lighthouse,Mars,,,")
+  expect refusal(rows.join("\n")) == "Row {index + 1}: there's no stop called “Mars”."
+}
+
+test "any card that a file can name survives a download" (name: Text) {
+  quoted = name.replace("\"", "\"\"")
+  taps = read_taps(header + "\"{quoted}\",08:00,2,Lighthouse,Central") catch e {
+    expect name.trim().is_empty() and e.reason == "Row 2: the card is blank."
+    return
+  }
+
+  expect read_taps(write_rides(Day(taps, 400).rides)) == taps
 }
