@@ -29,14 +29,22 @@ pub fn Selection.rides_among(self, rides: [Ride]) -> List<Ride> {
   rides.filter(ride => @includes(ride.tap))
 }
 
+spec fn Selection.is_possible(self) -> Bool {
+  if @stop is some(stop) and @line is some(line) { line.serves(stop) } else { true }
+}
+
 // Picking something a second time lets go of it. Nobody can board a line at a stop that it doesn't
 // serve, so the newer of two such picks replaces the older.
 pub fn Selection.toggle_stop(edit self, stop: Stop) {
+  claim @is_possible()
+
   @stop = if @stop == stop { none } else { stop }
   if @stop is not none and @line is some(line) and not line.serves(stop) { @line = none }
 }
 
 pub fn Selection.toggle_line(edit self, line: Line) {
+  claim @is_possible()
+
   @line = if @line == line { none } else { line }
   if @line is not none and @stop is some(stop) and not line.serves(stop) { @stop = none }
 }
