@@ -58,7 +58,6 @@ pub proof fn one_ride_is_direct(journey: Journey) {
     (route, on) = (ride.tap.route, ride.tap.position)
     back = Route { line: route.line, is_outbound: not route.is_outbound }
     last = route.calls().size - 1
-    prove lines.routes[route.index()] == route and lines.routes[back.index()] == back
     prove back.calls().size == last + 1
     prove back.calls()[last - on].stop == route.calls()[on].stop
     prove back.calls()[last - off].stop == route.calls()[off].stop
@@ -138,23 +137,7 @@ fn median(values: [Int]) -> Int {
   claim values.count(it => it < result) <= values.size / 2 < values.count(it => it <= result)
 
   ordered = values.sorted()
-  proof rank_in_order(ordered, ordered.size / 2)
   ordered[ordered.size / 2]
-}
-
-proof fn rank_in_order(values: [Int], at: Int) {
-  require values.is_sorted()
-  claim if values.get(at) is some(value) {
-    values.count(it => it < value) <= at < values.count(it => it <= value)
-  }
-
-  if values.get(at) is some(value) {
-    prove values[at..].count(it => it < value) == 0
-    prove values[..at + 1].count(it => it <= value) == at + 1
-    prove values == values[..at] + values[at..] and values == values[..at + 1] + values[at + 1..]
-    count_join(values[..at], values[at..], it => it < value)
-    count_join(values[..at + 1], values[at + 1..], it => it <= value)
-  }
 }
 
 // Whether a journey takes these lines, reading from the gap's first end.
