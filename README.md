@@ -24,26 +24,72 @@ commands need Node 22.15 or later, and the tests need Chromium.
 
 ## The rules that it keeps
 
+### Proved
+
 These are proved, in site/src/rules, for any taps and any longest walk.
 
+**Exits**
 - An inferred exit is later on the same route, and within the longest walk of the card's next
   boarding. For the last of a card's rides, the day's first stop stands in for that boarding.
 - It's also nearer to that stop than where the ride began, and the bus gets there by the time of
   the next boarding. No other stop that passes these tests leaves a shorter walk.
-- A ride is unknown exactly when no stop passes them.
+- A ride is unknown exactly when no stop passes them. Its reason is the first of these that's true:
+  the card has no other tap, no later stop is nearer, none is within a walk, or the bus is too late.
+- A longer walk never takes an exit away, and nobody gets off before they got on.
 - Every tap becomes one ride, and inferred and unknown rides add up exactly to the taps. The counts
-  for the four reasons add up to the unknown rides.
+  for the four reasons add up to the unknown rides, and each tap is counted in its own hour.
+
+**Journeys and transfers**
 - Every ride is in exactly one journey, which never mixes cards or goes on past an unknown exit.
+- Two rides in a row are joined exactly when the second is a transfer, as that's defined below.
+- A journey runs from its first tap to its last exit, and has no destination if that's unknown.
+- A selection picks just the taps at its stop, on its line and in its hour, and the whole of each
+  journey that has one of them.
 - Each destination's count is the journeys that end there, and with the unknown ones, they add up
   to all the journeys.
-- The ranking has every pair of ends that a journey joins and no direct bus does, and no other.
-  Each has all of its journeys, and the busiest come first.
+- Each transfer's count is the times that its change of bus is made, and they add up to all the
+  changes. Both lists have no row twice, and the busiest first.
 
-The proofs are about calls that return, and take the town's distances and timetables as given.
-Those are only tested. So are which taps a selection picks, which reason an unknown ride is given,
-what counts as a transfer, where a journey's ends are, the loads, the files, the made-up taps, and
-all that's drawn. Page tests read the figures and the drawings back, mostly against a day of 14
-taps that was worked out by hand (site/src/helpers.tests).
+**Loads**
+- A tap belongs to the nearest bus in the timetable.
+- The load that leaves a stop is the inferred riders who have boarded and not yet got off, on the
+  buses that leave it in the picked hour. Those from the picked stop, and the unknown rides that are
+  maybe aboard, are counted on the same buses.
+- The fullest bus has the riders that it's said to have, where and when it's said to. No bus of that
+  line is fuller in that hour, in either direction.
+- Riders stand when there are over 32 of them, and a bus is packed with over 48.
+- The counts behind the map's line widths and its moving buses are the inferred riders on each
+  stretch.
+
+**The ranking**
+- It has every pair of ends that a journey joins and no direct bus does, and no other. Each has all
+  of its journeys, and the busiest come first. A journey on one bus is never in it.
+- A row's usual way is one that somebody takes, and no other is taken more often. Its minutes are
+  the median.
+
+The claims state the 400 m, the 30 minutes, the 32 and the 48 themselves, so a slip in one of the
+code's constants is refused. The compiler also refuses Stet code that would use the browser's
+storage, make a request or link to an address (package.stet).
+
+### Where the proofs stop
+
+They're about calls that return, so they don't rule out a panic. They take the town's stops, its
+timetables and the distance between two stops as given. They end at the rules' functions, and don't
+say that the page passes those the right taps, walk or selection, or draws their answers.
+
+### Only tested
+
+- The distances and timetables, and which of two equals comes first or is named.
+- That "direct" comes out the same from either end. Every pair of stops over 400 m apart is tried.
+- Reading and writing files, the made-up taps and the share of guesses that are right.
+- What a click picks, the playback, and following a card, with the words that explain it.
+- That each panel and the download follow the walk and the selection as they should, that the
+  ranking shows 12 rows, and all that's drawn. Page tests read the figures and the drawings back,
+  mostly against a day of 14 taps that was worked out by hand (site/src/helpers.tests).
+
+The 10 MB limit and each row of a file are checked at run time, as it's opened. Nothing checks that
+New day, or a second file, wins over a file that's still being read, since a page test's step waits
+for the reading to end.
 
 Nothing proves that a guess is true. On the first made-up day, with a walk of 400 m, 88% of exits
 are inferred, and 96% of those are right. Those figures come from the made-up riders' habits, and
@@ -52,15 +98,18 @@ say nothing about a real town.
 ## What the brief left open
 
 - A walk is a straight line, even across the river. It's 400 m at first, and can be 0 to 1,000 m.
-- A day runs from 04:00 to 04:00, so a ride at 00:30 is the evening's last.
+- A day runs from 04:00 to 04:00, so a ride at 00:30 is the evening's last. A card's taps in the
+  same minute are taken in the file's order.
 - Boarding another line within 30 minutes of an inferred exit is a transfer, unless that ride ends
-  within 400 m of where the journey began, which makes it the way home from an errand.
+  within 400 m of where the journey began, which makes it the way home from an errand. The very
+  minute of the exit counts, and no time is allowed for the walk.
 - A service is direct if one line passes within 400 m of both ends, whatever the longest walk is.
   The ranking counts the two directions together, and shows the top 12.
 - A selection picks taps, and with them the whole of any journey that they're part of. So more
   journeys than taps can be unknown, when it's a later ride that has no exit.
 - Loads count inferred rides. An unknown ride is drawn hatched, as maybe aboard to the route's end.
   For the load, an hour picks the buses that leave each stop in it, whenever their riders tapped.
+  One that leaves just outside the day's 24 hours counts only when no hour is picked.
 - A tap belongs to the nearest bus in the timetable. A bus has 32 seats, and is packed above 48.
 - A file can be up to 10 MB. One bad row refuses all of it, so that no tap is dropped unseen.
   Nothing is saved or sent anywhere, and a reload starts over.
