@@ -87,7 +87,8 @@ test "the map rings the ends of the row in focus, and draws the other links too"
   tab = open_ranking()
   expect tab.attribute(css(".link:not(.focused)"), "d") == "M 415 50 Q 587 14 720 130"
   expect tab.count(css(".end")) == 2
-  expect tab.count(css(".end[cx='170'][cy='60'], .end[cx='850'][cy='290']")) == 2
+  expect tab.count(css(".end[cx='170'][cy='60']")) == 1
+  expect tab.count(css(".end[cx='850'][cy='290']")) == 1
   expect open_pairs(13).count(css("path.link")) == 6
 }
 
