@@ -34,6 +34,15 @@ test "the bus has to arrive before the next boarding" {
   expect exit_toward(:central, "08:11", 400) == "too_soon"
 }
 
+test "nobody gets off one stop and boards at another in the same minute" {
+  // This bus reaches the Library at 07:09, and Old Market, which is 390 m on, at 07:11.
+  boarding = tap("a", "07:00", Line.market.outbound(), :highfield)
+  expect guess_exit(boarding, :next_boarding(:old_market, at("07:09")), 400) == :unknown(:too_soon)
+
+  // The eastbound bus reaches Eastbank at 08:18, and the Vicarage is 932 m from there.
+  expect exit_toward(:vicarage, "08:18", 1000) == "too_soon"
+}
+
 test "of two stops that are as near, the earlier is chosen" {
   // The Theater and Central are both 510 m from the Guildhall.
   boarding = tap("a", "08:00", Line.campus.outbound(), :heath_end)
