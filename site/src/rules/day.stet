@@ -1,5 +1,5 @@
 // A day of taps, each with its inferred exit or the reason that it has none.
-import ../city/stops { Stop, are_within }
+import ../city/stops { Stop, are_within, squared_meters }
 import ./exits { Clue, Exit, guess_exit, is_believable }
 import ./taps { Tap }
 
@@ -26,6 +26,13 @@ pub type Day { pub readonly walk: Int, pub readonly rides: List<Ride> }
       ride.tap.position < exit < ride.tap.route.calls().size
         and ride.clue.stop() is some(target)
         and are_within(@walk, ride.tap.route.stop_at(exit), target)
+    }
+  }
+  // Nobody has to go faster than a jog, of 150 m a minute, to make their next boarding.
+  claim every ride in @rides {
+    if ride.exit is :inferred(exit) and ride.clue is :next_boarding(stop, minute) {
+      reach = 150 * (minute - ride.tap.arrival_at(exit))
+      reach >= 0 and squared_meters(ride.tap.route.stop_at(exit), stop) <= reach * reach
     }
   }
   // Each exit is the best guess that its clue allows.
