@@ -31,8 +31,9 @@ These are proved, in site/src/rules, for any taps and any longest walk.
 **Exits**
 - An inferred exit is later on the same route, and within the longest walk of the card's next
   boarding. For the last of a card's rides, the day's first stop stands in for that boarding.
-- It's also nearer to that stop than where the ride began, and the bus gets there by the time of
-  the next boarding. No other stop that passes these tests leaves a shorter walk.
+- It's also nearer to that stop than where the ride began, and the bus gets there in time for the
+  rider to make the next boarding at a jog, of 150 m a minute. No other stop that passes these tests
+  leaves a shorter walk.
 - A ride is unknown exactly when no stop passes them. Its reason is the first of these that's true:
   the card has no other tap, no later stop is nearer, none is within a walk, or the bus is too late.
 - A longer walk never takes an exit away, and nobody gets off before they got on.
@@ -67,9 +68,9 @@ These are proved, in site/src/rules, for any taps and any longest walk.
 - A row's usual way is one that somebody takes, and no other is taken more often. Its minutes are
   the median.
 
-The claims state the 400 m, the 30 minutes, the 32 and the 48 themselves, so a slip in one of the
-code's constants is refused. The compiler also refuses Stet code that would use the browser's
-storage, make a request or link to an address (package.stet).
+The claims state the 150 m, the 400 m, the 30 minutes, the 32 and the 48 themselves, so a slip in
+one of the code's constants is refused. The compiler also refuses Stet code that would use the
+browser's storage, make a request or link to an address (package.stet).
 
 ### Where the proofs stop
 
@@ -98,11 +99,12 @@ say nothing about a real town.
 ## What the brief left open
 
 - A walk is a straight line, even across the river. It's 400 m at first, and can be 0 to 1,000 m.
+  Nobody covers it faster than 150 m a minute, which is twice the made-up riders' pace.
 - A day runs from 04:00 to 04:00, so a ride at 00:30 is the evening's last. A card's taps in the
   same minute are taken in the file's order.
 - Boarding another line within 30 minutes of an inferred exit is a transfer, unless that ride ends
   within 400 m of where the journey began, which makes it the way home from an errand. The very
-  minute of the exit counts, and no time is allowed for the walk.
+  minute of the exit counts, if there's no walk.
 - A service is direct if one line passes within 400 m of both ends, whatever the longest walk is.
   The ranking counts the two directions together, and shows the top 12.
 - A selection picks taps, and with them the whole of any journey that they're part of. So more

@@ -25,7 +25,7 @@ pub view Help(on.close) {
         "within the longest walk of that next stop, now {dashboard.walk.with_commas()} m in a straight line,"
       </li>
       <li>"nearer to it than the stop where the ride began, and"</li>
-      <li>"reached by the time of the next boarding."</li>
+      <li>"reached in time to get to the next boarding, at no more than a jog."</li>
     </ul>
     <p>
       "Any other ride stays unknown, and is drawn hatched. Boarding another line within "

@@ -17,7 +17,7 @@ pub fn explain(ride: Ride) -> Text {
 
 fn reasoning(ride: Ride, target: Stop) -> Text {
   if ride.exit == :unknown(:no_closer) { return "This bus goes no nearer to it." }
-  if ride.exit == :unknown(:too_soon) { return "This bus couldn't have got there by then." }
+  if ride.exit == :unknown(:too_soon) { return "Nobody on this bus could have got there by then." }
   nearest = ride.exit_stop()
     else nearest_later_stop(ride.tap, target)
     else panic("a ride that's too far has a nearest stop")

@@ -18,7 +18,7 @@ test "a ride's story gives the evidence, and what follows from it" {
   expect explain(first_ride("09:00", :ropewalk))
     == "The card next boards at Ropewalk, at 09:00. This bus gets no nearer than Eastbank, 564 m away."
   expect explain(first_ride("08:05", :arcade))
-    == "The card next boards at Arcade, at 08:05. This bus couldn't have got there by then."
+    == "The card next boards at Arcade, at 08:05. Nobody on this bus could have got there by then."
 }
 
 test "a last ride is explained by the day's first stop" {

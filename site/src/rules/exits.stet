@@ -2,6 +2,9 @@
 import ../city/stops { Stop, are_within, squared_meters }
 import ./taps { Tap }
 
+// This is a jog, and twice a walking pace, since times are in whole minutes and buses run early.
+const fastest_meters_a_minute = 150
+
 // Where the card was seen after a ride. The day's last ride has no next boarding, so it's taken to
 // be the ride home, to the stop where the day began.
 pub type Clue = next_boarding(stop: Stop, minute: Int) | first_stop(stop: Stop) | nothing
@@ -11,7 +14,7 @@ pub type Doubt =
   | only_tap   // The card wasn't seen again.
   | no_closer  // The bus goes no nearer to the clue than where it was boarded.
   | too_far    // It goes nearer, but not within a walk.
-  | too_soon   // It passes within a walk, but only after the card's next boarding.
+  | too_soon   // It passes within a walk, but too late to make the card's next boarding.
 
 pub type Exit = inferred(position: Int) | unknown(doubt: Doubt)
 
@@ -28,7 +31,8 @@ pub spec fn is_believable(tap: Tap, clue: Clue, walk: Int, position: Int) -> Boo
   if not tap.position < position < tap.route.calls().size { return false }
   remaining = squared_meters(tap.route.stop_at(position), target)
   is_in_time = if clue is :next_boarding(_, minute) {
-    tap.arrival_at(position) <= minute
+    reach = 150 * (minute - tap.arrival_at(position))
+    reach >= 0 and remaining <= reach * reach
   } else {
     true
   }
@@ -103,8 +107,10 @@ fn is_a_walk_from(target: Stop, tap: Tap, position: Int, walk: Int) -> Bool {
 }
 
 fn is_in_time_for(clue: Clue, tap: Tap, position: Int) -> Bool {
-  :next_boarding(_, minute) = clue else return true
-  tap.arrival_at(position) <= minute
+  :next_boarding(stop, minute) = clue else return true
+  spare_minutes = minute - tap.arrival_at(position)
+  spare_minutes >= 0
+    and are_within(fastest_meters_a_minute * spare_minutes, tap.route.stop_at(position), stop)
 }
 
 // Names the test that even the stop nearest to the target failed.

@@ -56,8 +56,12 @@ test "a lone tap, or one at the end of the route, has no exit" {
 }
 
 test "a nearer stop that the bus reaches too late gives way to one that it reaches in time" {
-  // The Guildhall, at 08:09, is 510 m from Central.
-  expect exit_toward(:central, "08:11", 550) == "Guildhall"
+  // St Anne's is 459 m from Foundry Lane, at 08:21, and 332 m from the Hospital, at 08:24.
+  expect ["08:24", "08:25", "08:26", "08:27"].map(time => exit_toward(:st_annes, time, 550))
+    == ["too_soon", "Foundry Lane", "Foundry Lane", "Hospital"]
+
+  // The Guildhall, at 08:09, is 510 m from Central, which is too far for two minutes.
+  expect exit_toward(:central, "08:11", 550) == "too_soon"
 }
 
 test "a stop that's only as near as the start is no closer" {

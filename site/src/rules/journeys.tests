@@ -27,9 +27,8 @@ test "a change of bus within half an hour is one journey" {
 
 test "a change in the very minute that the first bus arrives is one journey" {
   expect ends_of(commute("07:11")) == [(:highfield, :hospital), (:hospital, none)]
-
-  // By 07:08 that bus hasn't even reached the Library, which is a short walk from Old Market.
-  expect ends_of(commute("07:08"))[..2] == [(:highfield, none), (:old_market, :hospital)]
+  expect ends_of(commute(each("07:08", "07:09", "07:10")))[..2]
+    == [(:highfield, none), (:old_market, :hospital)]
 }
 
 test "a journey can change buses twice, and go on to an unknown exit" {
