@@ -93,3 +93,24 @@ test "a selected line shows only its own buses" {
   tab.click("Line 3 Market")
   expect tab.count(css(".bus")) == 1
 }
+
+test "the day plays on until its last rider has got off" {
+  // The second ride gets to Pinecrest at 18:20.
+  tab = open_small_day()
+  open_file(
+    tab,
+    "late.csv",
+    """
+      card,time,line,toward,stop
+      a,08:00,2,Lighthouse,Pinecrest
+      a,17:59,2,Pinecrest,Lighthouse
+      """,
+  )
+  tab.set_frame_rate(10)
+  tab.click("17:00–17:59")
+  tab.click("Play the day")
+  wait(11s)
+  expect picks_of(tab) == ["18:00–18:59"] and tab.texts(css(".bus")) == ["1"]
+  wait(10s)
+  expect tab.is_visible("Play the day") and picks_of(tab).is_empty()
+}

@@ -100,3 +100,36 @@ test "a bus is marked when its riders have to stand, and when it's packed" {
   expect column(tab, ".peak.crowding-packed") == "49"
     and column(tab, ".peak.crowding-standing") == "33"
 }
+
+test "a bus that leaves just before 04:00 is in the day's first hour, with its riders' taps" {
+  // The nearest bus to this tap leaves Central at 03:56, and the Courthouse at 03:59.
+  tab = open_small_day()
+  open_file(
+    tab,
+    "early.csv",
+    """
+      card,time,line,toward,stop
+      a,04:00,2,Lighthouse,Central
+      a,17:00,2,Pinecrest,Fish Market
+      """,
+  )
+  tab.click("04:00–04:59")
+  expect column(tab, ".outbound .aboard") == "0 0 0 0 1 1 0 0"
+}
+
+test "the hour after the last tap can be picked, if its bus is still carrying somebody" {
+  // The 00:56 from Central leaves the Fish Market at 01:01.
+  tab = open_small_day()
+  open_file(
+    tab,
+    "late.csv",
+    """
+      card,time,line,toward,stop
+      a,19:00,2,Pinecrest,Lighthouse
+      a,00:56,2,Lighthouse,Central
+      """,
+  )
+  expect tab.is_visible("01:00–01:59")
+  tab.click("01:00–01:59")
+  expect column(tab, ".outbound .aboard") == "0 0 0 0 0 0 1 1"
+}
