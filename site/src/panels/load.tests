@@ -1,5 +1,6 @@
 import test_tabs { BrowserTab, css }
 import ../helpers { open_file, open_small_day }
+import ../words { hour_span }
 
 with test_tabs
 
@@ -132,4 +133,41 @@ test "the hour after the last tap can be picked, if its bus is still carrying so
   expect tab.is_visible("01:00–01:59")
   tab.click("01:00–01:59")
   expect column(tab, ".outbound .aboard") == "0 0 0 0 0 0 1 1"
+}
+
+// The riders who are aboard and maybe aboard on each stretch, as the chart's tips give them.
+fn riders_in(tab: BrowserTab) -> List<Int> {
+  [1, 2, 3, 4, 5, 6].flat_map(row => ["outbound", "inbound"].flat_map(side => {
+    bars = css(".load li:nth-child({row}) .{side} .bars")
+    tip = if tab.count(bars) == 0 { "" } else { tab.attribute(bars, "data-tip") else "" }
+    tip.words().list().filter_map(word => word.to_int())
+  }))
+}
+
+test "the hours that can be picked add up to the whole day's load, wherever the day's ends are" {
+  set_time_limit(120s)
+  (first, last) =
+    each(("04:00", "03:59"), ("05:00", "00:59"), ("04:30", "02:00"), ("07:00", "02:59"))
+
+  // Everyone boards line 7 first thing and last thing, at every pair of its stops.
+  var text = "card,time,line,toward,stop\n"
+  stops = Line.eastside.outbound().calls().map(call => call.stop.label)
+  for out in stops {
+    for back in stops {
+      text.add("{out}{back},{first},7,East Pier,{out}\n{out}{back},{last},7,University,{back}\n")
+    }
+  }
+
+  tab = open_small_day()
+  open_file(tab, "ends.csv", text)
+  tab.click("Line 7 Eastside")
+  var unseen = riders_in(tab)
+  expect unseen.size == 20 and unseen.all(riders => riders > 0)
+  for hour in 4..28 {
+    if not tab.is_visible(hour_span(hour)) { continue }
+    tab.click(hour_span(hour))
+    for i, riders in riders_in(tab) { unseen[i] -= riders }
+  }
+
+  expect unseen == List.filled(20, 0)
 }

@@ -55,6 +55,14 @@ spec fn has_boarded(ride: Ride, position: Int, hour: Int?) -> Bool {
     and (hour is none or hour == bus_of(ride.tap).minute_at(position) / 60)
 }
 
+// A planner who goes through the day's 24 hours sees each rider at each stop, and only once.
+pub proof fn every_load_is_in_one_hour(ride: Ride, position: Int) {
+  require ride.tap.position <= position < ride.tap.route.calls().size
+  claim any hour in 4..28 {
+    every other in 4..28 { has_boarded(ride, position, other) == (other == hour) }
+  }
+}
+
 // Whether it's also known to stay on past that stop.
 spec fn rides_on(ride: Ride, position: Int, hour: Int?) -> Bool {
   has_boarded(ride, position, hour) and ride.exit is :inferred(exit) and position < exit
