@@ -56,6 +56,8 @@ These are proved, in site/src/rules, for any taps and any longest walk.
 - The load that leaves a stop is the inferred riders who have boarded and not yet got off, on the
   buses that leave it in the picked hour. Those from the picked stop, and the unknown rides that are
   maybe aboard, are counted on the same buses.
+- Each rider who leaves a stop does so in exactly one of the day's 24 hours, and within the span
+  that's worked out for the timeline and the playback.
 - The fullest bus has the riders that it's said to have, where and when it's said to. No bus of that
   line is fuller in that hour, in either direction.
 - Riders stand when there are over 32 of them, and a bus is packed with over 48.
@@ -111,7 +113,7 @@ say nothing about a real town.
   journeys than taps can be unknown, when it's a later ride that has no exit.
 - Loads count inferred rides. An unknown ride is drawn hatched, as maybe aboard to the route's end.
   For the load, an hour picks the buses that leave each stop in it, whenever their riders tapped.
-  One that leaves just outside the day's 24 hours counts only when no hour is picked.
+  One that leaves just outside the day's 24 hours counts in the first or the last of them.
 - A tap belongs to the nearest bus in the timetable. A bus has 32 seats, and is packed above 48.
 - A file can be up to 10 MB. One bad row refuses all of it, so that no tap is dropped unseen.
   Nothing is saved or sent anywhere, and a reload starts over.

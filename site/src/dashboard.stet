@@ -2,6 +2,7 @@
 import ./city/lines { Line }
 import ./city/stops { Stop }
 import ./rules/day { Day }
+import ./rules/fleet
 import ./rules/flows
 import ./rules/journeys
 import ./rules/selection { Selection }
@@ -23,6 +24,7 @@ pub var selection = Selection {}
 
 pub live day = Day(source.taps, @walk)
 pub live all_journeys = journeys.link(@day.rides)
+pub live busy_hours = fleet.busy_hours(@day.rides) else panic("a day has at least one tap")
 
 pub live selected_rides = @selection.rides_among(@day.rides)
 pub live selected_journeys = journeys.selected(@all_journeys, @selection)

@@ -30,13 +30,14 @@ view Hours() {
     aria-label="Taps by hour"
     class.narrowed={dashboard.selection.hour is not none}
   >
-    for it in @hours if is_shown(it) { <HourBar it={it} most={@most}/> }
+    for it in @hours if is_shown(it.hour) { <HourBar it={it} most={@most}/> }
   </div>
 }
 
-// The small hours are left off unless they have something to show.
-fn is_shown(it: HourTally) -> Bool {
-  5 <= it.hour <= 24 or it.tally.taps > 0 or dashboard.selection.hour == it.hour
+// The small hours are left off unless the day reaches into them.
+fn is_shown(hour: Int) -> Bool {
+  busy = dashboard.busy_hours
+  min(5, busy.first) <= hour <= max(24, busy.last) or dashboard.selection.hour == hour
 }
 
 view HourBar(it: HourTally, most: Int) {

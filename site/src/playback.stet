@@ -1,6 +1,5 @@
 // Plays the day back. The selected hour keeps up with the clock, so the panels do too.
 import ./dashboard
-import ./source
 
 const minutes_a_second = 6.0
 
@@ -13,15 +12,12 @@ var clock = 0.0
 // The clock only shows while it's in the selected hour, so picking another puts the buses away.
 pub live minute = if dashboard.selection.hour == hour_of(@clock) { @clock } else { none }
 
-live first_hour = source.taps.map(tap => tap.hour()).min() else 0
-live last_hour = source.taps.map(tap => tap.hour()).max() else 0
-
 fn hour_of(time: F64) -> Int { time.floor().to_int_clamped(0, 2 * 24 * 60) / 60 }
 
 pub fn toggle() {
   @is_playing = not @is_playing
-  has_more_to_play = dashboard.selection.hour is some(hour) and hour <= @last_hour
-  if @is_playing and not has_more_to_play { dashboard.set_hour(@first_hour) }
+  has_more_to_play = dashboard.selection.hour is some(hour) and hour <= dashboard.busy_hours.last
+  if @is_playing and not has_more_to_play { dashboard.set_hour(dashboard.busy_hours.first) }
 }
 
 task play {
@@ -39,7 +35,7 @@ task play {
 fn advance(minutes: F64) {
   hour = dashboard.selection.hour else return stop()
   @clock = (@minute else F64(hour * 60)) + minutes
-  if hour_of(@clock) > @last_hour { return stop() }
+  if hour_of(@clock) > dashboard.busy_hours.last { return stop() }
   if hour_of(@clock) != hour { dashboard.set_hour(hour_of(@clock)) }
 }
 

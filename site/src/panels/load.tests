@@ -132,6 +132,7 @@ test "the hour after the last tap can be picked, if its bus is still carrying so
   )
   expect tab.is_visible("01:00–01:59")
   tab.click("01:00–01:59")
+  tab.click("Line 2 Ferry")
   expect column(tab, ".outbound .aboard") == "0 0 0 0 0 0 1 1"
 }
 

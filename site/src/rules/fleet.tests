@@ -23,3 +23,17 @@ test "two buses on one route each carry their own riders" {
     (at("08:15"), [0, 0, 1, 1, 0, 0, 0, 0]),
   ]
 }
+
+test "the day is busy from its first bus or tap until its last rider may have got off" {
+  // This tap is on the 07:56 from Central, which gets to the Lighthouse at 08:06.
+  lone = [tap("a", "08:01", Line.ferry.outbound(), :central)]
+  expect busy_hours(Day(lone, 400).rides) == Hours { first: 7, last: 8 }
+
+  // This rider gets off the 17:56 at the Courthouse at 17:59, before it goes on.
+  home = [
+    tap("a", "09:00", Line.ferry.inbound(), :courthouse),
+    tap("a", "17:56", Line.ferry.outbound(), :central),
+  ]
+  expect busy_hours(Day(home, 400).rides)?.last == 17
+  expect busy_hours(Day(home[1..], 400).rides) == Hours { first: 17, last: 18 }
+}

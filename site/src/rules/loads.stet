@@ -3,7 +3,7 @@ import ../city/lines { Line, Route }
 import ./day { Ride }
 import ./journeys { Journey }
 import ./selection { Selection }
-import ./taps { Tap }
+import ./taps { Tap, first_hour, last_hour }
 
 pub const seats = 32
 pub const comfortable_load = 48
@@ -34,6 +34,16 @@ pub fn Bus.minute_at(self, position: Int) -> Int {
   @departure + @route.minutes_between(0, position)
 }
 
+// The bus for a tap at either end of the day can run just outside it, and counts in the nearest
+// hour.
+pub fn Bus.hour_at(self, position: Int) -> Int {
+  spec minute = @minute_at(position)
+  claim 4 <= result <= 27
+  claim (result == 4 or result * 60 <= minute) and (result == 27 or minute < result * 60 + 60)
+
+  (@minute_at(position) / 60).clamp(first_hour, last_hour)
+}
+
 // Whether a ride is known to go on from the stop at `position` to the next.
 pub fn is_aboard(ride: Ride, position: Int) -> Bool {
   ride.exit is :inferred(exit) and ride.tap.position <= position < exit
@@ -51,8 +61,7 @@ pub data Stretch {
 
 // Whether a ride has begun by the stop at `position`, on a bus that leaves there during `hour`.
 spec fn has_boarded(ride: Ride, position: Int, hour: Int?) -> Bool {
-  ride.tap.position <= position
-    and (hour is none or hour == bus_of(ride.tap).minute_at(position) / 60)
+  ride.tap.position <= position and (hour is none or hour == bus_of(ride.tap).hour_at(position))
 }
 
 // A planner who goes through the day's 24 hours sees each rider at each stop, and only once.
@@ -137,13 +146,13 @@ fn stretch_at(position: Int, rides: [Ride], selection: Selection) -> Stretch {
     }
 
     if ride.tap.position > position { continue }
-    minute = bus_of(ride.tap).minute_at(position)
-    if selection.hour is some(hour) and minute / 60 != hour { continue }
+    bus = bus_of(ride.tap)
+    if selection.hour is some(hour) and bus.hour_at(position) != hour { continue }
     if ride.exit is :unknown(_) { stretch.maybe_aboard += 1 }
     if not is_aboard(ride, position) { continue }
     stretch.aboard += 1
     if selection.stop == ride.tap.stop() { stretch.from_selected_stop += 1 }
-    by_minute.get_or_insert(minute, 0) += 1
+    by_minute.get_or_insert(bus.minute_at(position), 0) += 1
   }
 
   peaks = by_minute.map((minute, riders) => Peak { riders, minute })
@@ -215,7 +224,7 @@ pub spec fn load_on(bus: Bus, position: Int, rides: [Ride]) -> Int {
 // A planner is never told that a line's fullest bus is emptier than one that ran in the hour.
 pub proof fn no_bus_is_fuller(bus: Bus, position: Int, rides: [Ride], selection: Selection) {
   require 0 <= position < bus.route.calls().size - 1
-  require selection.hour is none or selection.hour == bus.minute_at(position) / 60
+  require selection.hour is none or selection.hour == bus.hour_at(position)
   claim if line_load(bus.route.line, rides, selection) returns load
       and load.fullest() returns named {
     load_on(bus, position, rides) <= (named?.peak.riders else 0)
@@ -238,7 +247,7 @@ pub proof fn no_bus_is_fuller(bus: Bus, position: Int, rides: [Ride], selection:
 // A stretch tells its buses apart by the minute that they leave it.
 proof fn one_bus_leaves_at_a_time(bus: Bus, position: Int, rides: [Ride], hour: Int?) {
   require 0 <= position < bus.route.calls().size - 1
-  require hour is none or hour == bus.minute_at(position) / 60
+  require hour is none or hour == bus.hour_at(position)
   claim load_on(bus, position, rides)
     == riders_at(bus.minute_at(position), position, rides_of(bus.route, rides), hour)
 
