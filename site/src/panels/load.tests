@@ -1,4 +1,4 @@
-import test_tabs { BrowserTab, css }
+import test_tabs { BrowserTab, css, role, wait }
 import ../helpers { open_file, open_small_day }
 import ../words { hour_span }
 
@@ -171,4 +171,13 @@ test "the hours that can be picked add up to the whole day's load, wherever the 
   }
 
   expect unseen == List.filled(20, 0)
+}
+
+test "how many are maybe aboard can be found out from the keyboard" {
+  tab = open_small_day()
+  tab.click("Chart line 3")
+  tab.focus("Chart line 7")
+  tab.press("tab")
+  wait(1s)
+  expect tab.texts(role(:tooltip)) == ["2 aboard, and up to 1 more whose exit is unknown"]
 }
