@@ -21,6 +21,16 @@ test "a stop can be picked from the keyboard" {
   expect tab.count(css(".pick")) == 0
 }
 
+test "whatever has a tip can be reached with Tab" {
+  tab = open_small_day()
+  for name in ["Old Market", "Line 3 Market", "17:00–17:59"] { tab.click(name) }
+  for topic in ["Riders", "Missing links", "Follow a card"] {
+    tab.click(topic)
+    expect tab.count(css("[data-tip]")) > 0
+    expect tab.count(css(":is([data-tip], [title]):not(button, [tabindex='0'])")) == 0
+  }
+}
+
 test "clicking a line on the map picks it, and dragging a zoomed map picks nothing" {
   tab = open_tab("/")
   tab.click(css(".line-docks .traffic:last-child"))
