@@ -41,6 +41,7 @@ view Destinations() {
           count={@found.unknown}
           most={@most}
           class="doubted"
+          tabindex="0"
           data-tip="Journeys whose last ride has no believable exit"
         >
           "Unknown"

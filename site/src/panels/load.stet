@@ -72,7 +72,7 @@ view LineChart() {
 view Side(stretch: Stretch?, most: Int, ...span) {
   <span ...>
     if stretch is some(it) {
-      <span class="bars" data-tip={describe(it)}>
+      <span class="bars" role="img" tabindex="0" aria-label={describe(it)} data-tip={describe(it)}>
         <i class="from-here" style.width="{share(it.from_selected_stop, most)}%"></i>
         <i class="others" style.width="{share(it.aboard - it.from_selected_stop, most)}%"></i>
         <i class="unknown" style.width="{share(it.maybe_aboard, most)}%"></i>
