@@ -83,6 +83,14 @@ test "a row that's clicked is drawn on the map, until it drops out of the rankin
   expect tab.texts(css(".focus b")) == ["Highfield ↔ Hospital"]
 }
 
+test "a row that falls out of the top 12 gives way to the first" {
+  tab = open_pairs(13)
+  tab.click("Highfield")
+  tab.click("Guildhall ↔ Highfield")
+  tab.click("Every stop")
+  expect tab.texts(css(".focus b")) == ["Dunes ↔ Guildhall"]
+}
+
 test "the map rings the ends of the row in focus, and draws the other links too" {
   tab = open_ranking()
   expect tab.attribute(css(".link:not(.focused)"), "d") == "M 415 50 Q 587 14 720 130"
