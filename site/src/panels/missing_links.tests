@@ -91,6 +91,18 @@ test "a row that falls out of the top 12 gives way to the first" {
   expect tab.texts(css(".focus b")) == ["Dunes ↔ Guildhall"]
 }
 
+test "whatever is picked after a row, the link in focus is the table's marked row" {
+  set_time_limit(120s)
+  tab = open_tab("/")
+  tab.click("Missing links")
+  for name in ["08:00–08:59", "Central", "17:00–17:59", "Every stop", "Line 6 Docks", "All day"] {
+    tab.click(css(".links tbody tr:last-child .row-link"))
+    tab.click(name)
+    expect tab.count(css(".focus b")) == 1
+    expect tab.texts(css(".links [aria-current=true]")) == tab.texts(css(".focus b"))
+  }
+}
+
 test "the map rings the ends of the row in focus, and draws the other links too" {
   tab = open_ranking()
   expect tab.attribute(css(".link:not(.focused)"), "d") == "M 415 50 Q 587 14 720 130"
