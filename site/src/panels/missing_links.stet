@@ -10,8 +10,6 @@ import ../rules/gaps { Ends, Gap }
 import ../rules/journeys { neighborhood_meters }
 import ../words { percent }
 
-const most_rows = 12
-
 data Link { rank: Int, ends: Ends, name: Text, lines: List<Line>, minutes: Int, journeys: Int }
 Link is fields.Fields
 
@@ -64,10 +62,7 @@ view Focus(gap: Gap) {
 }
 
 view Ranking() {
-  live links = List.filled_by(
-    min(most_rows, ranking.gaps_found.size),
-    i => link_for(ranking.gaps_found[i], i + 1),
-  )
+  live links = List.filled_by(ranking.top.size, i => link_for(ranking.top[i], i + 1))
   live columns = [
     data_table.column("rank", "#", sortable: false),
     data_table.column("name", "Between", sortable: false, cell_class: "wrap"),
@@ -94,9 +89,9 @@ view Ranking() {
       }
     }
   </data_table.Table>
-  if ranking.gaps_found.size > most_rows {
+  if ranking.gaps_found.size > @links.size {
     <p class="note">
-      "These are the top {most_rows} of {ranking.gaps_found.size.with_commas()} pairs of stops."
+      "These are the top {@links.size} of {ranking.gaps_found.size.with_commas()} pairs of stops."
     </p>
   }
 }
