@@ -27,6 +27,14 @@ test "a bad file is refused with the reason, and the open taps stay" {
   expect tab.texts(css(".source")) == ["small.csv"]
 }
 
+test "of two files that are dropped together, the first is opened, and the page says so" {
+  tab = open_tab("/")
+  for name in ["morning.csv", "evening.csv"] { tab.add_file(name, "text/csv", small_day.bytes) }
+  tab.drop_files(css(".app"), ["morning.csv", "evening.csv"])
+  expect tab.texts(css(".source")) == ["morning.csv"]
+  expect tab.is_visible("Of those 2 files, only morning.csv is read. One can be open at a time.")
+}
+
 test "a file of exactly 10 MB is opened" {
   tab = open_tab("/")
   open_file(tab, "padded.csv", small_day.pad_end(10_000_000))
