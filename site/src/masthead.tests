@@ -35,6 +35,20 @@ test "of two files that are dropped together, the first is opened, and the page 
   expect tab.is_visible("Of those 2 files, only morning.csv is read. One can be open at a time.")
 }
 
+test "a drop passes without a notice only when all of its taps are counted" {
+  set_time_limit(120s)
+  files = each(1, 2, 3)
+  bad_one = each(none, 0, 1)
+  tab = open_tab("/")
+  names = List.filled_by(files, i => "part{i}.csv")
+  for i, name in names {
+    tab.add_file(name, "text/csv", (if bad_one == i { "no taps" } else { small_day }).bytes)
+  }
+
+  tab.drop_files(css(".app"), names)
+  expect (tab.count(css("[data-kind]")) == 0) == (ledger_of(tab)[0] == "{14 * files}")
+}
+
 test "a file of exactly 10 MB is opened" {
   tab = open_tab("/")
   open_file(tab, "padded.csv", small_day.pad_end(10_000_000))
