@@ -116,6 +116,7 @@ say nothing about a real town.
   One that leaves just outside the day's 24 hours counts in the first or the last of them.
 - A tap belongs to the nearest bus in the timetable. A bus has 32 seats, and is packed above 48.
 - A file can be up to 10 MB. One bad row refuses all of it, so that no tap is dropped unseen.
+  Of several files that are dropped together, only the first is read, and the page says so.
   Nothing is saved or sent anywhere, and a reload starts over.
 
 ## The code

@@ -8,9 +8,10 @@ import ./masthead { Masthead }
 import ./panels/heading { Heading }
 import ./panels/ledger { Ledger }
 import ./panels/topics { Topics }
+import ./source
 
 view Page() {
-  <uploads.DropZone class="app" on.files={masthead.open_first(value)}>
+  <uploads.DropZone class="app" on.files={source.open_first(value)}>
     <Masthead/>
     <main>
       <div class="stage">

@@ -34,7 +34,7 @@ pub view Masthead() {
         data-tip="Open a CSV file of taps"
         accept=".csv,text/csv"
         multiple={false}
-        on.files={open_first(value)}
+        on.files={source.open_first(value)}
       >
         <Icon name={icons.folder_open}/><span>"Open taps"</span>
       </uploads.FileButton>
@@ -51,10 +51,6 @@ pub view Masthead() {
     </div>
   </header>
   if @shows_help { <Help on.close={@shows_help = false}/> }
-}
-
-pub fn open_first(files: [File]) {
-  if files.first() is some(file) { source.open_file(file) }
 }
 
 fn download() {

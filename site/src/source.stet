@@ -8,6 +8,8 @@ import ./rules/taps { Tap }
 // A day of taps in a town this size is under a megabyte, and a far larger file would hang the page.
 const most_megabytes = 10
 
+const notice_time = 15s
+
 pub type Source = made_up(number: Int, sample: Sample) | file(name: Text, taps: List<Tap>)
 
 pub var source = made_up(1)
@@ -29,8 +31,21 @@ pub fn make_up_another() {
   @source = made_up(if @source is :made_up(number, _) { number + 1 } else { 1 })
 }
 
+pub fn open_first(files: [File]) {
+  file = files.first() else return
+  if files.size > 1 {
+    toasts.show(
+      "Of those {files.size} files, only {Files.name(file)} is read. One can be open at a time.",
+      kind: :warning,
+      duration: notice_time,
+    )
+  }
+
+  open_file(file)
+}
+
 // A file that can't be read leaves the open taps as they were.
-pub action open_file(file: File) {
+action open_file(file: File) {
   restart if running
 
   file_name = Files.name(file)
@@ -44,7 +59,7 @@ pub action open_file(file: File) {
 }
 
 fn refuse(file_name: Str, reason: Str) {
-  toasts.show("{file_name} wasn't opened. {reason}", kind: :error, duration: 15s)
+  toasts.show("{file_name} wasn't opened. {reason}", kind: :error, duration: notice_time)
 }
 
 // Only a made-up rider's true exit is known.
