@@ -18,11 +18,9 @@ test "a stop 390 m from a line is served by it, and one 418 m away isn't" {
   expect not has_direct_service(Ends { first: :iron_bridge, second: :science_park })
 }
 
-// Nearer ends are never ranked, since `link` doesn't join rides into a journey that short.
-test "any two stops over 400 m apart are direct just when one line calls near both" {
+test "any two stops are direct just when one line calls near both" {
   for first in Stop.all {
     for second in Stop.all {
-      if are_within(400, first, second) { continue }
       lines_near = [first, second].map(
         end => Line.all.filter(
           line => Stop.all.any(stop => line.serves(stop) and are_within(400, stop, end))
