@@ -42,7 +42,16 @@ fn goes_between(route: Route, from: Stop, to: Stop) -> Bool {
   on < off
 }
 
+// The limit is README.md's, written out so that a slip in the constant can't change this rule too.
+spec fn passes_near(line: Line, stop: Stop) -> Bool {
+  any call in line.outbound().calls() { are_within(400, call.stop, stop) }
+}
+
 pub fn has_direct_service(ends: Ends) -> Bool {
+  claim result == any line: Line {
+    passes_near(line, ends.first) and passes_near(line, ends.second)
+  }
+
   claim result == any route in lines.routes { carries(route, ends.first, ends.second) }
 
   lines.routes.any(route => goes_between(route, ends.first, ends.second))
