@@ -65,7 +65,7 @@ These are proved, in site/src/rules, for any taps and any longest walk.
   stretch.
 
 **The ranking**
-- It has every pair of ends that a journey joins and no direct bus does, and no other. Each has all
+- It has every pair of ends that a journey joins and no one line passes within 400 m of, and no other. Each has all
   of its journeys, and the busiest come first. A journey on one bus is never in it.
 - A row's usual way is one that somebody takes, and no other is taken more often. Its minutes are
   the median.
@@ -83,7 +83,6 @@ say that the page passes those the right taps, walk or selection, or draws their
 ### Only tested
 
 - The distances and timetables, and which of two equals comes first or is named.
-- That "direct" comes out the same from either end. Every pair of stops over 400 m apart is tried.
 - Reading and writing files, the made-up taps and the share of guesses that are right.
 - What a click picks, the playback, and following a card, with the words that explain it.
 - That each panel and the download follow the walk and the selection as they should, that the

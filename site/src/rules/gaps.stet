@@ -1,5 +1,5 @@
 // Ranks the journeys that no single bus can make.
-import ../city/lines { Line, Route }
+import ../city/lines { Line }
 import ../city/stops { Stop, are_within }
 import ./journeys { Journey, neighborhood_meters }
 
@@ -22,26 +22,6 @@ pub fn ends_of(journey: Journey) -> Ends? {
   }
 }
 
-// Whether one bus calls a short walk from `from`, and later a short walk from `to`. The limit is
-// README.md's, written out so that a slip in the constant can't change this rule too.
-spec fn carries(route: Route, from: Stop, to: Stop) -> Bool {
-  any on in 0..route.calls().size {
-    any off in on + 1..route.calls().size {
-      are_within(400, route.calls()[on].stop, from) and are_within(400, route.calls()[off].stop, to)
-    }
-  }
-}
-
-fn goes_between(route: Route, from: Stop, to: Stop) -> Bool {
-  claim result == carries(route, from, to)
-
-  on = route.calls().find_where(call => are_within(neighborhood_meters, call.stop, from))
-    else return false
-  off = route.calls().find_last_where(call => are_within(neighborhood_meters, call.stop, to))
-    else return false
-  on < off
-}
-
 // The limit is README.md's, written out so that a slip in the constant can't change this rule too.
 spec fn passes_near(line: Line, stop: Stop) -> Bool {
   any call in line.outbound().calls() { are_within(400, call.stop, stop) }
@@ -52,9 +32,11 @@ pub fn has_direct_service(ends: Ends) -> Bool {
     passes_near(line, ends.first) and passes_near(line, ends.second)
   }
 
-  claim result == any route in lines.routes { carries(route, ends.first, ends.second) }
-
-  lines.routes.any(route => goes_between(route, ends.first, ends.second))
+  Line.all.any(line => {
+    calls = line.outbound().calls()
+    calls.any(call => are_within(neighborhood_meters, call.stop, ends.first))
+      and calls.any(call => are_within(neighborhood_meters, call.stop, ends.second))
+  })
 }
 
 // A planner is never told that a bus is missing for a journey that somebody made on one bus.
@@ -65,13 +47,14 @@ pub proof fn one_ride_is_direct(journey: Journey) {
   ride = journey.rides[0]
   if ride.exit is :inferred(off) {
     (route, on) = (ride.tap.route, ride.tap.position)
-    back = Route { line: route.line, is_outbound: not route.is_outbound }
+    out = route.line.outbound()
     last = route.calls().size - 1
-    prove back.calls().size == last + 1
-    prove back.calls()[last - on].stop == route.calls()[on].stop
-    prove back.calls()[last - off].stop == route.calls()[off].stop
-    prove carries(route, route.stop_at(on), route.stop_at(off))
-    prove carries(back, route.stop_at(off), route.stop_at(on))
+    prove out.calls().size == last + 1
+    prove out.calls()[if route.is_outbound { on } else { last - on }].stop == route.calls()[on].stop
+    prove out.calls()[if route.is_outbound { off } else { last - off }].stop
+      == route.calls()[off].stop
+    prove passes_near(route.line, route.stop_at(on))
+    prove passes_near(route.line, route.stop_at(off))
   }
 }
 
