@@ -58,3 +58,8 @@ test "any card that a file can name survives a download" (name: Text) {
 
   expect read_taps(write_rides(Day(taps, 400).rides)) == taps
 }
+
+test "a card's name loses the spaces behind a spreadsheet's mark, as it does any others" {
+  taps = read_taps(header + "' 0a,08:00,2,Lighthouse,Central")
+  expect taps[0].card == "0a" and read_taps(write_rides(Day(taps, 400).rides)) == taps
+}
