@@ -63,3 +63,15 @@ test "a card's name loses the spaces behind a spreadsheet's mark, as it does any
   taps = read_taps(header + "' 0a,08:00,2,Lighthouse,Central")
   expect taps[0].card == "0a" and read_taps(write_rides(Day(taps, 400).rides)) == taps
 }
+
+test "a name of marks, spaces, signs and numbers, in any order, survives a download" {
+  pieces = ["", "'", " ", "\t", "\n", "=", "-", ";", "0a", "007"]
+  for a in pieces {
+    for b in pieces {
+      for c in pieces {
+        taps = read_taps(header + "\"{a}{b}{c}1E5\",08:00,2,Lighthouse,Central")
+        expect read_taps(write_rides(Day(taps, 400).rides)) == taps
+      }
+    }
+  }
+}
