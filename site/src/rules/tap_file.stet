@@ -47,7 +47,8 @@ fn cell(reader: csv.Reader, column: Str) -> Str {
 }
 
 fn read_tap(reader: csv.Reader) -> Tap {
-  card = csv.unescape_formula(cell(reader, "card"))
+  // A spreadsheet's mark can hide more spaces.
+  card = csv.unescape_formula(cell(reader, "card")).trim()
   if card.is_empty() { fail Unreadable { reason: "the card is blank." } }
 
   (time, number) = (cell(reader, "time"), cell(reader, "line"))
