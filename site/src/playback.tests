@@ -29,6 +29,14 @@ test "the day plays from its first hour, with the buses that are on the road" {
   expect picks_of(tab) == ["08:00–08:59"]
 }
 
+test "six minutes pass in a second" {
+  tab = playing()
+  wait(1.1s)
+  expect tab.texts(css(".clock time")) == ["07:06"]
+  wait(5s)
+  expect tab.texts(css(".clock time")) == ["07:36"]
+}
+
 test "picking an hour jumps there, and the day stops after its last" {
   tab = playing()
   tab.click("17:00–17:59")

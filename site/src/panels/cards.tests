@@ -28,6 +28,20 @@ test "the outcomes add up to the taps, and each leads to its cards" {
   ]
 }
 
+test "a ride that leaves no time for the walk is counted as too soon" {
+  tab = open_cards()
+  open_file(
+    tab,
+    "rushed.csv",
+    """
+      card,time,line,toward,stop
+      a,07:00,3,Dunes,Highfield
+      a,07:09,1,Larkhill,Old Market
+      """,
+  )
+  expect tab.texts(css(".outcome b")) == ["0", "0", "0", "1", "0", "1"]
+}
+
 test "the map draws the ride in focus, and the walk that it allows" {
   tab = open_cards()
   tab.click("Too far to walk 1")

@@ -49,6 +49,11 @@ test "the guesses that are marked are the selected ones" {
   tab.click("Central")
   expect tab.texts(css(".score b")) == [percent(right, inferred.size)]
 
+  // A selection with no unknown rides is marked too.
+  tab.click("Highfield")
+  tab.click("05:00–05:59")
+  expect ledger_of(tab) == ["2", "2", "0"] and tab.count(css(".score")) == 1
+
   // Nobody boards there so late, so there's nothing to mark.
   tab.click("Larkhill")
   tab.click("00:00–00:59")

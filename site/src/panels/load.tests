@@ -87,6 +87,7 @@ test "another line can be charted without selecting it, until a stop is picked" 
   tab.click("Chart line 2")
   tab.click("Line 4 Campus")
   expect column(tab, "h3").starts_with("Load along line 4") and tab.count(css(".fullest")) == 0
+  expect tab.count(css(".choices button")) == 0
 }
 
 test "a bus is marked when its riders have to stand, and when it's packed" {

@@ -31,4 +31,12 @@ test "a ride after midnight is the day's last" {
     == [:next_boarding(:central, 1460), :first_stop(:pinecrest)]
 }
 
+test "a card's taps in one minute are taken in the order that they're given" {
+  north = tap("a", "08:00", Line.ferry.inbound(), :central)
+  south = tap("a", "08:00", Line.ferry.outbound(), :central)
+  home = tap("a", "17:00", Line.ferry.inbound(), :lighthouse)
+  expect exits_of([home, north, south]) == [none, :lighthouse, :central]
+  expect exits_of([home, south, north]) == [none, none, :central]
+}
+
 expect Day([], 400).rides.is_empty()
