@@ -22,6 +22,28 @@ commands need Node 22.15 or later, and the tests need Chromium.
     stet prove
     stet release        # writes the site to site/dist
 
+## Questions for the owner
+
+The spec doesn't settle these, and each can mislead a planner.
+
+1. **Should crowding count the riders whose exit is unknown?** A bus's figure and its color count
+   only inferred riders, so they're too low. A bus that 60 one-way riders have just boarded shows 0.
+   On the first made-up day, 21 stretches of a bus's run show as packed, 27 are certain to be if
+   those who have just tapped on are counted, and 45 really are. The page could count those, or give
+   each bus a range.
+2. **Is a tap that's repeated at once a second rider?** The first of the two is unknown now, and
+   that breaks the journey at each change of bus. So two people who share a card from Highfield to
+   the Hospital and back add nothing to the ranking. Both taps could take the card's next different
+   boarding as their clue.
+3. **What ends an errand?** Only a ride that gets within 400 m of the start does. With a longer
+   walk, a ride home can end further off than that, and the round trip is then ranked as a missing
+   link. At 1,000 m, 27 of the first made-up day's journeys end that way, though 14 really did go
+   there. And if the way home takes two buses, the first joins the way out.
+4. **Is 150 m a minute the right limit for getting to the next bus?** A slower one would leave more
+   tight changes unknown. No allowance is made for a bus that beats its timetable.
+5. **Should a file with several dates be refused?** Other columns are ignored, so a week's taps are
+   read as one day, and Monday's exit can come from Friday's boarding.
+
 ## The rules that it keeps
 
 ### Proved
@@ -82,6 +104,7 @@ say that the page passes those the right taps, walk or selection, or draws their
 
 ### Only tested
 
+- That each reason is counted under its own name, and which of its counts a moving bus shows.
 - The distances and timetables, and which of two equals comes first or is named.
 - Reading and writing files, the made-up taps and the share of guesses that are right.
 - What a click picks, the playback, and following a card, with the words that explain it.
@@ -115,6 +138,7 @@ say nothing about a real town.
   One that leaves just outside the day's 24 hours counts in the first or the last of them.
 - A tap belongs to the nearest bus in the timetable. A bus has 32 seats, and is packed above 48.
 - A file can be up to 10 MB. One bad row refuses all of it, so that no tap is dropped unseen.
+  A download has more columns, so that of a file over about 6.5 MB can be too large to open again.
   Of several files that are dropped together, only the first is read, and the page says so.
   Nothing is saved or sent anywhere, and a reload starts over.
 
