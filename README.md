@@ -87,8 +87,9 @@ These are proved, in site/src/rules, for any taps and any longest walk.
   stretch.
 
 **The ranking**
-- It has every pair of ends that a journey joins and no one line passes within 400 m of, and no other. Each has all
-  of its journeys, and the busiest come first. A journey on one bus is never in it.
+- It has every pair of ends that a journey joins and no one line passes within 400 m of, and no
+  other. Each has all of its journeys, and the busiest come first. A journey on one bus is never in
+  it.
 - A row's usual way is one that somebody takes, and no other is taken more often. Its minutes are
   the median.
 

@@ -86,7 +86,14 @@ pub fn ranking(journeys: [Journey]) -> List<Gap> {
     group == journeys.filter(it => ends_of(it) == known_ends)
   }
 
-  unserved(groups).sorted_by(gap => -gap.journeys.size)
+  gaps = unserved(groups)
+
+  // Stating this before the sort keeps the search for the proof short.
+  prove every gap in gaps {
+    gap.journeys == journeys.filter(it => ends_of(it) == gap.ends)
+  }
+
+  gaps.sorted_by(gap => -gap.journeys.size)
 }
 
 // The journeys whose destination is unknown are grouped under none.
