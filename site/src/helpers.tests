@@ -23,6 +23,19 @@ pub const small_day = """
   cy,17:45,1,Westgate,Central
   """
 
+pub const header = "card,time,line,toward,stop\n"
+
+// The small day's rows for ann.
+pub const anns_day: List<Text> = [
+  "ann,07:00,3,Dunes,Highfield\n",
+  "ann,07:19,1,Larkhill,Old Market\n",
+  "ann,17:03,1,Westgate,Hospital\n",
+  "ann,17:27,3,Highfield,Old Market\n",
+]
+
+// Sixty cards that board ann's first bus with her, and are never seen again.
+pub const one_way_crowd = List.filled_by(60, card => "{card},07:00,3,Dunes,Highfield\n")
+
 pub fn open_file(tab: BrowserTab, name: Str, text: Str) {
   tab.add_file(name, "text/csv", text.bytes)
   tab.drop_files(css(".app"), [name])
@@ -31,6 +44,12 @@ pub fn open_file(tab: BrowserTab, name: Str, text: Str) {
 pub fn open_small_day() -> BrowserTab {
   tab = open_tab("/")
   open_file(tab, "small.csv", small_day)
+  tab
+}
+
+pub fn open_rows(rows: [Text]) -> BrowserTab {
+  tab = open_tab("/")
+  open_file(tab, "rows.csv", header + rows.join(""))
   tab
 }
 

@@ -1,5 +1,5 @@
 import test_tabs { BrowserTab, css, wait }
-import ./helpers { ledger_of, open_file, open_small_day }
+import ./helpers { anns_day, ledger_of, one_way_crowd, open_file, open_rows, open_small_day }
 
 with test_tabs
 
@@ -121,4 +121,18 @@ test "the day plays on until its last rider has got off" {
   expect picks_of(tab) == ["18:00–18:59"] and tab.texts(css(".bus")) == ["1"]
   wait(10s)
   expect tab.is_visible("Play the day") and picks_of(tab).is_empty()
+}
+
+test "a bus shows its one-way riders as far as the next stop" {
+  // It leaves Quarry Road at 07:03.
+  tab = open_rows(anns_day + one_way_crowd)
+  tab.set_frame_rate(10)
+  tab.click("Play the day")
+  wait(400ms)
+  expect tab.texts(css(".clock time")) == ["07:02"]
+  expect tab.texts(css(".bus.crowding-packed")) == ["61"]
+  wait(200ms)
+  expect tab.texts(css(".clock time")) == ["07:03"]
+  expect tab.texts(css(".bus.crowding-seated")) == ["1"]
+  expect tab.texts(css(".clock small")) == ["Each bus has at least the riders that it shows"]
 }

@@ -1,5 +1,5 @@
 import test_tabs { BrowserTab, css, role, wait }
-import ../helpers { open_file, open_small_day }
+import ../helpers { anns_day, ledger_of, one_way_crowd, open_file, open_rows, open_small_day }
 import ../words { hour_span }
 
 with test_tabs
@@ -101,6 +101,30 @@ test "a bus is marked when its riders have to stand, and when it's packed" {
   open_file(tab, "rush.csv", text)
   expect column(tab, ".peak.crowding-packed") == "49"
     and column(tab, ".peak.crowding-standing") == "33"
+}
+
+test "one-way riders are aboard as far as the next stop, and maybe aboard after that" {
+  tab = open_rows(anns_day + one_way_crowd)
+  expect ledger_of(tab) == ["64", "4", "60"]
+  tips = [1, 2, 5].map(
+    row => tab.attribute(css(".load li:nth-child({row}) .outbound .bars"), "data-tip")
+  )
+  expect tips == [
+    "61 aboard, and up to 0 more whose exit is unknown",
+    "1 aboard, and up to 60 more whose exit is unknown",
+    "0 aboard, and up to 60 more whose exit is unknown",
+  ]
+  expect column(tab, ".peak.crowding-packed") == "61"
+  expect column(tab, ".fullest")
+    == "The fullest bus left Highfield for Dunes at 07:00, with at least 61 riders."
+
+  // Only ann's rides widen the map's lines, so all of her stretches are as wide.
+  expect tab.count(css(".line-market .traffic")) == 4
+  expect tab.count(css(".traffic:not([stroke-width='13.0'])")) == 0
+
+  tab.click("Highfield")
+  expect tab.attribute(css(".load li.selected .outbound .bars"), "data-tip")
+    == "61 aboard (61 from Highfield), and up to 0 more whose exit is unknown"
 }
 
 test "a bus that leaves just before 04:00 is in the day's first hour, with its riders' taps" {
