@@ -72,12 +72,18 @@ pub proof fn every_load_is_in_one_hour(ride: Ride, position: Int) {
   }
 }
 
-// Whether it's also known to stay on past that stop.
+// Whether it's also known to go on from that stop, by its tap there or by its exit further on.
 spec fn rides_on(ride: Ride, position: Int, hour: Int?) -> Bool {
-  has_boarded(ride, position, hour) and ride.exit is :inferred(exit) and position < exit
+  has_boarded(ride, position, hour)
+    and (ride.tap.position == position or (ride.exit is :inferred(exit) and position < exit))
 }
 
-// The inferred riders on the one bus that leaves the stop at `position` at `minute`.
+// Whether it began at an earlier stop, and nobody knows where it ends.
+spec fn may_ride_on(ride: Ride, position: Int, hour: Int?) -> Bool {
+  has_boarded(ride, position, hour) and ride.tap.position < position and ride.exit is :unknown(_)
+}
+
+// The known riders on the one bus that leaves the stop at `position` at `minute`.
 spec fn riders_at(minute: Int, position: Int, rides: [Ride], hour: Int?) -> Int {
   rides.count(
     ride => rides_on(ride, position, hour) and bus_of(ride.tap).minute_at(position) == minute
@@ -98,8 +104,7 @@ spec fn is_true_to(stretch: Stretch, position: Int, rides: [Ride], selection: Se
     and stretch.aboard == rides.count(ride => rides_on(ride, position, hour))
     and stretch.from_selected_stop
       == rides.count(ride => rides_on(ride, position, hour) and selection.stop == ride.tap.stop())
-    and stretch.maybe_aboard
-      == rides.count(ride => has_boarded(ride, position, hour) and ride.exit is :unknown(_))
+    and stretch.maybe_aboard == rides.count(ride => may_ride_on(ride, position, hour))
 }
 
 spec fn rides_of(route: Route, rides: [Ride]) -> [Ride] {
@@ -126,6 +131,28 @@ pub fn along(route: Route, rides: [Ride], selection: Selection) -> List<Stretch>
   List.filled_by(route.calls().size - 1, position => stretch_at(position, on_route, selection))
 }
 
+// Whoever else is riding, one more tap is one more rider leaving its stop. On no stretch is it two,
+// as it would be if its rider were both aboard and maybe aboard.
+pub proof fn a_tap_is_one_rider(ride: Ride, others: [Ride], position: Int, selection: Selection) {
+  require others.size < Size.max_items() and 0 <= position < ride.tap.route.calls().size - 1
+  require selection.hour is none or selection.hour == bus_of(ride.tap).hour_at(position)
+  claim if along(ride.tap.route, others, selection) returns without
+      and along(ride.tap.route, others + [ride], selection) returns including {
+    aboard = including[position].aboard - without[position].aboard
+    maybe = including[position].maybe_aboard - without[position].maybe_aboard
+    aboard >= 0
+      and maybe >= 0
+      and aboard + maybe <= 1
+      and (position != ride.tap.position or aboard == 1)
+  }
+
+  // It's on its own bus, and on no other.
+  claim every bus: Bus {
+    load_on(bus, ride.tap.position, others + [ride])
+      == load_on(bus, ride.tap.position, others) + Int(bus == bus_of(ride.tap))
+  }
+}
+
 fn stretch_at(position: Int, rides: [Ride], selection: Selection) -> Stretch {
   claim is_true_to(result, position, rides, selection)
 
@@ -136,9 +163,8 @@ fn stretch_at(position: Int, rides: [Ride], selection: Selection) -> Stretch {
     invariant stretch.from_selected_stop == rides[..at].count(
       it => rides_on(it, position, selection.hour) and selection.stop == it.tap.stop()
     )
-    invariant stretch.maybe_aboard == rides[..at].count(
-      it => has_boarded(it, position, selection.hour) and it.exit is :unknown(_)
-    )
+    invariant stretch.maybe_aboard
+      == rides[..at].count(it => may_ride_on(it, position, selection.hour))
     invariant (stretch.aboard == 0) == by_minute.is_empty()
     invariant every _, riders in by_minute { riders > 0 }
     invariant every minute: Int {
@@ -212,12 +238,12 @@ fn peaks_along(route: Route, stretches: [Stretch]) -> List<Fullest> {
   found
 }
 
-// The inferred riders on one bus as it leaves the stop at `position`.
+// The known riders on one bus as it leaves the stop at `position`.
 pub spec fn load_on(bus: Bus, position: Int, rides: [Ride]) -> Int {
   rides.count(
     ride => bus_of(ride.tap) == bus
-      and ride.exit is :inferred(exit)
-      and ride.tap.position <= position < exit
+      and (ride.tap.position == position
+        or (ride.exit is :inferred(exit) and ride.tap.position < position < exit))
   )
 }
 

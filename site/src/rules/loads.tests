@@ -90,12 +90,14 @@ test "traffic adds up both directions" {
 test "the load is everyone who got on, less everyone who got off" (boardings: List<Boarding>) {
   day = Day(taps_from(boardings), 1000)
   for route in lines.routes {
-    inferred = day.rides.filter(ride => ride.tap.route == route and ride.exit is :inferred(_))
-    var aboard = 0
+    on_route = day.rides.filter(ride => ride.tap.route == route)
+    var aboard = 0, maybe_aboard = 0
     for position, stretch in along(route, day.rides, Selection {}) {
-      aboard += inferred.count(ride => ride.tap.position == position)
-      aboard -= inferred.count(ride => ride.exit == :inferred(position))
-      expect stretch.aboard == aboard
+      lost = on_route.count(ride => ride.tap.position == position - 1 and ride.exit is :unknown(_))
+      aboard += on_route.count(ride => ride.tap.position == position)
+      aboard -= on_route.count(ride => ride.exit == :inferred(position)) + lost
+      maybe_aboard += lost
+      expect (stretch.aboard, stretch.maybe_aboard) == (aboard, maybe_aboard)
     }
   }
 }
