@@ -26,11 +26,6 @@ commands need Node 22.15 or later, and the tests need Chromium.
 
 The spec doesn't settle these, and each can mislead a planner.
 
-1. **Should crowding count the riders whose exit is unknown?** A bus's figure and its color count
-   only inferred riders, so they're too low. A bus that 60 one-way riders have just boarded shows 0.
-   On the first made-up day, 21 stretches of a bus's run show as packed, 27 are certain to be if
-   those who have just tapped on are counted, and 45 really are. The page could count those, or give
-   each bus a range.
 2. **Is a tap that's repeated at once a second rider?** The first of the two is unknown now, and
    that breaks the journey at each change of bus. So two people who share a card from Highfield to
    the Hospital and back add nothing to the ranking. Both taps could take the card's next different
@@ -75,16 +70,18 @@ These are proved, in site/src/rules, for any taps and any longest walk.
 
 **Loads**
 - A tap belongs to the nearest bus in the timetable.
-- The load that leaves a stop is the inferred riders who have boarded and not yet got off, on the
-  buses that leave it in the picked hour. Those from the picked stop, and the unknown rides that are
-  maybe aboard, are counted on the same buses.
+- The load that leaves a stop is everyone who tapped there, and the earlier riders whose inferred
+  exit is further on, on the buses that leave it in the picked hour. Those from the picked stop, and
+  the earlier riders with no exit, who are maybe aboard, are counted on the same buses.
+- Everyone who taps, except at a route's last stop, is counted exactly once on their bus as it
+  leaves their stop. Nobody is both aboard and maybe aboard on one stretch.
 - Each rider who leaves a stop does so in exactly one of the day's 24 hours, and within the span
   that's worked out for the timeline and the playback.
 - The fullest bus has the riders that it's said to have, where and when it's said to. No bus of that
   line is fuller in that hour, in either direction.
 - Riders stand when there are over 32 of them, and a bus is packed with over 48.
-- The counts behind the map's line widths and its moving buses are the inferred riders on each
-  stretch.
+- The counts behind the moving buses are each bus's part of that load. Those behind the map's line
+  widths are the inferred riders alone.
 
 **The ranking**
 - It has every pair of ends that a journey joins and no one line passes within 400 m of, and no
@@ -134,7 +131,9 @@ say nothing about a real town.
   The ranking counts the two directions together, and shows the top 12.
 - A selection picks taps, and with them the whole of any journey that they're part of. So more
   journeys than taps can be unknown, when it's a later ride that has no exit.
-- Loads count inferred rides. An unknown ride is drawn hatched, as maybe aboard to the route's end.
+- Whoever taps rides at least one stop. So a rider whose exit is unknown is aboard to the next stop,
+  and is then drawn hatched, as maybe aboard to the route's end. That's why a bus's figure is given
+  as "at least". A tap at a route's last stop loads nothing.
   For the load, an hour picks the buses that leave each stop in it, whenever their riders tapped.
   One that leaves just outside the day's 24 hours counts in the first or the last of them.
 - A tap belongs to the nearest bus in the timetable. A bus has 32 seats, and is packed above 48.

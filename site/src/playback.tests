@@ -134,5 +134,5 @@ test "a bus shows its one-way riders as far as the next stop" {
   wait(200ms)
   expect tab.texts(css(".clock time")) == ["07:03"]
   expect tab.texts(css(".bus.crowding-seated")) == ["1"]
-  expect tab.texts(css(".clock small")) == ["Each bus has at least the riders that it shows"]
+  expect tab.texts(css(".clock small")) == ["Each bus carries at least this many"]
 }

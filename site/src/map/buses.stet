@@ -40,6 +40,6 @@ pub view TimeOfDay() {
 
   <p class="clock">
     <time>{clock_time(minute.floor().to_int() else panic("the clock stays within the day"))}</time>
-    <small>"Each bus shows its inferred riders"</small>
+    <small>"Each bus carries at least this many"</small>
   </p>
 }

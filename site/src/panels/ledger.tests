@@ -74,7 +74,7 @@ test "every panel follows the walk" {
     == ["Highfield 2", "Hospital 2", "Orchard Row 1", "Unknown 4"]
   expect tab.texts(css(".transfers li"))
     == ["1 → 3 Old Market 2", "3 → 1 Old Market 2", "2 → 1 Central 1"]
-  expect tab.texts(css(".load .outbound .aboard")).join(" ") == "0 0 0 2 2 2 2 2 2 0"
+  expect tab.texts(css(".load .outbound .aboard")).join(" ") == "1 1 0 2 2 2 2 2 2 0"
   expect tab.attribute("08:00–08:59", "aria-description") == "0 inferred, 4 unknown"
   tab.click("Missing links")
   expect tab.has_text(css(".summary"), "Of the 5 journeys whose end is known, 4 (80%) have no")

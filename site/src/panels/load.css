@@ -5,8 +5,9 @@ header { display: flex; flex-wrap: wrap; align-items: center; justify-content: s
 .choices button { display: flex; padding: 3px; border-radius: 50%; opacity: 0.4 }
 .choices button:hover, .choices button[aria-pressed="true"] { opacity: 1 }
 
-.directions { display: grid; grid-template-columns: auto 1fr 1fr auto; gap: 0 8px; font-size: 0.75rem; white-space: nowrap }
-.directions span { color: var(--muted-foreground) }
+.directions { display: grid; grid-template-columns: 5.5em repeat(2, minmax(0, 1fr)) 5.5em; align-items: end; gap: 0 8px; font-size: 0.75rem; white-space: nowrap }
+.directions span { color: var(--muted-foreground); line-height: 1.2; white-space: normal }
+.directions span:last-child { text-align: end }
 .directions b:first-of-type { padding-right: calc(var(--names) / 2 - 4px); text-align: end }
 .directions b:last-of-type { padding-left: calc(var(--names) / 2 - 4px) }
 
@@ -36,5 +37,4 @@ li { display: grid; grid-template-columns: 1fr var(--names) 1fr; height: 19px; m
   .aboard { width: 2.5rem; padding: 0 3px }
   .directions { grid-template-columns: 1fr 1fr }
   .directions span { order: 1 }
-  .directions span:last-child { text-align: end }
 }

@@ -45,10 +45,10 @@ view LineChart() {
       </div>
     </header>
     <div class="directions">
-      <span>"Fullest bus"</span>
+      <span>"Fullest bus, at least"</span>
       <b>"↓ to {@line.outbound().terminus().label}"</b>
       <b>"↑ to {@line.inbound().terminus().label}"</b>
-      <span>"Fullest bus"</span>
+      <span>"Fullest bus, at least"</span>
     </div>
     <ol>
       for position, call in @line.outbound().calls() key call.stop {
@@ -107,7 +107,7 @@ view Legend() {
 view FullestBus(fullest: Fullest) {
   <p class="fullest note">
     "The fullest bus left {fullest.route.stop_at(fullest.position).label} for "
-    "{fullest.route.terminus().label} at {clock_time(fullest.peak.minute)}, with "
-    "{fullest.peak.riders.with_noun("inferred rider", "inferred riders")}."
+    "{fullest.route.terminus().label} at {clock_time(fullest.peak.minute)}, with at least "
+    "{fullest.peak.riders.with_noun("rider", "riders")}."
   </p>
 }

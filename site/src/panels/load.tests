@@ -18,7 +18,7 @@ test "the busiest line is charted, with riders and the fullest bus for each dire
   expect column(tab, ".outbound .peak") == "1 2 2 2 2 1 1 1 1 0"
   expect column(tab, ".inbound .aboard") == "0 1 1 3 3 2 2 2 2 0"
   expect column(tab, ".fullest")
-    == "The fullest bus left Orchard Row for Larkhill at 08:03, with 2 inferred riders."
+    == "The fullest bus left Orchard Row for Larkhill at 08:03, with at least 2 riders."
 }
 
 test "an hour narrows the load to the buses that ran in it" {
@@ -35,7 +35,7 @@ test "the fullest bus is named when it's an inbound one" {
   tab.click("17:00–17:59")
   expect column(tab, ".inbound .peak") == "0 1 1 2 2 2 2 2 2 0"
   expect column(tab, ".fullest")
-    == "The fullest bus left Hospital for Westgate at 17:03, with 2 inferred riders."
+    == "The fullest bus left Hospital for Westgate at 17:03, with at least 2 riders."
 }
 
 test "the chart is of the selection's busiest line, with both directions to one scale" {
@@ -51,21 +51,21 @@ test "the chart is of the selection's busiest line, with both directions to one 
 test "an unknown ride is maybe aboard only in the hour that its bus runs" {
   tab = open_small_day()
   tab.click("Line 3 Market")
-  first_stretch = css(".load li:first-child .outbound .bars")
+  second_stretch = css(".load li:nth-child(2) .outbound .bars")
   tab.click("07:00–07:59")
-  expect tab.attribute(first_stretch, "data-tip")
+  expect tab.attribute(second_stretch, "data-tip")
     == "2 aboard, and up to 0 more whose exit is unknown"
   tab.click("08:00–08:59")
-  expect tab.attribute(first_stretch, "data-tip")
+  expect tab.attribute(second_stretch, "data-tip")
     == "0 aboard, and up to 1 more whose exit is unknown"
 }
 
-test "a stop's own riders stand out, and unknown rides are drawn but not counted" {
+test "a stop's own riders stand out, and an unknown ride is counted for just one stop" {
   tab = open_small_day()
   tab.click("Highfield")
-  expect column(tab, ".outbound .aboard") == "2 2 2 2 0 0 0 0"
+  expect column(tab, ".outbound .aboard") == "3 2 2 2 0 0 0 0"
   expect tab.attribute(css(".load li.selected .outbound .bars"), "data-tip")
-    == "2 aboard (2 from Highfield), and up to 1 more whose exit is unknown"
+    == "3 aboard (3 from Highfield), and up to 0 more whose exit is unknown"
   expect tab.attribute(css(".load li:nth-child(8) .outbound .unknown"), "style") is some(style)
     and style.starts_with("width: 33.3")
 
@@ -115,6 +115,7 @@ test "one-way riders are aboard as far as the next stop, and maybe aboard after 
     "0 aboard, and up to 60 more whose exit is unknown",
   ]
   expect column(tab, ".peak.crowding-packed") == "61"
+  expect tab.texts(css(".directions span")) == ["Fullest bus, at least", "Fullest bus, at least"]
   expect column(tab, ".fullest")
     == "The fullest bus left Highfield for Dunes at 07:00, with at least 61 riders."
 
@@ -188,7 +189,10 @@ test "the hours that can be picked add up to the whole day's load, wherever the 
   open_file(tab, "ends.csv", text)
   tab.click("Line 7 Eastside")
   var unseen = riders_in(tab)
-  expect unseen.size == 20 and unseen.all(riders => riders > 0)
+
+  // Every figure has riders in it, except that nobody is maybe aboard from a route's first stop.
+  expect unseen.size == 20 and unseen.count(riders => riders > 0) == 18
+  expect unseen[1] == 0 and unseen[19] == 0
   for hour in 4..28 {
     if not tab.is_visible(hour_span(hour)) { continue }
     tab.click(hour_span(hour))
@@ -202,7 +206,7 @@ test "how many are maybe aboard can be found out from the keyboard" {
   tab = open_small_day()
   tab.click("Chart line 3")
   tab.focus("Chart line 7")
-  tab.press("tab")
+  for _ in 0..2 { tab.press("tab") }
   wait(1s)
   expect tab.texts(role(:tooltip)) == ["2 aboard, and up to 1 more whose exit is unknown"]
 }

@@ -44,9 +44,10 @@ pub fn Bus.hour_at(self, position: Int) -> Int {
   (@minute_at(position) / 60).clamp(first_hour, last_hour)
 }
 
-// Whether a ride is known to go on from the stop at `position` to the next.
+// Whether a ride is known to go on from the stop at `position` to the next. Whoever taps rides at
+// least one stop, even if their exit is unknown.
 pub fn is_aboard(ride: Ride, position: Int) -> Bool {
-  ride.exit is :inferred(exit) and ride.tap.position <= position < exit
+  ride.tap.position <= position < (ride.exit_position() else (ride.tap.position + 1))
 }
 
 pub data Peak { riders: Int, minute: Int }
@@ -55,7 +56,7 @@ pub data Peak { riders: Int, minute: Int }
 pub data Stretch {
   aboard: Int,
   from_selected_stop: Int,  // These are among `aboard`.
-  maybe_aboard: Int,        // These have boarded by now, and their exit is unknown.
+  maybe_aboard: Int,        // These boarded at an earlier stop, and their exit is unknown.
   fullest: Peak?,
 }
 
@@ -174,8 +175,11 @@ fn stretch_at(position: Int, rides: [Ride], selection: Selection) -> Stretch {
     if ride.tap.position > position { continue }
     bus = bus_of(ride.tap)
     if selection.hour is some(hour) and bus.hour_at(position) != hour { continue }
-    if ride.exit is :unknown(_) { stretch.maybe_aboard += 1 }
-    if not is_aboard(ride, position) { continue }
+    if not is_aboard(ride, position) {
+      if ride.exit is :unknown(_) { stretch.maybe_aboard += 1 }
+      continue
+    }
+
     stretch.aboard += 1
     if selection.stop == ride.tap.stop() { stretch.from_selected_stop += 1 }
     by_minute.get_or_insert(bus.minute_at(position), 0) += 1

@@ -13,11 +13,11 @@ const sailor = [
 
 const rides = Day(clerk("a") + clerk("b") + visitor("c") + sailor, 400).rides
 
-test "riders are aboard from their tap to their exit, and unknown rides are kept apart" {
+test "riders are aboard from their tap to their exit, or for one stop if that's unknown" {
   stretches = along(southbound, rides, Selection { stop: :linden_park })
-  expect stretches.map(it => it.aboard) == [2, 2, 3, 3, 1, 1, 1, 0]
+  expect stretches.map(it => it.aboard) == [3, 2, 3, 3, 1, 1, 1, 0]
   expect stretches.map(it => it.from_selected_stop) == [0, 0, 1, 1, 1, 1, 1, 0]
-  expect stretches.map(it => it.maybe_aboard) == [1, 1, 1, 1, 1, 1, 1, 1]
+  expect stretches.map(it => it.maybe_aboard) == [0, 1, 1, 1, 1, 1, 1, 1]
 }
 
 test "the fullest bus counts only those who were on it together" {
@@ -30,7 +30,7 @@ test "an hour takes in the buses that leave each stop during it" {
   expect along(southbound, rides, Selection { hour: 7 }).map(it => it.aboard)
     == [0, 0, 1, 1, 1, 1, 0, 0]
   expect along(southbound, rides, Selection { hour: 8 }).map(it => it.aboard)
-    == [2, 2, 2, 2, 0, 0, 1, 0]
+    == [3, 2, 2, 2, 0, 0, 1, 0]
 }
 
 test "an hour narrows those who are maybe aboard, and those from the selected stop" {
@@ -39,15 +39,24 @@ test "an hour narrows those who are maybe aboard, and those from the selected st
   expect early.map(it => it.maybe_aboard) == [0, 0, 0, 0, 0, 0, 0, 0]
   expect early.map(it => it.from_selected_stop) == [0, 0, 1, 1, 1, 1, 0, 0]
   expect early[2].fullest == Peak { riders: 1, minute: at("07:51") }
-  expect along(southbound, rides, Selection { hour: 8 }).all(it => it.maybe_aboard == 1)
+  expect along(southbound, rides, Selection { hour: 8 }).map(it => it.maybe_aboard)
+    == [0, 1, 1, 1, 1, 1, 1, 1]
 }
 
-test "an unknown ride is maybe aboard from its own stop on, and not before" {
+test "an unknown ride is aboard from its own stop to the next, and maybe aboard only after that" {
   lone = Day([tap("a", "07:56", southbound, :central)], 400).rides
+  expect along(southbound, lone, Selection {}).map(it => it.aboard) == [0, 0, 0, 0, 1, 0, 0, 0]
   expect along(southbound, lone, Selection {}).map(it => it.maybe_aboard)
-    == [0, 0, 0, 0, 1, 1, 1, 1]
+    == [0, 0, 0, 0, 0, 1, 1, 1]
   expect along(southbound, lone, Selection { hour: 8 }).map(it => it.maybe_aboard)
     == [0, 0, 0, 0, 0, 0, 1, 1]
+}
+
+test "a tap at a route's last stop loads nothing" {
+  lone = Day([tap("a", "08:21", southbound, :lighthouse)], 400).rides
+  load = line_load(:ferry, lone, Selection {})
+  expect (load.outbound + load.inbound).all(it => it.aboard == 0 and it.maybe_aboard == 0)
+  expect load.fullest() is none
 }
 
 test "of two buses that are as full, the earlier is named" {
@@ -69,7 +78,7 @@ test "a line's fullest bus can be going either way" {
     }
 
   expect line_load(:ferry, rides, Selection { hour: 8 }).fullest()
-    == Fullest { route: southbound, position: 0, peak: Peak { riders: 2, minute: at("08:00") } }
+    == Fullest { route: southbound, position: 0, peak: Peak { riders: 3, minute: at("08:00") } }
   expect line_load(:ferry, rides, Selection { hour: 12 }).fullest() is none
 }
 
