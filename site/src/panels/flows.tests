@@ -1,5 +1,5 @@
 import test_tabs { BrowserTab, css, open_tab }
-import ../helpers { open_file, open_small_day }
+import ../helpers { anns_day, ledger_of, open_file, open_rows, open_small_day }
 
 with test_tabs
 
@@ -31,6 +31,45 @@ test "a stop, a line or an hour redraws them" {
   tab.click("Every line")
   expect destinations_of(tab) == ["Central 1", "Unknown 2"]
     and transfers_of(tab) == ["1 → 7 Arcade 1"]
+}
+
+fn ranking_of(tab: BrowserTab) -> List<Text> {
+  tab.click("Missing links")
+  tab.texts(css(".links tbody :is(.row-link, tr > :last-child)"))
+}
+
+test "two people who share a card each make its journeys" {
+  tab = open_rows(anns_day + anns_day)
+  expect ledger_of(tab) == ["8", "8", "0"]
+  expect destinations_of(tab) == ["Highfield 2", "Hospital 2", "Unknown 0"]
+  expect transfers_of(tab) == ["1 → 3 Old Market 2", "3 → 1 Old Market 2"]
+  expect ranking_of(tab) == ["Highfield ↔ Hospital", "4"]
+}
+
+test "a second rider who doesn't change buses ends a journey there" {
+  tab = open_rows(anns_day + [anns_day[0]])
+  expect ledger_of(tab) == ["5", "5", "0"]
+  expect destinations_of(tab) == ["Highfield 1", "Hospital 1", "Old Market 1", "Unknown 0"]
+  expect ranking_of(tab) == ["Highfield ↔ Hospital", "2"]
+}
+
+test "a second rider who joins at a change of bus begins a journey there" {
+  tab = open_rows(anns_day + [anns_day[1]])
+  expect ledger_of(tab) == ["5", "5", "0"]
+  expect destinations_of(tab) == ["Hospital 2", "Highfield 1", "Unknown 0"]
+  tab.click("Highfield")
+  expect destinations_of(tab) == ["Hospital 1", "Unknown 0"]
+  tab.click("Every stop")
+  expect ranking_of(tab) == ["Highfield ↔ Hospital", "2"]
+}
+
+test "two riders on a card's only boarding are both aboard, with no exit" {
+  tab = open_rows([anns_day[0], anns_day[0]])
+  expect ledger_of(tab) == ["2", "0", "2"]
+  expect tab.texts(css(".load li:first-child .outbound :is(.aboard, .peak)")) == ["2", "2"]
+  tab.click("Download")
+  expect tab.downloads()[0].text().lines()[1..]
+    == ["ann,07:00,3,Dunes,Highfield,,,only_tap", "ann,07:00,3,Dunes,Highfield,,,only_tap"]
 }
 
 test "the map draws the same journeys" {
