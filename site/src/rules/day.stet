@@ -20,6 +20,10 @@ pub type Day { pub readonly walk: Int, pub readonly rides: List<Ride> }
   claim every i in 1..@rides.size { order_of(@rides[i - 1].tap) <= order_of(@rides[i].tap) }
   // A ride's clue is its card's next boarding, or else the card's first stop.
   claim every i, ride in @rides { is_clue_for(@rides.map(it => it.tap), i, ride.clue) }
+  // Riders who board together on one card have the same exit.
+  claim every ride in @rides {
+    every other in @rides { other.tap != ride.tap or other.exit == ride.exit }
+  }
   // An inferred exit is later on the same route, and within walking distance of that clue.
   claim every ride in @rides {
     if ride.exit is :inferred(exit) {

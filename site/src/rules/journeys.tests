@@ -1,5 +1,6 @@
 import ../city/lines { Line }
 import ./day { Day }
+import ./exits { Clue, Exit, guess_exit }
 import ./helpers { tap }
 import ./taps { Tap }
 
@@ -83,4 +84,83 @@ test "a journey is selected whole, by any of its taps" {
   expect selected(journeys, Selection { stop: :old_market }).map(it => it.origin()) == [:highfield]
   expect selected(journeys, Selection { line: :crosstown }).size == 2
   expect selected(journeys, Selection { stop: :highfield, line: :crosstown }).is_empty()
+}
+
+// These can be chained into transfers. Three are in one minute, and the last two make a way home
+// for a rider who began at Central, but not for one who came from Pinecrest.
+const choices = [
+  tap("", "08:00", Line.ferry.outbound(), :pinecrest),
+  tap("", "08:15", Line.campus.inbound(), :central),
+  tap("", "08:15", Line.crosstown.outbound(), :central),
+  tap("", "08:15", Line.campus.inbound(), :mill_bridge),
+  tap("", "08:25", Line.docks.outbound(), :theater),
+  tap("", "08:35", Line.ferry.inbound(), :courthouse),
+  tap("", "17:00", Line.ferry.inbound(), :central),
+]
+
+type Leg { tap: Tap, exit: Exit }
+
+// A slow, plain model of one card's journeys, from README.md's words.
+fn model_journeys(rows: [Tap]) -> List<List<Leg>> {
+  var boardings = List<Tap>()
+  for row in rows { boardings.push_unique(row) }
+  boardings.sort_by(it => it.minute)
+
+  var ended = List<List<Leg>>(), underway = List<List<Leg>>()
+  for i, boarding in boardings {
+    clue: Clue = match boardings.get(i + 1) {
+      some(next) => :next_boarding(next.stop(), next.minute)
+      none => if i == 0 { :nothing } else { :first_stop(boardings[0].stop()) }
+    }
+
+    leg = Leg { tap: boarding, exit: guess_exit(boarding, clue, 400) }
+    var riders = List.filled(rows.count(row => row == boarding), [leg].list())
+    for rider, so_far in underway {
+      if rider < riders.size and model_goes_on(so_far, leg) {
+        riders[rider] = so_far + [leg]
+      } else {
+        ended.push(so_far)
+      }
+    }
+
+    underway = riders
+  }
+
+  ended + underway
+}
+
+fn model_goes_on(so_far: [Leg], next: Leg) -> Bool {
+  last = so_far[so_far.size - 1]
+  :inferred(exit) = last.exit else return false
+  if next.exit is :inferred(end)
+      and are_within(400, so_far[0].tap.stop(), next.tap.route.stop_at(end)) {
+    return false
+  }
+
+  next.tap.route.line != last.tap.route.line
+    and 0 <= next.tap.minute - last.tap.arrival_at(exit) <= 30
+}
+
+fn expect_as_modeled(taps: [Tap]) {
+  found = journeys_of(taps).map(it => it.rides.map(ride => Leg { tap: ride.tap, exit: ride.exit }))
+  expected = taps.group_by(it => it.card).values().flat_map(rows => model_journeys(rows))
+  expect found.size == expected.size
+  for legs in expected {
+    expect found.count(it => it == legs) == expected.count(it => it == legs)
+  }
+}
+
+test "shared cards make the model's journeys, in any order of rows" (rows: List<(Bool, u8)>) {
+  expect_as_modeled(rows.map(((is_a, choice)) => Tap {
+    ..choices[Int(choice) % choices.size],
+    card: if is_a { "a" } else { "b" },
+  }))
+}
+
+test "a card makes the model's journeys, with up to two riders on each of its boardings" {
+  for code in 0..3.pow(choices.size) {
+    expect_as_modeled(
+      List.filled_by(choices.size, i => List.filled(code / 3.pow(i) % 3, choices[i])).flatten()
+    )
+  }
 }
