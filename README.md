@@ -26,10 +26,6 @@ commands need Node 22.15 or later, and the tests need Chromium.
 
 The spec doesn't settle these, and each can mislead a planner.
 
-2. **Is a tap that's repeated at once a second rider?** The first of the two is unknown now, and
-   that breaks the journey at each change of bus. So two people who share a card from Highfield to
-   the Hospital and back add nothing to the ranking. Both taps could take the card's next different
-   boarding as their clue.
 3. **What ends an errand?** Only a ride that gets within 400 m of the start does. With a longer
    walk, a ride home can end further off than that, and the round trip is then ranked as a missing
    link. At 1,000 m, 27 of the first made-up day's journeys end that way, though 14 really did go
@@ -47,19 +43,23 @@ These are proved, in site/src/rules, for any taps and any longest walk.
 
 **Exits**
 - An inferred exit is later on the same route, and within the longest walk of the card's next
-  boarding. For the last of a card's rides, the day's first stop stands in for that boarding.
+  boarding. For the last of a card's boardings, the day's first stop stands in for the next.
+- Taps with the same card, minute, line, direction and stop are one boarding, wherever they are in
+  the file, and all of its riders have the same exit.
 - It's also nearer to that stop than where the ride began, and the bus gets there in time for the
   rider to make the next boarding at a jog, of 150 m a minute. No other stop that passes these tests
   leaves a shorter walk.
 - A ride is unknown exactly when no stop passes them. Its reason is the first of these that's true:
-  the card has no other tap, no later stop is nearer, none is within a walk, or the bus is too late.
+  the card has no other boarding, no later stop is nearer, none is within a walk, or the bus is too
+  late.
 - A longer walk never takes an exit away, and nobody gets off before they got on.
 - Every tap becomes one ride, and inferred and unknown rides add up exactly to the taps. The counts
   for the four reasons add up to the unknown rides, and each tap is counted in its own hour.
 
 **Journeys and transfers**
 - Every ride is in exactly one journey, which never mixes cards or goes on past an unknown exit.
-- Two rides in a row are joined exactly when the second is a transfer, as that's defined below.
+- Two rides are joined exactly when the second is the same rider's on the card's next boarding, and
+  is a transfer, as that's defined below.
 - A journey runs from its first tap to its last exit, and has no destination if that's unknown.
 - A selection picks just the taps at its stop, on its line and in its hour, and the whole of each
   journey that has one of them.
@@ -103,7 +103,8 @@ say that the page passes those the right taps, walk or selection, or draws their
 ### Only tested
 
 - That each reason is counted under its own name, and which of its counts a moving bus shows.
-- The distances and timetables, and which of two equals comes first or is named.
+- The distances and timetables, and which of two equals comes first or is named, such as a card's
+  two boardings in one minute. A slow model checks shared cards' exits and journeys.
 - Reading and writing files, the made-up taps and the share of guesses that are right.
 - What a click picks, the playback, and following a card, with the words that explain it.
 - That each panel and the download follow the walk and the selection as they should, that the
@@ -122,8 +123,11 @@ say nothing about a real town.
 
 - A walk is a straight line, even across the river. It's 400 m at first, and can be 0 to 1,000 m.
   Nobody covers it faster than 150 m a minute, which is twice the made-up riders' pace.
-- A day runs from 04:00 to 04:00, so a ride at 00:30 is the evening's last. A card's taps in the
-  same minute are taken in the file's order.
+- A day runs from 04:00 to 04:00, so a ride at 00:30 is the evening's last. A card's boardings
+  in the same minute are taken in the order of their first rows.
+- On a shared card, a boarding's first rider goes on as the next boarding's first, the second as the
+  second, and so on. Riders left over end or begin a journey there. A card with only one boarding is
+  unknown, as `only_tap`, however many rode.
 - Boarding another line within 30 minutes of an inferred exit is a transfer, unless that ride ends
   within 400 m of where the journey began, which makes it the way home from an errand. The very
   minute of the exit counts, if there's no walk.

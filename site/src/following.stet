@@ -5,9 +5,8 @@ import ./rules/tally { Outcome, outcome_of }
 
 var picked: Ride? = none
 
-// The exit isn't compared, so that a ride stays in view while a change of walk changes that. The
-// clue tells apart two taps that a shared card made in the same minute.
-fn is_same(a: Ride, b: Ride) -> Bool { a.tap == b.tap and a.clue == b.clue }
+// The exit isn't compared, so that a ride stays in view while a change of walk changes that.
+fn is_same(a: Ride, b: Ride) -> Bool { a.tap == b.tap and a.rider == b.rider }
 
 // A card is followed for as long as any of its taps is selected.
 pub live focused = if @picked is some(it)

@@ -172,7 +172,11 @@ test "each of two taps in the same minute on a shared card can be followed" {
       a,17:10,2,Pinecrest,Central
       """,
   )
-  expect tab.texts(css(".ride[aria-pressed=true] .ends")) == ["08:00 2 Pinecrest → unknown"]
-  tab.click("By the next boarding 1")
-  expect tab.texts(css(".ride[aria-pressed=true] .ends")) == ["08:00 2 Pinecrest → Central"]
+  expect tab.texts(css(".outcome b")) == ["2", "1", "0", "0", "0", "0"]
+  for row in [2, 1] {
+    tab.click(css(".diary :nth-child({row} of li:has(.ride)) .ride"))
+    expect tab.count(css(".ride[aria-pressed=true]")) == 1
+    expect tab.texts(css(".diary :nth-child({row} of li:has(.ride)) [aria-pressed=true] .ends"))
+      == ["08:00 2 Pinecrest → Central"]
+  }
 }

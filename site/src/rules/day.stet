@@ -3,7 +3,14 @@ import ../city/stops { Stop, are_within, squared_meters }
 import ./exits { Clue, Exit, guess_exit, is_believable }
 import ./taps { Tap }
 
-pub type Ride { pub readonly tap: Tap, pub readonly clue: Clue, pub readonly exit: Exit }
+// Equal taps are one boarding, by that many riders on a shared card.
+pub type Ride {
+  pub readonly tap: Tap,
+  pub readonly boarding: Size,  // This is the tap's place among the day's boardings.
+  pub readonly rider: Size,     // This counts the boarding's riders from 0.
+  pub readonly clue: Clue,
+  pub readonly exit: Exit,
+}
   claim if @exit is :inferred(position) { @tap.position < position < @tap.route.calls().size }
 
 pub fn Ride.exit_position(self) -> Int? {
@@ -15,11 +22,21 @@ pub fn Ride.exit_stop(self) -> Stop? { @tap.route.stop_at(try @exit_position()) 
 pub fn Ride.arrival(self) -> Int? { @tap.arrival_at(try @exit_position()) }
 
 // Only `Day.new` can make one of these, so every ride that the page shows keeps these rules.
-pub type Day { pub readonly walk: Int, pub readonly rides: List<Ride> }
-  // Each card's rides are together, in order of time.
-  claim every i in 1..@rides.size { order_of(@rides[i - 1].tap) <= order_of(@rides[i].tap) }
+pub type Day { pub readonly walk: Int, boardings: List<Tap>, pub readonly rides: List<Ride> }
+  // Each card's boardings are together, in order of time, and none is there twice.
+  claim every i in 1..@boardings.size { order_of(@boardings[i - 1]) <= order_of(@boardings[i]) }
+  claim every i, tap in @boardings {
+    every earlier in 0..i { @boardings[earlier] != tap }
+  }
+  // The rides go through each boarding's riders in turn, and skip none.
+  claim every ride in @rides { @boardings.get(ride.boarding) == ride.tap }
+  claim every i, ride in @rides {
+    if i == 0 { ride.boarding == 0 and ride.rider == 0 } else { comes_next(@rides[i - 1], ride) }
+  }
+  claim @rides.all_distinct(ride => (ride.rider, ride.boarding))
+  claim @boardings.size == if @rides.last() is some(last) { last.boarding + 1 } else { 0 }
   // A ride's clue is its card's next boarding, or else the card's first stop.
-  claim every i, ride in @rides { is_clue_for(@rides.map(it => it.tap), i, ride.clue) }
+  claim every ride in @rides { is_clue_for(@boardings, ride.boarding, ride.clue) }
   // Riders who board together on one card have the same exit.
   claim every ride in @rides {
     every other in @rides { other.tap != ride.tap or other.exit == ride.exit }
@@ -53,7 +70,14 @@ pub type Day { pub readonly walk: Int, pub readonly rides: List<Ride> }
 
 fn order_of(tap: Tap) -> (Str, Int) { (tap.card, tap.minute) }
 
+spec fn comes_next(ride: Ride, next: Ride) -> Bool {
+  (next.boarding == ride.boarding and next.rider == ride.rider + 1)
+    or (next.boarding == ride.boarding + 1 and next.rider == 0)
+}
+
 spec fn is_clue_for(taps: [Tap], i: Int, clue: Clue) -> Bool {
+  opaque
+
   card = taps[i].card
   if i + 1 < taps.size and taps[i + 1].card == card {
     clue == :next_boarding(taps[i + 1].stop(), taps[i + 1].minute)
@@ -74,15 +98,83 @@ pub fn Day.new(taps: [Tap], walk: Int) -> Day {
   claim result.walk == walk
 
   ordered = taps.sorted_by(tap => order_of(tap))
+  (boardings, riders) = boardings_in(ordered)
   var rides = List<Ride>()
-  for i, tap in ordered {
-    invariant rides.map(ride => ride.tap) == ordered[..i]
+  for boarding, tap in boardings {
+    invariant every ride in rides { is_clue_for(boardings, ride.boarding, ride.clue) }
+    invariant every ride in rides {
+      ride.boarding < boarding and ride.tap == boardings[ride.boarding]
+    }
 
-    clue = clue_for(ordered, i)
-    rides.push(Ride { tap, clue, exit: guess_exit(tap, clue, walk) })
+    invariant every ride in rides {
+      every other in rides { other.tap != ride.tap or other.exit == ride.exit }
+    }
+
+    invariant every it: Tap {
+      rides.map(ride => ride.tap).count_of(it)
+        == if boardings[..boarding].has(it) { ordered.count_of(it) } else { 0 }
+    }
+
+    clue = clue_for(boardings, boarding)
+    exit = guess_exit(tap, clue, walk)
+    spec before = rides
+    for rider in 0..riders[boarding] {
+      invariant every ride in rides {
+        ride.tap == boardings[ride.boarding]
+          and if ride.tap == tap {
+            ride.boarding == boarding and ride.exit == exit and ride.rider < rider
+          } else {
+            ride.boarding < boarding
+          }
+      }
+
+      invariant every ride in rides {
+        every other in rides { other.tap != ride.tap or other.exit == ride.exit }
+      }
+
+      invariant every ride in rides { is_clue_for(boardings, ride.boarding, ride.clue) }
+      invariant every it: Tap {
+        rides.map(ride => ride.tap).count_of(it)
+          == before.map(ride => ride.tap).count_of(it) + if it == tap { rider } else { 0 }
+      }
+
+      rides.push(Ride { tap, boarding, rider, clue, exit })
+    }
   }
 
-  Day { walk, rides }
+  Day { walk, boardings, rides }
+}
+
+spec fn are_boardings_of(taps: [Tap], boardings: [Tap], riders: [Int]) -> Bool {
+  riders.size == boardings.size
+    and (every tap in taps { boardings.has(tap) })
+    and every i, tap in boardings {
+      riders[i] > 0 and riders[i] == taps.count_of(tap) and every earlier in 0..i {
+        boardings[earlier] != tap and order_of(boardings[earlier]) <= order_of(tap)
+      }
+    }
+}
+
+// The different taps, in the order of their first rows, and how many riders made each.
+fn boardings_in(ordered: [Tap]) -> (List<Tap>, List<Int>) {
+  proved require ordered.is_sorted_by(tap => order_of(tap))
+  claim are_boardings_of(ordered, result.0, result.1)
+
+  var boardings = List<Tap>(), riders = List<Int>()
+  for row, tap in ordered {
+    invariant are_boardings_of(ordered[..row], boardings, riders)
+
+    // The search stops at another card or minute, since no equal tap can come before that.
+    found = boardings.find_last_where(it => it == tap or order_of(it) != order_of(tap))
+    if found is some(at) and boardings[at] == tap {
+      riders[at] += 1
+    } else {
+      boardings.push(tap)
+      riders.push(1)
+    }
+  }
+
+  (boardings, riders)
 }
 
 fn clue_for(ordered: [Tap], i: Int) -> Clue {

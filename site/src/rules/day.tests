@@ -39,4 +39,14 @@ test "a card's taps in one minute are taken in the order that they're given" {
   expect exits_of([home, south, north]) == [none, none, :central]
 }
 
+test "equal taps are one boarding wherever they are, and its first row sets its order" {
+  north = tap("a", "08:00", Line.ferry.inbound(), :central)
+  south = tap("a", "08:00", Line.ferry.outbound(), :central)
+  home = tap("a", "17:00", Line.ferry.inbound(), :lighthouse)
+  expect exits_of([north, south, home, north]) == [none, none, :lighthouse, :central]
+  expect exits_of([south, north, home, south]) == [none, none, none, :central]
+  expect exits_of([home, north, south, home, south])
+    == [none, :lighthouse, :lighthouse, :central, :central]
+}
+
 expect Day([], 400).rides.is_empty()

@@ -98,8 +98,8 @@ pub proof fn longer_walk_keeps_exit(tap: Tap, clue: Clue, shorter: Int, longer: 
   }
 }
 
-// Nobody rides a bus to end up further from where they're going. Without that test, two people who
-// share a card would seem to ride one stop and walk back.
+// Nobody rides a bus to end up further from where they're going. Without that test, a card that
+// next boards where it just did would seem to ride one stop and walk back.
 fn is_a_walk_from(target: Stop, tap: Tap, position: Int, walk: Int) -> Bool {
   stop = tap.route.stop_at(position)
   are_within(walk, stop, target)

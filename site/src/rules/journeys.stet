@@ -45,6 +45,7 @@ pub fn Journey.minutes(self) -> Int? {
 fn is_transfer(earlier: Ride, later: Ride) -> Bool {
   arrival = earlier.arrival() else return false
   earlier.tap.card == later.tap.card
+    and (later.rider, later.boarding) == (earlier.rider, earlier.boarding + 1)
     and earlier.tap.route.line != later.tap.route.line
     and 0 <= later.tap.minute - arrival <= max_transfer_minutes
 }
@@ -65,15 +66,23 @@ spec fn carries_on(first: Ride, last: Ride, next: Ride) -> Bool {
     next.exit is :inferred(end) and are_within(400, first.tap.stop(), next.tap.route.stop_at(end))
 
   next.tap.card == last.tap.card
+    and next.rider == last.rider
+    and next.boarding == last.boarding + 1
     and next.tap.route.line != last.tap.route.line
     and arrival <= next.tap.minute <= arrival + 30
     and not is_way_home
 }
 
-// `rides` are a Day's, so each card's are together and in order.
+// A boarding's first rider goes on as the next boarding's first, the second as the second, and so
+// on. So in this order, the only ride that can carry a journey on is the one right after it.
+fn rider_order(ride: Ride) -> (Int, Int) { (ride.rider, ride.boarding) }
+
+// `rides` are a Day's.
 pub fn link(rides: [Ride]) -> List<Journey> {
+  proved require rides.all_distinct(ride => rider_order(ride))
+
   // Every ride is in exactly one journey.
-  claim result.flat_map(journey => journey.rides) == rides
+  claim is_permutation(result.flat_map(journey => journey.rides), rides)
 
   // A journey is never two people's, and never goes on past an exit that's unknown.
   claim every journey in result {
@@ -90,22 +99,56 @@ pub fn link(rides: [Ride]) -> List<Journey> {
     }
   }
 
-  claim every i in 1..result.size {
-    not carries_on(result[i - 1].rides[0], result[i - 1].last_ride(), result[i].rides[0])
+  claim every journey in result {
+    every other in result {
+      not carries_on(journey.rides[0], journey.last_ride(), other.rides[0])
+    }
   }
 
+  ordered = rides.sorted_by(ride => rider_order(ride))
+  prove every i in 1..ordered.size { rider_order(ordered[i - 1]) < rider_order(ordered[i]) }
   var journeys = List<Journey>()
-  for at, ride in rides {
-    invariant journeys.flat_map(journey => journey.rides) == rides[..at]
+  for at, ride in ordered {
+    invariant journeys.flat_map(journey => journey.rides) == ordered[..at]
+    invariant (at == 0) == journeys.is_empty()
+    invariant at == 0 or journeys[journeys.size - 1].last_ride() == ordered[at - 1]
+    invariant every journey in journeys {
+      rider_order(journey.rides[0]) <= rider_order(journey.last_ride())
+        and rider_order(journey.last_ride()) <= rider_order(ordered[at - 1])
+    }
 
+    invariant every i in 0..journeys.size - 1 {
+      rider_order(journeys[i].last_ride()) < rider_order(ordered[at - 1])
+    }
+
+    invariant every journey in journeys {
+      every other in journeys {
+        not carries_on(journey.rides[0], journey.last_ride(), other.rides[0])
+      }
+    }
+
+    spec before = journeys
     if edit journeys.last() is some(journey) and journey.goes_on_with(ride) {
       journey.rides.push(ride)
     } else {
       journeys.push(Journey { rides: [ride] })
     }
+
+    prove journeys.flat_map(journey => journey.rides)
+        == before.flat_map(journey => journey.rides) + [ride] by {
+      if journeys.size == before.size { longer_last_journey(before, journeys, ride) }
+    }
   }
 
   journeys
+}
+
+proof fn longer_last_journey(before: [Journey], after: [Journey], ride: Ride) {
+  require after.size == before.size > 0
+  require after[..after.size - 1] == before[..before.size - 1]
+  require after[after.size - 1].rides == before[before.size - 1].rides + [ride]
+  claim after.flat_map(journey => journey.rides)
+    == before.flat_map(journey => journey.rides) + [ride]
 }
 
 // A journey is selected, from end to end, if any of its taps is.
