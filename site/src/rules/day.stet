@@ -101,15 +101,7 @@ pub fn Day.new(taps: [Tap], walk: Int) -> Day {
   (boardings, riders) = boardings_in(ordered)
   var rides = List<Ride>()
   for boarding, tap in boardings {
-    invariant every ride in rides { is_clue_for(boardings, ride.boarding, ride.clue) }
-    invariant every ride in rides {
-      ride.boarding < boarding and ride.tap == boardings[ride.boarding]
-    }
-
-    invariant every ride in rides {
-      every other in rides { other.tap != ride.tap or other.exit == ride.exit }
-    }
-
+    invariant are_rides_on(boardings, rides) and every ride in rides { ride.boarding < boarding }
     invariant every it: Tap {
       rides.map(ride => ride.tap).count_of(it)
         == if boardings[..boarding].has(it) { ordered.count_of(it) } else { 0 }
@@ -119,20 +111,11 @@ pub fn Day.new(taps: [Tap], walk: Int) -> Day {
     exit = guess_exit(tap, clue, walk)
     spec before = rides
     for rider in 0..riders[boarding] {
-      invariant every ride in rides {
-        ride.tap == boardings[ride.boarding]
-          and if ride.tap == tap {
-            ride.boarding == boarding and ride.exit == exit and ride.rider < rider
-          } else {
-            ride.boarding < boarding
-          }
+      invariant are_rides_on(boardings, rides) and every ride in rides {
+        ride.boarding < boarding
+          or (ride.boarding == boarding and ride.exit == exit and ride.rider < rider)
       }
 
-      invariant every ride in rides {
-        every other in rides { other.tap != ride.tap or other.exit == ride.exit }
-      }
-
-      invariant every ride in rides { is_clue_for(boardings, ride.boarding, ride.clue) }
       invariant every it: Tap {
         rides.map(ride => ride.tap).count_of(it)
           == before.map(ride => ride.tap).count_of(it) + if it == tap { rider } else { 0 }
@@ -143,6 +126,14 @@ pub fn Day.new(taps: [Tap], walk: Int) -> Day {
   }
 
   Day { walk, boardings, rides }
+}
+
+spec fn are_rides_on(boardings: [Tap], rides: [Ride]) -> Bool {
+  every ride in rides {
+    boardings.get(ride.boarding) == ride.tap
+      and is_clue_for(boardings, ride.boarding, ride.clue)
+      and every other in rides { other.tap != ride.tap or other.exit == ride.exit }
+  }
 }
 
 spec fn are_boardings_of(taps: [Tap], boardings: [Tap], riders: [Int]) -> Bool {

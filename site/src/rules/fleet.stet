@@ -21,7 +21,16 @@ pub fn runs(rides: [Ride]) -> List<Run> {
       and every position, riders in run.aboard { riders == load_on(run.bus, position, rides) }
   }
 
-  rides.group_by(ride => bus_of(ride.tap)).map((bus, boarded) => Run {
+  groups = rides.group_by(ride => bus_of(ride.tap))
+
+  // Stating this keeps the search for the proof short.
+  prove every bus, boarded in groups {
+    every position in 0..bus.route.calls().size - 1 {
+      boarded.count(ride => is_aboard(ride, position)) == load_on(bus, position, rides)
+    }
+  }
+
+  groups.map((bus, boarded) => Run {
     bus,
     aboard: List.filled_by(
       bus.route.calls().size - 1,
