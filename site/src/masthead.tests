@@ -27,6 +27,27 @@ test "a bad file is refused with the reason, and the open taps stay" {
   expect tab.texts(css(".source")) == ["small.csv"]
 }
 
+test "a file of several days is refused, but one that runs past midnight is opened" {
+  columns = "date,card,time,line,toward,stop\n"
+  tab = open_small_day()
+  open_file(
+    tab,
+    "week.csv",
+    columns + "2027-01-04,a,07:00,3,Dunes,Highfield\n2027-01-08,a,17:27,3,Highfield,Old Market",
+  )
+  expect ledger_of(tab) == ["14", "12", "2"] and tab.texts(css(".source")) == ["small.csv"]
+  expect tab.is_visible(
+    "week.csv wasn't opened. Row 3: its date is “2027-01-08”, but earlier rows from 04:00 to 23:59 have “2027-01-04”. A file can hold only one day."
+  )
+
+  open_file(
+    tab,
+    "night.csv",
+    columns + "2027-01-04,a,22:00,3,Dunes,Highfield\n2027-01-05,a,00:27,3,Highfield,Old Market",
+  )
+  expect ledger_of(tab) == ["2", "2", "0"]
+}
+
 test "of two files that are dropped together, the first is opened, and the page says so" {
   tab = open_tab("/")
   for name in ["morning.csv", "evening.csv"] { tab.add_file(name, "text/csv", small_day.bytes) }
