@@ -32,8 +32,6 @@ The spec doesn't settle these, and each can mislead a planner.
    there. And if the way home takes two buses, the first joins the way out.
 4. **Is 150 m a minute the right limit for getting to the next bus?** A slower one would leave more
    tight changes unknown. No allowance is made for a bus that beats its timetable.
-5. **Should a file with several dates be refused?** Other columns are ignored, so a week's taps are
-   read as one day, and Monday's exit can come from Friday's boarding.
 
 ## The rules that it keeps
 
@@ -141,6 +139,10 @@ say nothing about a real town.
   For the load, an hour picks the buses that leave each stop in it, whenever their riders tapped.
   One that leaves just outside the day's 24 hours counts in the first or the last of them.
 - A tap belongs to the nearest bus in the timetable. A bus has 32 seats, and is packed above 48.
+- If a file has a `date` column, its taps from 04:00 to 23:59 must share one date, and those after
+  midnight must share one, which may be another. Otherwise it's refused, by the first row that
+  differs. Dates are compared as trimmed text, and no more is checked: not that they're real dates,
+  or that the second follows the first. A file with no such column is taken to be one day.
 - A file can be up to 10 MB. One bad row refuses all of it, so that no tap is dropped unseen.
   A download has more columns, so that of a file over about 6.5 MB can be too large to open again.
   Of several files that are dropped together, only the first is read, and the page says so.

@@ -33,13 +33,36 @@ fn read_rows(text: Str) -> List<Tap> {
     fail Unreadable { reason: "It has no column called “{missing}”." }
   }
 
+  var dates = Map<DayPart, Text>()
   while reader.next() {
-    taps.push(read_tap(reader) catch e {
+    {
+      tap = read_tap(reader)
+      if reader.get("date") is some(date) { check_date(date.trim(), tap, edit dates) }
+      taps.push(tap)
+    } catch e {
       fail Unreadable { reason: "Row {reader.row_number}: {e.reason}" }
-    })
+    }
   }
 
   taps
+}
+
+// Some files date a tap after midnight by the calendar, and some by the day that it belongs to.
+table DayPart | label: Str {
+  daytime     | "from 04:00 to 23:59"
+  small_hours | "after midnight"
+}
+
+// `dates` has the first date that each part of the day was given.
+fn check_date(date: Str, tap: Tap, edit dates: Map<DayPart, Text>) {
+  part: DayPart = if tap.hour() < 24 { :daytime } else { :small_hours }
+  first = dates.get_or_insert(part, date)
+  if date != first {
+    fail Unreadable {
+      reason: "its date is “{date}”, but earlier rows {part.label} have “{first}”. "
+        + "A file can hold only one day.",
+    }
+  }
 }
 
 fn cell(reader: csv.Reader, column: Str) -> Str {
