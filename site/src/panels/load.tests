@@ -48,6 +48,16 @@ test "the chart is of the selection's busiest line, with both directions to one 
   expect column(tab, ".choices [aria-pressed=true]") == "3"
 }
 
+// This rider's bus leaves Brickfields and Saltmarsh after 08:00.
+const to_the_dunes: List<Text> = ["a,07:45,3,Dunes,Highfield\n", "a,17:00,3,Highfield,Dunes\n"]
+
+test "in an hour with no taps, the chart starts on the line that has riders" {
+  tab = open_rows(to_the_dunes)
+  tab.click("08:00–08:59")
+  expect ledger_of(tab)[0] == "0" and column(tab, "h3").starts_with("Load along line 3")
+  expect column(tab, ".outbound .aboard") == "0 0 0 0 0 0 1 1"
+}
+
 test "an unknown ride is maybe aboard only in the hour that its bus runs" {
   tab = open_small_day()
   tab.click("Line 3 Market")
