@@ -58,6 +58,38 @@ test "in an hour with no taps, the chart starts on the line that has riders" {
   expect column(tab, ".outbound .aboard") == "0 0 0 0 0 0 1 1"
 }
 
+test "with no selected taps, no line on offer has more riders than the one that's charted" {
+  set_time_limit(120s)
+
+  // After 08:00, lines 2 and 5 tie with 8 riders each, summed over their stops. Line 1 has the most
+  // who are maybe aboard, line 4 has the fullest bus, and line 6 beats it only both ways together.
+  tab = open_rows(
+    to_the_dunes
+      + ["b,07:59,2,Pinecrest,Lighthouse\n", "b,17:00,2,Lighthouse,Pinecrest\n"]
+      + ["c,07:59,5,St Anne's,Cedar Heights\n", "c,17:00,5,Cedar Heights,St Anne's\n"]
+      + List.filled(9, "d,07:50,1,Larkhill,Westgate\n")
+      + List.filled(3, "e,07:59,4,Science Park,Heath End\n")
+      + List.filled(2, "f,07:59,6,Container Port,Weavers\ng,07:59,6,Weavers,Container Port\n")
+  )
+  tab.click(each("08:00–08:59", "12:00–12:59"))
+  for stop in [none, "Old Market", "Central", "Linden Park", "Theater", "Observatory", "Vicarage"] {
+    if stop is some(name) { tab.click(name) }
+    expect ledger_of(tab)[0] == "0"
+    charted = column(tab, ".choices [aria-pressed=true]")
+    var most = -1, expected = ""
+    for number in tab.texts(css(".load .choices button")) {
+      tab.click("Chart line {number}")
+      riders = tab.texts(css(".load .aboard")).filter_map(figure => figure.to_int()).sum()
+      if riders > most {
+        most = riders
+        expected = number
+      }
+    }
+
+    expect charted == expected
+  }
+}
+
 test "an unknown ride is maybe aboard only in the hour that its bus runs" {
   tab = open_small_day()
   tab.click("Line 3 Market")
