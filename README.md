@@ -104,7 +104,7 @@ say that the page passes those the right taps, walk or selection, or draws their
 - The distances and timetables, and which of two equals comes first or is named, such as a card's
   two boardings in one minute. A slow model checks shared cards' exits and journeys.
 - Reading and writing files, the made-up taps and the share of guesses that are right.
-- What a click picks, the playback, and following a card, with the words that explain it.
+- What a click picks, which line is charted, the playback, and following a card, with the words that explain it.
 - That each panel and the download follow the walk and the selection as they should, that the
   ranking shows 12 rows, and all that's drawn. Page tests read the figures and the drawings back,
   mostly against a day of 14 taps that was worked out by hand (site/src/helpers.tests).
@@ -138,6 +138,8 @@ say nothing about a real town.
   as "at least". A tap at a route's last stop loads nothing.
   For the load, an hour picks the buses that leave each stop in it, whenever their riders tapped.
   One that leaves just outside the day's 24 hours counts in the first or the last of them.
+- The load chart starts on the line on offer with the most selected taps. If there are none, it's
+  the one with the most riders aboard, summed over its stops both ways. Ties go to the lowest number.
 - A tap belongs to the nearest bus in the timetable. A bus has 32 seats, and is packed above 48.
 - If a file has a `date` column, its taps from 04:00 to 23:59 must share one date, and those after
   midnight must share one, which may be another. Otherwise it's refused, by the first row that

@@ -13,9 +13,18 @@ live candidates = match (dashboard.selection.line, dashboard.selection.stop) {
   (none, none) => Line.all.list()
 }
 
-live busiest = @candidates.max_by(
-  line => dashboard.selected_rides.count(ride => ride.tap.route.line == line)
-) else panic("every stop has a line")
+live busiest =
+  @candidates.max_by(line => (use_of(line), -line.number)) else panic("every stop has a line")
+
+// A line's selected taps. If nobody tapped, its buses can still have riders from before or
+// elsewhere.
+fn use_of(line: Line) -> Int {
+  if dashboard.selected_rides.is_empty() {
+    loads.line_load(line, dashboard.day.rides, dashboard.selection).riders()
+  } else {
+    dashboard.selected_rides.count(ride => ride.tap.route.line == line)
+  }
+}
 
 // A line that's chosen here only changes the chart, and is forgotten when another stop is picked.
 pub view Load() {

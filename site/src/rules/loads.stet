@@ -205,6 +205,11 @@ pub fn line_load(line: Line, rides: [Ride], selection: Selection) -> LineLoad {
   }
 }
 
+// The riders aboard, summed over the line's stops both ways.
+pub fn LineLoad.riders(self) -> Int {
+  @outbound.sum(stretch => stretch.aboard) + @inbound.sum(stretch => stretch.aboard)
+}
+
 // The fullest that any of a line's buses gets, and the stop that it's leaving.
 pub data Fullest { route: Route, position: Int, peak: Peak }
 
