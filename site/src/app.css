@@ -1,4 +1,5 @@
-.app { display: grid; grid-template: auto minmax(0, 1fr) / minmax(0, 1fr); height: 100dvh }
+/* A very short window scrolls, since it would leave no room for the map above its legend. */
+.app { display: grid; grid-template: auto minmax(0, 1fr) / minmax(0, 1fr); height: 100dvh; min-height: 24rem }
 main { display: grid; grid-template-columns: minmax(0, 1fr) clamp(29rem, 40vw, 42rem) }
 .stage { display: grid; grid-template: minmax(0, 1fr) auto / minmax(0, 1fr); min-height: 0 }
 

@@ -5,4 +5,4 @@
 
 .clock { position: absolute; top: 4px; right: 16px; display: grid; margin: 0; text-align: end }
 time { font-size: 2rem; font-variant-numeric: tabular-nums; font-weight: 700; line-height: 1.1 }
-small { color: var(--muted-foreground); font-size: 0.75rem }
+small { justify-self: end; max-width: 9em; color: var(--muted-foreground); font-size: 0.75rem }
