@@ -1,4 +1,4 @@
-import test_tabs { BrowserTab, css, open_tab }
+import test_tabs { BoundingBox, BrowserTab, css, open_tab, wait }
 import ../dashboard { Topic }
 
 with test_tabs
@@ -28,4 +28,32 @@ test "the legend covers no stop or name, whatever the window's size" {
       expect_legend_clear_on_every_topic(tab)
     }
   }
+}
+
+fn open_zoomed(times: Int) -> BrowserTab {
+  tab = open_tab("/")
+  for _ in 0..times { tab.click("Zoom in") }
+  wait(1s)
+  tab
+}
+
+fn dot_of(tab: BrowserTab, name: Str) -> BoundingBox {
+  tab.bounding_box(css(".stop[aria-label=\"{name}\"] .dot"))
+}
+
+fn is_inside(inner: BoundingBox, outer: BoundingBox) -> Bool {
+  outer.x <= inner.x
+    and inner.x + inner.width <= outer.x + outer.width
+    and outer.y <= inner.y
+    and inner.y + inner.height <= outer.y + outer.height
+}
+
+test "Tab brings a stop that's outside the zoomed map into view" {
+  tab = open_zoomed(2)
+  tab.resize(1280, 720)
+  frame = tab.bounding_box(css(".map .frame"))
+  expect not is_inside(dot_of(tab, "Container Port"), frame)
+  tab.press_in("Central", "tab")
+  wait(1s)
+  expect tab.is_focused("Container Port") and is_inside(dot_of(tab, "Container Port"), frame)
 }
