@@ -1,4 +1,5 @@
 import test_tabs { BoundingBox, BrowserTab, css, open_tab, wait }
+import ../city/stops { Stop }
 import ../dashboard { Topic }
 
 with test_tabs
@@ -56,4 +57,28 @@ test "Tab brings a stop that's outside the zoomed map into view" {
   tab.press_in("Central", "tab")
   wait(1s)
   expect tab.is_focused("Container Port") and is_inside(dot_of(tab, "Container Port"), frame)
+}
+
+test "every stop that the keyboard reaches can be seen, at each zoom and in each layout" {
+  set_time_limit(180s)
+  (times, width, height, key) = each(
+    (1, 1280, 720, "tab"),
+    (2, 1280, 720, "shift+tab"),
+    (1, 360, 700, "shift+tab"),
+    (2, 900, 480, "tab"),
+  )
+  tab = open_zoomed(times)
+  tab.set_frame_rate(10)
+  tab.resize(width, height)
+  window = BoundingBox { x: 0.0, y: 0.0, width: F64(width), height: F64(height) }
+  in_order = if key == "tab" { Stop.all.list() } else { Stop.all.reversed() }
+  tab.focus(in_order[0].label)
+  for stop in in_order[1..] {
+    tab.press(key)
+    wait(500ms)
+    dot = dot_of(tab, stop.label)
+    expect tab.is_focused(stop.label) and is_inside(dot, tab.bounding_box(css(".map .frame")))
+    expect is_inside(dot, window)
+    expect not tab.bounding_boxes(css(".map .frame button")).any(button => button.overlaps(dot))
+  }
 }
