@@ -108,7 +108,8 @@ say that the page passes those the right taps, walk or selection, or draws their
 - That each panel and the download follow the walk and the selection as they should, that the
   ranking shows 12 rows, and all that's drawn. Page tests read the figures and the drawings back,
   mostly against a day of 14 taps that was worked out by hand (site/src/helpers.tests).
-- That the legend covers no stop or name on the unzoomed map, in 33 sizes of window.
+- That the legend covers no stop or name on the unzoomed map, in 33 sizes of window, and that a stop
+  that the keyboard reaches on a zoomed map comes into view.
 
 The 10 MB limit and each row of a file are checked at run time, as it's opened. Nothing checks that
 New day, or a second file, wins over a file that's still being read, since a page test's step waits

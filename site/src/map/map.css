@@ -2,6 +2,9 @@
 .frame { position: relative; flex: 1; min-height: 0; user-select: none }
 .frame svg { overflow: visible }
 
+/* The page is scrolled to a stop that the keyboard reaches, so the map can't still be on its way. */
+.frame:has(:global(.stop):focus-visible) :global(.zoomable-picture) { transition: none }
+
 .lines { display: flex; flex-wrap: wrap; gap: 6px; padding: 10px 14px 4px }
 
 .lines button {

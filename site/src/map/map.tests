@@ -64,6 +64,8 @@ test "every stop that the keyboard reaches can be seen, at each zoom and in each
   (times, width, height, key) = each(
     (1, 1280, 720, "tab"),
     (2, 1280, 720, "shift+tab"),
+    (2, 3440, 720, "shift+tab"),
+    (2, 1000, 1440, "tab"),
     (1, 360, 700, "shift+tab"),
     (2, 900, 480, "tab"),
   )
@@ -81,4 +83,24 @@ test "every stop that the keyboard reaches can be seen, at each zoom and in each
     expect is_inside(dot, window)
     expect not tab.bounding_boxes(css(".map .frame button")).any(button => button.overlaps(dot))
   }
+}
+
+test "the map stays still for a click, for a stop near its middle, and when it isn't zoomed" {
+  // The unzoomed map then zooms in on its middle, and not on the stop that had the focus.
+  tab = open_tab("/")
+  tab.press_in("Central", "tab")
+  tab.click("Zoom in")
+  wait(1s)
+  central = dot_of(tab, "Central")
+  expect central == dot_of(open_zoomed(1), "Central")
+
+  // Elm Cross is in view, but near the edge.
+  tab.click(css(".stop[aria-label='Elm Cross'] .dot"))
+  wait(1s)
+  expect tab.texts(css(".pick")) == ["Boarding at Elm Cross"] and dot_of(tab, "Central") == central
+
+  tab.click(css(".stop[aria-label=Courthouse] .dot"))
+  tab.press("tab")
+  wait(1s)
+  expect tab.is_focused("Customs House") and dot_of(tab, "Central") == central
 }
