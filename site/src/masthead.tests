@@ -27,6 +27,15 @@ test "a bad file is refused with the reason, and the open taps stay" {
   expect tab.texts(css(".source")) == ["small.csv"]
 }
 
+test "a huge bad cell is quoted only as far as its 40th character" {
+  tab = open_small_day()
+  forty = "x".repeat(40)
+  open_file(tab, "huge.csv", small_day + "\nfay,09:00,3,Dunes," + "x".repeat(30_000))
+  expect tab.is_visible("huge.csv wasn't opened. Row 16: there's no stop called “{forty}…”.")
+  open_file(tab, "long.csv", small_day + "\nfay,09:00,3,Dunes," + forty)
+  expect tab.is_visible("long.csv wasn't opened. Row 16: there's no stop called “{forty}”.")
+}
+
 test "a file of several days is refused, but one that runs past midnight is opened" {
   columns = "date,card,time,line,toward,stop\n"
   tab = open_small_day()
