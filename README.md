@@ -148,6 +148,7 @@ say nothing about a real town.
   differs. Dates are compared as trimmed text, and no more is checked: not that they're real dates,
   or that the second follows the first. A file with no such column is taken to be one day.
 - A file can be up to 10 MB. One bad row refuses all of it, so that no tap is dropped unseen.
+  The notice quotes a cell's first 40 characters at most.
   A download has more columns, so that of a file over about 6.5 MB can be too large to open again.
   Of several files that are dropped together, only the first is read, and the page says so.
   Nothing is saved or sent anywhere, and a reload starts over.

@@ -49,6 +49,9 @@ h3 { margin: 0; font-size: 0.9375rem; line-height: 1.3 }
 h3 small { margin-left: 4px; color: var(--muted-foreground); font-size: 0.8125rem; font-weight: 400 }
 .note { margin: 0; color: var(--muted-foreground); font-size: 0.8125rem; line-height: 1.4 }
 
+/* A notice can quote a cell that has no spaces in it. */
+.toast { overflow-wrap: anywhere }
+
 .crowding-seated { --crowding: var(--secondary); --on-crowding: var(--muted-foreground) }
 .crowding-standing { --crowding: light-dark(#ffd9a0, #6b4310); --on-crowding: light-dark(#5c3400, #ffe2b5) }
 .crowding-packed { --crowding: light-dark(#43122b, #ffe3ee); --on-crowding: light-dark(#fff, #43122b) }

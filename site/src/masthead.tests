@@ -36,6 +36,15 @@ test "a huge bad cell is quoted only as far as its 40th character" {
   expect tab.is_visible("long.csv wasn't opened. Row 16: there's no stop called “{forty}”.")
 }
 
+test "a notice that quotes the widest letters stays on a phone's screen" {
+  tab = open_tab("/")
+  tab.resize(360, 700)
+  open_file(tab, "wide.csv", small_day + "\nfay,09:00,3,Dunes," + "W".repeat(30_000))
+  notice = tab.bounding_box(css(".toast"))
+  expect notice.x >= 0.0 and notice.x + notice.width <= 360.0 and notice.y >= 0.0
+  expect not tab.overflows_horizontally(css(".toast"))
+}
+
 test "a file of several days is refused, but one that runs past midnight is opened" {
   columns = "date,card,time,line,toward,stop\n"
   tab = open_small_day()

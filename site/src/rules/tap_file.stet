@@ -10,6 +10,14 @@ pub const columns: List<Text> = ["card", "time", "line", "toward", "stop"]
 // What's wrong with a file, as a sentence for the person who opened it.
 pub data Unreadable { reason: Text }
 
+const most_quoted_characters = 40
+
+// A cell can be as long as the file, and a notice has to fit on the screen.
+fn quoted(cell_text: Str) -> Text {
+  start = cell_text.first_chars(most_quoted_characters)
+  if start == cell_text { "“{start}”" } else { "“{start}…”" }
+}
+
 // One bad row refuses the whole file. Skipping it would leave the totals short of the file's taps.
 pub fn read_taps(text: Str) -> List<Tap> {
   taps = read_rows(text) catch e {
@@ -59,7 +67,7 @@ fn check_date(date: Str, tap: Tap, edit dates: Map<DayPart, Text>) {
   first = dates.get_or_insert(part, date)
   if date != first {
     fail Unreadable {
-      reason: "its date is “{date}”, but earlier rows {part.label} have “{first}”. "
+      reason: "its date is {quoted(date)}, but earlier rows {part.label} have {quoted(first)}. "
         + "A file can hold only one day.",
     }
   }
@@ -75,9 +83,10 @@ fn read_tap(reader: csv.Reader) -> Tap {
   if card.is_empty() { fail Unreadable { reason: "the card is blank." } }
 
   (time, number) = (cell(reader, "time"), cell(reader, "line"))
-  minute = parse_time(time) else fail Unreadable { reason: "“{time}” isn't a time such as 07:45." }
+  minute = parse_time(time)
+    else fail Unreadable { reason: "{quoted(time)} isn't a time such as 07:45." }
   line = Line.all.first_where(it => number.to_int() == it.number)
-    else fail Unreadable { reason: "there's no line “{number}”." }
+    else fail Unreadable { reason: "there's no line {quoted(number)}." }
 
   (toward, stop) = (stop_named(cell(reader, "toward")), stop_named(cell(reader, "stop")))
   both_ways = [line.outbound(), line.inbound()]
@@ -91,7 +100,7 @@ fn read_tap(reader: csv.Reader) -> Tap {
 
 fn stop_named(name: Str) -> Stop {
   Stop.all.first_where(stop => stop.label.equals_no_case_ascii(name))
-    else fail Unreadable { reason: "there's no stop called “{name}”." }
+    else fail Unreadable { reason: "there's no stop called {quoted(name)}." }
 }
 
 // Each row has a tap's own columns and then its exit, so the file can be opened here again.

@@ -116,8 +116,8 @@ test "no refusal quotes more than 40 characters of a cell, whichever cell it is"
 }
 
 test "any card that a file can name survives a download" (name: Text) {
-  quoted = name.replace("\"", "\"\"")
-  taps = read_taps(header + "\"{quoted}\",08:00,2,Lighthouse,Central") catch e {
+  escaped = name.replace("\"", "\"\"")
+  taps = read_taps(header + "\"{escaped}\",08:00,2,Lighthouse,Central") catch e {
     expect name.trim().is_empty() and e.reason == "Row 2: the card is blank."
     return
   }
