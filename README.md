@@ -104,6 +104,7 @@ say that the page passes those the right taps, walk or selection, or draws their
 - The distances and timetables, and which of two equals comes first or is named, such as a card's
   two boardings in one minute. A slow model checks shared cards' exits and journeys.
 - Reading and writing files, the made-up taps and the share of guesses that are right.
+- That New day, or a second file, wins over a file that's still being read.
 - What a click picks, which line is charted, the playback, and following a card, with the words that explain it.
 - That each panel and the download follow the walk and the selection as they should, that the
   ranking shows 12 rows, and all that's drawn. Page tests read the figures and the drawings back,
@@ -111,9 +112,7 @@ say that the page passes those the right taps, walk or selection, or draws their
 - That the legend covers no stop or name on the unzoomed map, in 33 sizes of window, and that a stop
   that the keyboard reaches on a zoomed map comes into view.
 
-The 10 MB limit and each row of a file are checked at run time, as it's opened. Nothing checks that
-New day, or a second file, wins over a file that's still being read, since a page test's step waits
-for the reading to end.
+The 10 MB limit and each row of a file, with its date, are checked at run time, as it's opened.
 
 Nothing proves that a guess is true. On the first made-up day, with a walk of 400 m, 88% of exits
 are inferred, and 96% of those are right. Those figures come from the made-up riders' habits, and

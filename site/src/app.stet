@@ -8,7 +8,9 @@ import ./masthead { Masthead }
 import ./panels/heading { Heading }
 import ./panels/ledger { Ledger }
 import ./panels/topics { Topics }
-import ./source
+import ./source { BrowserReading, Reading }
+
+with Reading = BrowserReading {}
 
 view Page() {
   <uploads.DropZone class="app" on.files={source.open_first(value)}>

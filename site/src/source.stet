@@ -10,6 +10,19 @@ const most_megabytes = 10
 
 const notice_time = 15s
 
+// Reading is a port of the page's own, so that a test can hold a read open.
+pub port Reading {
+  text_of(file: File) within forever -> text(Text) | not_text
+}
+
+pub data BrowserReading {}
+
+pub BrowserReading is Reading {
+  fn text_of(self, file: File) -> Reading.text_of {
+    if await Files.read_text(file) is some(text) { :text(text) } else { :not_text }
+  }
+}
+
 pub type Source = made_up(number: Int, sample: Sample) | file(name: Text, taps: List<Tap>)
 
 pub var source = made_up(1)
@@ -53,7 +66,7 @@ action open_file(file: File) {
     return refuse(file_name, "It's over {most_megabytes} MB.")
   }
 
-  text = await Files.read_text(file) else return refuse(file_name, "It isn't UTF-8 text.")
+  :text(text) = await Reading.text_of(file) else return refuse(file_name, "It isn't UTF-8 text.")
   found = tap_file.read_taps(text) catch e { return refuse(file_name, e.reason) }
   @source = :file(file_name, found)
 }
