@@ -22,17 +22,6 @@ commands need Node 22.15 or later, and the tests need Chromium.
     stet prove
     stet release        # writes the site to site/dist
 
-## Questions for the owner
-
-The spec doesn't settle these, and each can mislead a planner.
-
-3. **What ends an errand?** Only a ride that gets within 400 m of the start does. With a longer
-   walk, a ride home can end further off than that, and the round trip is then ranked as a missing
-   link. At 1,000 m, 27 of the first made-up day's journeys end that way, though 14 really did go
-   there. And if the way home takes two buses, the first joins the way out.
-4. **Is 150 m a minute the right limit for getting to the next bus?** A slower one would leave more
-   tight changes unknown. No allowance is made for a bus that beats its timetable.
-
 ## The rules that it keeps
 
 ### Proved
@@ -40,10 +29,10 @@ The spec doesn't settle these, and each can mislead a planner.
 These are proved, in site/src/rules, for any taps and any longest walk.
 
 **Exits**
-- An inferred exit is later on the same route, and within the longest walk of the card's next
-  boarding. For the last of a card's boardings, the day's first stop stands in for the next.
 - Taps with the same card, minute, line, direction and stop are one boarding, wherever they are in
   the file, and all of its riders have the same exit.
+- An inferred exit is later on the same route, and within the longest walk of the card's next
+  boarding. For the last of a card's boardings, the day's first stop stands in for the next.
 - It's also nearer to that stop than where the ride began, and the bus gets there in time for the
   rider to make the next boarding at a jog, of 150 m a minute. No other stop that passes these tests
   leaves a shorter walk.
@@ -76,7 +65,7 @@ These are proved, in site/src/rules, for any taps and any longest walk.
 - Each rider who leaves a stop does so in exactly one of the day's 24 hours, and within the span
   that's worked out for the timeline and the playback.
 - The fullest bus has the riders that it's said to have, where and when it's said to. No bus of that
-  line is fuller in that hour, in either direction.
+  line is known to be fuller in that hour, in either direction.
 - Riders stand when there are over 32 of them, and a bus is packed with over 48.
 - The counts behind the moving buses are each bus's part of that load. Those behind the map's line
   widths are the inferred riders alone.
@@ -105,7 +94,8 @@ say that the page passes those the right taps, walk or selection, or draws their
   two boardings in one minute. A slow model checks shared cards' exits and journeys.
 - Reading and writing files, the made-up taps and the share of guesses that are right.
 - That New day, or a second file, wins over a file that's still being read.
-- What a click picks, which line is charted, the playback, and following a card, with the words that explain it.
+- What a click picks, which line is charted, the playback, and following a card, with the words that
+  explain it.
 - That each panel and the download follow the walk and the selection as they should, that the
   ranking shows 12 rows, and all that's drawn. Page tests read the figures and the drawings back,
   mostly against a day of 14 taps that was worked out by hand (site/src/helpers.tests).
@@ -121,9 +111,7 @@ say nothing about a real town.
 ## What the brief left open
 
 - A walk is a straight line, even across the river. It's 400 m at first, and can be 0 to 1,000 m.
-  Nobody covers it faster than 150 m a minute, which is twice the made-up riders' pace.
-- A day runs from 04:00 to 04:00, so a ride at 00:30 is the evening's last. A card's boardings
-  in the same minute are taken in the order of their first rows.
+- A day runs from 04:00 to 04:00, so a ride at 00:30 is the evening's last.
 - On a shared card, a boarding's first rider goes on as the next boarding's first, the second as the
   second, and so on. Riders left over end or begin a journey there. A card with only one boarding is
   unknown, as `only_tap`, however many rode.
@@ -137,20 +125,31 @@ say nothing about a real town.
 - Whoever taps rides at least one stop. So a rider whose exit is unknown is aboard to the next stop,
   and is then drawn hatched, as maybe aboard to the route's end. That's why a bus's figure is given
   as "at least". A tap at a route's last stop loads nothing.
-  For the load, an hour picks the buses that leave each stop in it, whenever their riders tapped.
+- For the load, an hour picks the buses that leave each stop in it, whenever their riders tapped.
   One that leaves just outside the day's 24 hours counts in the first or the last of them.
 - The load chart starts on the line on offer with the most selected taps. If there are none, it's
-  the one with the most riders aboard, summed over its stops both ways. Ties go to the lowest number.
+  the one with the most riders aboard, summed over its stops both ways. Ties go to the lowest
+  number.
 - A tap belongs to the nearest bus in the timetable. A bus has 32 seats, and is packed above 48.
 - If a file has a `date` column, its taps from 04:00 to 23:59 must share one date, and those after
   midnight must share one, which may be another. Otherwise it's refused, by the first row that
   differs. Dates are compared as trimmed text, and no more is checked: not that they're real dates,
   or that the second follows the first. A file with no such column is taken to be one day.
-- A file can be up to 10 MB. One bad row refuses all of it, so that no tap is dropped unseen.
-  The notice quotes a cell's first 40 characters at most.
-  A download has more columns, so that of a file over about 6.5 MB can be too large to open again.
-  Of several files that are dropped together, only the first is read, and the page says so.
-  Nothing is saved or sent anywhere, and a reload starts over.
+- One bad row refuses all of a file, so that no tap is dropped unseen. The notice quotes a cell's
+  first 40 characters at most. Of several files that are dropped together, only the first is read,
+  and the page says so. Nothing is saved or sent anywhere, and a reload starts over.
+
+## Limits
+
+- **An errand ends only within 400 m of its start,** whatever the longest walk is. With a longer
+  walk, a ride home can end further off than that, and the round trip can then be ranked as a
+  missing link. And if the way home takes two buses, the first joins the way out.
+- **Nobody gets to their next bus faster than 150 m a minute,** which is twice the made-up riders'
+  pace. No allowance is made for a bus that beats its timetable.
+- **Within a minute, the file's order decides.** A card's boardings in one minute are taken in the
+  order of their first rows, so reordering those rows can change its exits.
+- **A file can be up to 10 MB.** A download has more columns, so that of a file over about 6.5 MB
+  can be too large to open again.
 
 ## The code
 
