@@ -12,7 +12,7 @@ const notice_time = 15s
 
 // Reading is a port of the page's own, so that a test can hold a read open.
 pub port Reading {
-  text_of(file: File) within forever -> text(Text) | not_text
+  text_of(file: File) readonly within forever -> text(Text) | not_text
 }
 
 pub data BrowserReading {}
