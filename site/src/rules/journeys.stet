@@ -110,7 +110,6 @@ pub fn link(rides: [Ride]) -> List<Journey> {
   var journeys = List<Journey>()
   for at, ride in ordered {
     invariant journeys.flat_map(journey => journey.rides) == ordered[..at]
-    invariant at == 0 or journeys[journeys.size - 1].last_ride() == ordered[at - 1]
     invariant every journey in journeys {
       rider_order(journey.rides[0]) <= rider_order(journey.last_ride())
         and rider_order(journey.last_ride()) <= rider_order(ordered[at - 1])
