@@ -108,6 +108,37 @@ Nothing proves that a guess is true. On the first made-up day, with a walk of 40
 are inferred, and 96% of those are right. Those figures come from the made-up riders' habits, and
 say nothing about a real town.
 
+## Likely loads
+
+A bus's "at least" load is a floor, since it takes a rider whose exit is unknown only one stop. Its
+likely load adds an estimate of those who ride further. **That assumes that unknown riders travel
+like the others.** Where they don't, as when a crowd goes one way to a match, it can be too high or
+too low.
+
+- Take the riders with unknown exits who boarded one bus at one stop. Their *pattern* is the
+  inferred rides that board that line and direction at that stop, on buses that leave it in the same
+  hour, as the load chart counts hours. If those are fewer than five, it's the whole day's.
+- Whatever share of the pattern rides on past a later stop, that share of these riders likely does,
+  rounded to a whole rider, halves up. With no pattern at all, they likely ride one stop.
+- A bus's likely load is its "at least" load, plus such riders from each earlier stop. It follows
+  the longest walk, and never the selection.
+- The switch starts on At least. On Likely, the load chart and the moving buses use likely loads,
+  and estimated riders are no longer maybe aboard. It doesn't change which line is charted.
+- A bus is crowded if its likely load passes 32, whatever the switch says. The highest comes first,
+  then the earlier departure in the day, the lower line, and the chart's left direction. A picked
+  line keeps its buses. A picked stop or hour keeps only the stretches that leave that stop or in
+  that hour, and a row's figures and the counts above the list come from those alone.
+- A chosen bus's run, its marks on the map, the count of riders with no pattern and the download of
+  loads aren't narrowed by what's picked. A tap at a route's last stop is in none of them.
+
+These must always hold:
+- On every bus at every stop, the likely load is no less than the "at least" load, and no more than
+  that plus those who are maybe aboard.
+- On every bus, the riders likely off are never negative, and add up exactly to the riders on. The
+  chart, the list, the moving buses and the download agree on its loads.
+- An estimate never becomes an exit. Unknown rides stay unknown, and the ledger, journeys, ranking,
+  line widths and download of taps don't use it.
+
 ## What the brief left open
 
 - A walk is a straight line, even across the river. It's 400 m at first, and can be 0 to 1,000 m.
