@@ -44,3 +44,23 @@ pub fn clerk(card: Str) -> List<Tap> {
 
 // One ride from Pinecrest, to nobody knows where.
 pub fn visitor(card: Str) -> List<Tap> { [tap(card, "08:00", Line.ferry.outbound(), :pinecrest)] }
+
+// Cards that ride line 3 from Highfield to `stop` at `time`, and come home from there at 17:00.
+pub fn commuters(count: Size, time: Str, stop: Stop) -> List<Tap> {
+  List.filled_by(count, i => "{stop.name} {time} {i}").flat_map(card => [
+    tap(card, time, Line.market.outbound(), :highfield),
+    tap(card, "17:00", Line.market.inbound(), stop),
+  ])
+}
+
+// Cards that tap once, on line 3 toward Dunes.
+pub fn one_way(count: Size, time: Str, stop: Stop) -> List<Tap> {
+  List.filled_by(count, i => tap("once {stop.name} {time} {i}", time, Line.market.outbound(), stop))
+}
+
+// The 07:00 to Dunes has six commuters, and 49 riders who are never seen again.
+pub const crowded_morning = commuters(2, "07:00", :elm_cross)
+  + commuters(3, "07:00", :old_market)
+  + commuters(1, "07:00", :dunes)
+  + one_way(39, "07:00", :highfield)
+  + one_way(10, "07:03", :quarry_road)
