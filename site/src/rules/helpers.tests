@@ -64,3 +64,27 @@ pub const crowded_morning = commuters(2, "07:00", :elm_cross)
   + commuters(1, "07:00", :dunes)
   + one_way(39, "07:00", :highfield)
   + one_way(10, "07:03", :quarry_road)
+
+// Cards for a test to generate, which board line 3 together and may be seen going back. They have
+// few stops and times, so that they share patterns and buses. The times are round 08:00, and at
+// both ends of the day.
+pub data Crowd { cards: u8, time: u8, is_outbound: Bool, from: u8, back_from: u8? }
+pub type Crowds = List<Crowd> where it.size <= 10
+
+pub fn taps_of(crowds: [Crowd]) -> List<Tap> {
+  times = ["07:50", "07:58", "08:05", "08:20", "04:00", "03:59"]
+  var taps = List<Tap>()
+  for i, it in crowds {
+    route = Route { line: :market, is_outbound: it.is_outbound }
+    back = Route { line: :market, is_outbound: not it.is_outbound }
+    for number in 0..=Int(it.cards) % 40 {
+      (card, minute) = ("{i} {number}", at(times[Int(it.time) % times.size]))
+      taps.push(Tap { card, minute, route, position: [0, 1, 5, 8][Int(it.from) % 4] })
+      if it.back_from is some(stop) {
+        taps.push(Tap { card, minute: at("17:00"), route: back, position: Int(stop) % 9 })
+      }
+    }
+  }
+
+  taps
+}

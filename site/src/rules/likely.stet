@@ -1,0 +1,149 @@
+// Each bus's likely load, which takes its riders with unknown exits to travel like the others. It
+// counts riders and names none of them, so no ride gains an exit here.
+import ../city/stops { Stop }
+import ./day { Ride }
+import ./loads { Bus, bus_of, is_aboard, load_on }
+import ./patterns { Pattern, Patterns, count_past, pattern_rides, rounded_share }
+
+spec fn taps_at(bus: Bus, position: Int, rides: [Ride]) -> Int {
+  rides.count(ride => bus_of(ride.tap) == bus and ride.tap.position == position)
+}
+
+spec fn unknown_at(bus: Bus, position: Int, rides: [Ride]) -> Int {
+  rides.count(
+    ride => bus_of(ride.tap) == bus and ride.tap.position == position and ride.exit is :unknown(_)
+  )
+}
+
+// Those who boarded at an earlier stop, and whose exit is unknown.
+pub spec fn maybe_on(bus: Bus, position: Int, rides: [Ride]) -> Int {
+  rides.count(
+    ride => bus_of(ride.tap) == bus and ride.tap.position < position and ride.exit is :unknown(_)
+  )
+}
+
+// Of the riders with unknown exits from the stop `from`, those who likely ride on past a later one.
+spec fn estimate(bus: Bus, from: Int, position: Int, rides: [Ride]) -> Int {
+  pattern = pattern_rides(bus, from, rides)
+  if pattern.is_empty() { return 0 }
+  rounded_share(unknown_at(bus, from, rides), count_past(position, pattern), pattern.size)
+}
+
+// The riders on one bus as it leaves a stop.
+pub data BusLoad {
+  on: Int,               // These tapped at this stop.
+  without_pattern: Int,  // These are among `on`, and have neither an exit nor a pattern.
+  at_least: Int,
+  estimated: List<Int>,  // These are besides `at_least`, and come from each earlier stop in turn.
+}
+
+pub fn BusLoad.likely(self) -> Int { @at_least + @estimated.sum() }
+
+spec fn BusLoad.is_of(self, bus: Bus, position: Int, rides: [Ride]) -> Bool {
+  has_pattern = not pattern_rides(bus, position, rides).is_empty()
+  @on == taps_at(bus, position, rides)
+    and @without_pattern == (if has_pattern { 0 } else { unknown_at(bus, position, rides) })
+    and @at_least == load_on(bus, position, rides)
+    and @estimated.size == position
+    and every from, riders in @estimated { riders == estimate(bus, from, position, rides) }
+}
+
+// A bus that somebody boarded, with its load on leaving each stop but the last.
+pub data LikelyRun { bus: Bus, loads: List<BusLoad> }
+
+pub spec fn LikelyRun.is_of(self, rides: [Ride]) -> Bool {
+  @loads.size == @bus.route.calls().size - 1
+    and every position, load in @loads { load.is_of(@bus, position, rides) }
+}
+
+// Each bus that was boarded has one run.
+pub spec fn are_runs_of(runs: [LikelyRun], rides: [Ride]) -> Bool {
+  runs.all_distinct(run => run.bus)
+    and (every run in runs { run.is_of(rides) })
+    and every ride in rides {
+      any run in runs { run.bus == bus_of(ride.tap) }
+    }
+}
+
+pub fn likely_runs(rides: [Ride]) -> List<LikelyRun> {
+  claim are_runs_of(result, rides)
+
+  patterns = Patterns(rides)
+  rides.group_by(ride => bus_of(ride.tap)).map((bus, boarded) => run_of(bus, boarded, patterns))
+}
+
+fn run_of(bus: Bus, boarded: [Ride], patterns: Patterns) -> LikelyRun {
+  claim result.bus == bus
+  claim every rides: List<Ride> {
+    if patterns.are_of(rides) and boarded == rides.filter(ride => bus_of(ride.tap) == bus) {
+      result.is_of(rides)
+    }
+  }
+
+  parties = List.filled_by(bus.route.calls().size - 1, from => Party {
+    riders: boarded.count(ride => ride.tap.position == from and ride.exit is :unknown(_)),
+    pattern: patterns.at(bus, from),
+  })
+
+  loads = List.filled_by(parties.size, position => BusLoad {
+    on: boarded.count(ride => ride.tap.position == position),
+    without_pattern: if parties[position].pattern is none { parties[position].riders } else { 0 },
+    at_least: boarded.count(ride => is_aboard(ride, position)),
+    estimated: List.filled_by(position, from => parties[from].riding_past(position)),
+  })
+
+  LikelyRun { bus, loads }
+}
+
+// The riders with unknown exits who boarded one bus at one stop.
+data Party { riders: Int, pattern: Pattern? }
+
+// With no pattern, they ride one stop, so none of them goes past a later one.
+fn Party.riding_past(self, later: Int) -> Int {
+  if @pattern is some(it) { it.riding_past(later, @riders) } else { 0 }
+}
+
+// What happens at one stop of a run. Both loads are those on leaving it.
+pub data Visit { stop: Stop, minute: Int, on: Int, likely_off: Int, at_least: Int, likely: Int }
+
+pub fn LikelyRun.visits(self) -> List<Visit> {
+  // It has every stop at its time, with the run's own loads, and the bus ends empty.
+  claim result.size == @bus.route.calls().size and every position, it in result {
+    it.stop == @bus.route.stop_at(position)
+      and it.minute == @bus.minute_at(position)
+      and if @loads.get(position) is some(load) {
+        it.on == load.on and it.at_least == load.at_least and it.likely == load.likely()
+      } else {
+        it.on == 0 and it.at_least == 0 and it.likely == 0
+      }
+  }
+
+  // Its load changes only by those who get on and off.
+  claim every position, it in result {
+    it.likely
+      == (if position == 0 { 0 } else { result[position - 1].likely }) + it.on - it.likely_off
+  }
+
+  List.filled_by(@bus.route.calls().size, position => {
+    // No load leaves the last stop, even if somebody taps there.
+    (on, at_least, likely) = if @loads.get(position) is some(it) {
+      (it.on, it.at_least, it.likely())
+    } else {
+      (0, 0, 0)
+    }
+
+    arriving = if position == 0 { 0 } else { @loads[position - 1].likely() }
+    Visit {
+      stop: @bus.route.stop_at(position),
+      minute: @bus.minute_at(position),
+      on,
+      likely_off: arriving + on - likely,
+      at_least,
+      likely,
+    }
+  })
+}
+
+pub fn without_pattern(runs: [LikelyRun]) -> Int {
+  runs.sum(run => run.loads.sum(load => load.without_pattern))
+}
