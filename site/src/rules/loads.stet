@@ -58,6 +58,10 @@ pub data Stretch {
   from_selected_stop: Int,  // These are among `aboard`.
   maybe_aboard: Int,        // These boarded at an earlier stop, and their exit is unknown.
   fullest: Peak?,
+
+  // Only a likely load has these. They're among `aboard` and `from_selected_stop`.
+  estimated: Int = 0,
+  estimated_from_selected_stop: Int = 0,
 }
 
 // Whether a ride has begun by the stop at `position`, on a bus that leaves there during `hour`.
@@ -106,6 +110,8 @@ spec fn is_true_to(stretch: Stretch, position: Int, rides: [Ride], selection: Se
     and stretch.from_selected_stop
       == rides.count(ride => rides_on(ride, position, hour) and selection.stop == ride.tap.stop())
     and stretch.maybe_aboard == rides.count(ride => may_ride_on(ride, position, hour))
+    and stretch.estimated == 0
+    and stretch.estimated_from_selected_stop == 0
 }
 
 spec fn rides_of(route: Route, rides: [Ride]) -> [Ride] {
