@@ -7,6 +7,7 @@ import ./map/map { TownMap }
 import ./masthead { Masthead }
 import ./panels/heading { Heading }
 import ./panels/ledger { Ledger }
+import ./panels/measure { MeasureSwitch }
 import ./panels/topics { Topics }
 import ./source { BrowserReading, Reading }
 
@@ -23,6 +24,7 @@ view Page() {
       <div class="findings">
         <Heading/>
         <Ledger/>
+        <MeasureSwitch/>
         <Topics/>
       </div>
     </main>

@@ -5,6 +5,7 @@ import ./rules/day { Day }
 import ./rules/fleet
 import ./rules/flows
 import ./rules/journeys
+import ./rules/likely
 import ./rules/selection { Selection }
 import ./rules/tally { Tally }
 import ./source
@@ -18,13 +19,21 @@ pub table Topic | label: Str {
   cards         | "Follow a card"
 }
 
+// Which of a bus's two loads the chart and the moving buses show.
+pub table Measure | label: Str {
+  at_least | "At least"
+  likely | "Likely"
+}
+
 pub var topic = Topic.riders
+pub var measure = Measure.at_least
 pub var walk = usual_walk
 pub var selection = Selection {}
 
 pub live day = Day(source.taps, @walk)
 pub live all_journeys = journeys.link(@day.rides)
 pub live busy_hours = fleet.busy_hours(@day.rides) else panic("a day has at least one tap")
+pub live likely_runs = likely.likely_runs(@day.rides)
 
 pub live selected_rides = @selection.rides_among(@day.rides)
 pub live selected_journeys = journeys.selected(@all_journeys, @selection)
@@ -33,6 +42,8 @@ pub live destinations = flows.destinations(@selected_journeys)
 pub live transfers = flows.transfers(@selected_journeys)
 
 pub fn show(next: Topic) { @topic = next }
+
+pub fn set_measure(next: Measure) { @measure = next }
 
 pub fn set_walk(meters: Int) { @walk = meters }
 

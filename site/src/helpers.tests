@@ -55,3 +55,21 @@ pub fn open_rows(rows: [Text]) -> BrowserTab {
 
 // The taps, the inferred exits and the unknown ones.
 pub fn ledger_of(tab: BrowserTab) -> List<Text> { tab.texts(css(".ledger .term b")) }
+
+// Cards that ride line 3 from Highfield to `stop` at `time`, and come home from there at 17:00.
+pub fn commuters(count: Size, time: Str, stop: Str) -> List<Text> {
+  List.filled_by(count, i => "{stop} {time} {i}")
+    .map(card => "{card},{time},3,Dunes,Highfield\n{card},17:00,3,Highfield,{stop}\n")
+}
+
+// Cards that tap once, on line 3 toward Dunes.
+pub fn one_way(count: Size, time: Str, stop: Str) -> List<Text> {
+  List.filled_by(count, i => "once {stop} {time} {i},{time},3,Dunes,{stop}\n")
+}
+
+// The 07:00 to Dunes has six commuters, and 49 riders who are never seen again.
+pub const crowded_morning = commuters(2, "07:00", "Elm Cross")
+  + commuters(3, "07:00", "Old Market")
+  + commuters(1, "07:00", "Dunes")
+  + one_way(39, "07:00", "Highfield")
+  + one_way(10, "07:03", "Quarry Road")

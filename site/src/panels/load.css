@@ -22,6 +22,8 @@ li { display: grid; grid-template-columns: 1fr var(--names) 1fr; height: 19px; m
 .bars { flex: 1; padding: 2px 0 }
 .bars i { transition: width 0.3s }
 .from-here, .others { background: var(--line) }
+/* Estimated riders are hatched, since their exits are unknown, but in the line's own color. */
+.estimated { background: repeating-linear-gradient(45deg, var(--line) 0 2.5px, color-mix(in srgb, var(--line) 30%, transparent) 2.5px 5px) }
 .from-stop .others { opacity: 0.35 }
 
 .aboard { width: 2.75rem; padding: 0 5px; font-variant-numeric: tabular-nums; text-align: end }

@@ -2,9 +2,13 @@
 import ../badges { LineBadge }
 import ../city/lines { Line, lines_at }
 import ../dashboard
+import ../rules/likely_chart { with_estimates }
 import ../rules/loads { Fullest, Stretch, comfortable_load, crowding, seats }
 import ../rules/taps { clock_time }
 import ../words { share }
+
+live is_likely = dashboard.measure == :likely
+live qualifier = dashboard.measure.label.lower_ascii()
 
 // The lines that could be charted, given what's selected.
 live candidates = match (dashboard.selection.line, dashboard.selection.stop) {
@@ -34,12 +38,23 @@ pub view Load() {
 view LineChart() {
   var chosen: Line? = none
   live line = if @chosen is some(it) and @candidates.has(it) { it } else { @busiest }
-  live load = loads.line_load(@line, dashboard.day.rides, dashboard.selection)
+  live sure = loads.line_load(@line, dashboard.day.rides, dashboard.selection)
+  live load = if @is_likely {
+    with_estimates(@sure, dashboard.likely_runs, dashboard.selection)
+  } else {
+    @sure
+  }
+
   live most = (@load.outbound + @load.inbound).map(it => it.aboard + it.maybe_aboard).max() else 0
 
   <section class="load line-{@line.name}" class.from-stop={dashboard.selection.stop is not none}>
     <header>
-      <h3>"Load along line {@line.number} " <small>"riders leaving each stop"</small></h3>
+      <h3>
+        "Load along line {@line.number} "
+        <small>
+          if @is_likely { "likely, leaving each stop" } else { "riders leaving each stop" }
+        </small>
+      </h3>
       <div class="choices" role="group" aria-label="Line to chart">
         for it in @candidates if @candidates.size > 1 {
           <button
@@ -54,10 +69,10 @@ view LineChart() {
       </div>
     </header>
     <div class="directions">
-      <span>"Fullest bus, at least"</span>
+      <span>"Fullest bus, {@qualifier}"</span>
       <b>"↓ to {@line.outbound().terminus().label}"</b>
       <b>"↑ to {@line.inbound().terminus().label}"</b>
-      <span>"Fullest bus, at least"</span>
+      <span>"Fullest bus, {@qualifier}"</span>
     </div>
     <ol>
       for position, call in @line.outbound().calls() key call.stop {
@@ -82,8 +97,17 @@ view Side(stretch: Stretch?, most: Int, ...span) {
   <span ...>
     if stretch is some(it) {
       <span class="bars" role="img" tabindex="0" aria-label={describe(it)} data-tip={describe(it)}>
-        <i class="from-here" style.width="{share(it.from_selected_stop, most)}%"></i>
-        <i class="others" style.width="{share(it.aboard - it.from_selected_stop, most)}%"></i>
+        sure_from_here = it.from_selected_stop - it.estimated_from_selected_stop
+        <i class="from-here" style.width="{share(sure_from_here, most)}%"></i>
+        <i
+          class="others"
+          style.width="{share(it.aboard - it.estimated - sure_from_here, most)}%"
+        ></i>
+        if @is_likely {
+          from_here = it.estimated_from_selected_stop
+          <i class="estimated from-here" style.width="{share(from_here, most)}%"></i>
+          <i class="estimated others" style.width="{share(it.estimated - from_here, most)}%"></i>
+        }
         <i class="unknown" style.width="{share(it.maybe_aboard, most)}%"></i>
       </span>
       <span class="aboard">{it.aboard.with_commas()}</span>
@@ -94,9 +118,13 @@ view Side(stretch: Stretch?, most: Int, ...span) {
 }
 
 fn describe(stretch: Stretch) -> Text {
-  var text = "{stretch.aboard.with_commas()} aboard"
+  var text = "{stretch.aboard.with_commas()} {if @is_likely { "likely aboard" } else { "aboard" }}"
   if dashboard.selection.stop is some(stop) {
     text.add(" ({stretch.from_selected_stop.with_commas()} from {stop.label})")
+  }
+
+  if @is_likely {
+    text.add(", {stretch.estimated.with_commas()} of them estimated")
   }
 
   "{text}, and up to {stretch.maybe_aboard.with_commas()} more whose exit is unknown"
@@ -107,6 +135,9 @@ view Legend() {
     if dashboard.selection.stop is some(stop) {
       <span><i class="swatch from-here"></i>"From {stop.label}"</span>
     }
+    if @is_likely {
+      <span><i class="swatch estimated"></i>"Likely aboard, estimated"</span>
+    }
     <span><i class="swatch unknown"></i>"Maybe aboard, exit unknown"</span>
     <span><i class="swatch crowding-standing"></i>"Standing, over {seats}"</span>
     <span><i class="swatch crowding-packed"></i>"Packed, over {comfortable_load}"</span>
@@ -116,7 +147,7 @@ view Legend() {
 view FullestBus(fullest: Fullest) {
   <p class="fullest note">
     "The fullest bus left {fullest.route.stop_at(fullest.position).label} for "
-    "{fullest.route.terminus().label} at {clock_time(fullest.peak.minute)}, with at least "
+    "{fullest.route.terminus().label} at {clock_time(fullest.peak.minute)}, with {@qualifier} "
     "{fullest.peak.riders.with_noun("rider", "riders")}."
   </p>
 }
