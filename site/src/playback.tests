@@ -1,5 +1,7 @@
 import test_tabs { BrowserTab, css, wait }
-import ./helpers { anns_day, ledger_of, one_way_crowd, open_file, open_rows, open_small_day }
+import ./helpers {
+  anns_day, crowded_morning, ledger_of, one_way_crowd, open_file, open_rows, open_small_day,
+}
 
 with test_tabs
 
@@ -135,4 +137,22 @@ test "a bus shows its one-way riders as far as the next stop" {
   expect tab.texts(css(".clock time")) == ["07:03"]
   expect tab.texts(css(".bus.crowding-seated")) == ["1"]
   expect tab.texts(css(".clock small")) == ["Each bus carries at least this many"]
+}
+
+test "on Likely, a bus shows its likely load, whatever is picked and whichever tab is open" {
+  // It leaves Quarry Road at 07:03, and Elm Cross at 07:06.
+  tab = open_rows(crowded_morning)
+  tab.set_frame_rate(10)
+  tab.click("Play the day")
+  wait(800ms)
+  for name in ["Pause", "Missing links", "Old Market"] { tab.click(name) }
+  expect tab.texts(css(".clock time")) == ["07:04"]
+  expect tab.texts(css(".bus.crowding-seated")) == ["16"]
+
+  tab.click("Likely")
+  expect tab.texts(css(".bus.crowding-packed")) == ["55"]
+  expect tab.texts(css(".clock small")) == ["Each bus likely carries this many"]
+  tab.click("Play the day")
+  wait(500ms)
+  expect tab.texts(css(".bus.crowding-seated")) == ["30"]
 }

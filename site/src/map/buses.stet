@@ -8,7 +8,10 @@ import ../rules/taps { clock_time }
 // Buses keep to the right, so that two can pass without hiding each other.
 const lane_offset = 11.0
 
-live runs = fleet.runs(dashboard.day.rides)
+live runs = match dashboard.measure {
+  :at_least => fleet.runs(dashboard.day.rides)
+  :likely => dashboard.likely_runs.map(run => run.to_play())
+}
 
 pub view Buses() {
   minute = playback.minute else return
@@ -40,6 +43,11 @@ pub view TimeOfDay() {
 
   <p class="clock">
     <time>{clock_time(minute.floor().to_int() else panic("the clock stays within the day"))}</time>
-    <small>"Each bus carries at least this many"</small>
+    <small>
+      match dashboard.measure {
+        :at_least => "Each bus carries at least this many"
+        :likely => "Each bus likely carries this many"
+      }
+    </small>
   </p>
 }

@@ -1,4 +1,4 @@
-// Where each bus is at a moment of the day, and how many riders it's known to have.
+// Where each bus is at a moment of the day, and how many riders it has.
 import ../city/stops { Stop }
 import ./day { Ride }
 import ./loads { Bus, bus_of, is_aboard, load_on }

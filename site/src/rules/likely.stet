@@ -2,6 +2,7 @@
 // counts riders and names none of them, so no ride gains an exit here.
 import ../city/stops { Stop }
 import ./day { Ride }
+import ./fleet { Run }
 import ./loads { Bus, bus_of, is_aboard, load_on }
 import ./patterns { Pattern, Patterns, count_past, pattern_rides, rounded_share }
 
@@ -101,6 +102,14 @@ data Party { riders: Int, pattern: Pattern? }
 // With no pattern, they ride one stop, so none of them goes past a later one.
 fn Party.riding_past(self, later: Int) -> Int {
   if @pattern is some(it) { it.riding_past(later, @riders) } else { 0 }
+}
+
+// The run that's played back, with its likely riders aboard.
+pub fn LikelyRun.to_play(self) -> Run {
+  claim result.bus == @bus and result.aboard.size == @loads.size
+  claim every position, load in @loads { result.aboard[position] == load.likely() }
+
+  Run { bus: @bus, aboard: @loads.map(load => load.likely()) }
 }
 
 // What happens at one stop of a run. Both loads are those on leaving it.
