@@ -24,7 +24,7 @@ test "a stop can be picked from the keyboard" {
 test "whatever has a tip can be reached with Tab" {
   tab = open_small_day()
   for name in ["Old Market", "Line 3 Market", "17:00–17:59"] { tab.click(name) }
-  for topic in ["Riders", "Missing links", "Follow a card"] {
+  for topic in ["Riders", "Missing links", "Follow a card", "Crowded buses"] {
     tab.click(topic)
     expect tab.count(css("[data-tip]")) > 0
     expect tab.count(css(":is([data-tip], [title]):not(button, [tabindex='0'])")) == 0
@@ -46,7 +46,7 @@ test "every tab fits a phone, a tablet and a small laptop" {
   tab = open_tab("/")
   for width in [360, 800, 1024] {
     tab.resize(width, 700)
-    for topic in ["Missing links", "Follow a card", "Riders"] {
+    for topic in ["Missing links", "Follow a card", "Crowded buses", "Riders"] {
       tab.click(topic)
       expect not tab.overflows_horizontally(css("html"))
         and not tab.overflows_horizontally(css(".findings"))

@@ -17,12 +17,13 @@ pub table Topic | label: Str {
   riders        | "Riders"
   links         | "Missing links"
   cards         | "Follow a card"
+  crowded       | "Crowded buses"
 }
 
 // Which of a bus's two loads the chart and the moving buses show.
 pub table Measure | label: Str {
-  at_least | "At least"
-  likely | "Likely"
+  at_least        | "At least"
+  likely          | "Likely"
 }
 
 pub var topic = Topic.riders

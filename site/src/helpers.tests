@@ -58,7 +58,8 @@ pub fn ledger_of(tab: BrowserTab) -> List<Text> { tab.texts(css(".ledger .term b
 
 // Cards that ride line 3 from Highfield to `stop` at `time`, and come home from there at 17:00.
 pub fn commuters(count: Size, time: Str, stop: Str) -> List<Text> {
-  List.filled_by(count, i => "{stop} {time} {i}")
+  List
+    .filled_by(count, i => "{stop} {time} {i}")
     .map(card => "{card},{time},3,Dunes,Highfield\n{card},17:00,3,Highfield,{stop}\n")
 }
 

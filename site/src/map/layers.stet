@@ -21,6 +21,7 @@ pub view Layers() {
       <Lines journeys={[]}/>
       <Trail/>
     }
+    :crowded => <Lines journeys={dashboard.selected_journeys}/>
   }
   <Stops/>
   if dashboard.topic == :cards { <Pins/> }
@@ -38,6 +39,7 @@ pub view Key() {
         <span><i class="riders"></i>"The way that riders go now"</span>
       }
       :cards => <span><i class="ending"></i>"Within a walk of where the card turned up"</span>
+      :crowded => <span><i class="riders"></i>"Wider lines carry more riders"</span>
     }
   </p>
 }

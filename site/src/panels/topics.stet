@@ -2,6 +2,7 @@
 import widgets/tabs
 import ../dashboard { Topic }
 import ./cards { Cards }
+import ./crowded_buses { CrowdedBuses }
 import ./flows { Flows }
 import ./load { Load }
 import ./missing_links { MissingLinks }
@@ -9,6 +10,7 @@ import ./missing_links { MissingLinks }
 pub view Topics() {
   <tabs.Tabs
     id="topics"
+    class="topics"
     aria-label="Topics"
     items={Topic.all}
     selected={dashboard.topic}
@@ -24,6 +26,7 @@ pub view Topics() {
       }
       :links => <MissingLinks/>
       :cards => <Cards/>
+      :crowded => <CrowdedBuses/>
     }
   </tabs.Panel>
 }

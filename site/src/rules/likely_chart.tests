@@ -1,5 +1,4 @@
 import ../city/lines { Line }
-import ../city/stops { Stop }
 import ./day { Day }
 import ./helpers { Crowds, at, commuters, crowded_morning, one_way, taps_of }
 import ./likely { likely_runs }
