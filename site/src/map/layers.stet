@@ -1,9 +1,12 @@
 // What the map shows depends on the tab that's open beside it.
+import ../crowds
 import ../dashboard
 import ../ranking
+import ../rules/loads { comfortable_load, seats }
 import ./destinations { Arcs, Bubbles }
 import ./links { Links }
 import ./network { Lines, Stops }
+import ./standing { Standing }
 import ./trail { Pins, Trail }
 
 pub view Layers() {
@@ -21,7 +24,12 @@ pub view Layers() {
       <Lines journeys={[]}/>
       <Trail/>
     }
-    :crowded => <Lines journeys={dashboard.selected_journeys}/>
+    :crowded => if crowds.chosen is some(run) {
+      <Lines journeys={[]}/>
+      <Standing run={run}/>
+    } else {
+      <Lines journeys={dashboard.selected_journeys}/>
+    }
   }
   <Stops/>
   if dashboard.topic == :cards { <Pins/> }
@@ -39,7 +47,12 @@ pub view Key() {
         <span><i class="riders"></i>"The way that riders go now"</span>
       }
       :cards => <span><i class="ending"></i>"Within a walk of where the card turned up"</span>
-      :crowded => <span><i class="riders"></i>"Wider lines carry more riders"</span>
+      :crowded => if crowds.chosen is none {
+        <span><i class="riders"></i>"Wider lines carry more riders"</span>
+      } else {
+        <span><i class="band crowding-standing"></i>"Likely standing, over {seats}"</span>
+        <span><i class="band crowding-packed"></i>"Packed, over {comfortable_load}"</span>
+      }
     }
   </p>
 }

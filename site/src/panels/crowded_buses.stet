@@ -1,11 +1,12 @@
 // The table of the buses whose riders likely have to stand.
+import browser
 import fields
 import extra/data_table { Query }
 import ../badges { LineBadge }
 import ../crowds { usual_rows }
 import ../dashboard
 import ../rules/crowded { CrowdedBus, count_over_limits }
-import ../rules/likely
+import ../rules/likely { LikelyRun }
 import ../rules/loads { Bus, comfortable_load, crowding, seats }
 import ../rules/taps { clock_time }
 
@@ -35,7 +36,10 @@ pub view CrowdedBuses() {
         " had no pattern to follow, and likely rode one stop."
       </p>
     }
-    if not crowds.found.is_empty() { <BusTable/> }
+    if not crowds.found.is_empty() {
+      <p class="note">"Choose a bus to see its run, and where its riders likely stand."</p>
+      <BusTable/>
+    }
     if crowds.found.size > usual_rows {
       <button class="link rest" aria-expanded={crowds.shows_all} on.click={crowds.toggle_rest()}>
         if crowds.shows_all {
@@ -93,20 +97,91 @@ view BusTable() {
     data_table.table(@rows, row => row.id, @columns, Query { page_size: max(@rows.size, 1) })
 
   <data_table.Table table={@table} label="Crowded buses" class="list-of-buses" cards={false}>
-    view cell(row, field) {
+    view row(index, row) {
       it = @by_id.get(row.id) else return
-      match field {
-        "bus" => <span class="bus-name">
-          <LineBadge line={it.bus.route.line}/><span>{name_of(it.bus)}</span>
-        </span>
-        "load" => <span class="highest">
-          <Riders count={it.likely}/>
-          <small>" from {it.bus.route.stop_at(it.position).label}"</small>
-        </span>
-        else => "{@table.cell_text(row, field)}"
+      <data_table.TableRow table={@table} index={index} row={row} class="bus-row">
+        view cell(listed, field) {
+          match field {
+            "bus" => <BusButton bus={it.bus}/>
+            "load" => <span class="highest">
+              <Riders count={it.likely}/>
+              <small>" from {it.bus.route.stop_at(it.position).label}"</small>
+            </span>
+            else => "{@table.cell_text(listed, field)}"
+          }
+        }
+      </data_table.TableRow>
+      if crowds.chosen is some(run) and run.bus == it.bus {
+        <tr><td class="run" colspan={@columns.size}><RunTable run={run}/></td></tr>
       }
     }
   </data_table.Table>
+}
+
+view BusButton(bus: Bus) {
+  live is_chosen = crowds.chosen?.bus == bus
+
+  <button
+    class="plain row-link bus-name"
+    aria-label="Line {bus.route.line.number}, {name_of(bus)}"
+    aria-current={@is_chosen}
+    aria-expanded={@is_chosen}
+    on.click={choose(bus)}
+  >
+    <LineBadge line={bus.route.line}/>
+    <span>{name_of(bus)}</span>
+  </button>
+}
+
+// A run opens under its row, which may be at the foot of the window, or move as another closes.
+action choose(bus: Bus) {
+  restart if running
+
+  crowds.toggle_bus(bus)
+  await next_draw()
+  for part in [".crowded .run", ".crowded [aria-current=true]"] {
+    if document.query_selector(part) is some(it) { it.scroll_into_view(block: :nearest) }
+  }
+}
+
+data RunRow { stop: Text, time: Text, on: Int, likely_off: Int, at_least: Int, likely: Int }
+RunRow is fields.Fields
+
+view RunTable(run: LikelyRun) {
+  live rows = run.visits().map(it => RunRow {
+    stop: it.stop.label,
+    time: clock_time(it.minute),
+    on: it.on,
+    likely_off: it.likely_off,
+    at_least: it.at_least,
+    likely: it.likely,
+  })
+
+  live columns = [
+    data_table.column("stop", "Stop", sortable: false, cell_class: "wrap"),
+    data_table.column("time", "Time", sortable: false),
+    data_table.column("on", "On", sortable: false),
+    data_table.column("likely_off", "Likely off", sortable: false),
+    data_table.column("at_least", "At least", sortable: false),
+    data_table.column("likely", "Likely load", sortable: false),
+  ]
+  live table = data_table.table(@rows, row => row.stop, @columns)
+
+  <data_table.Table
+    table={@table}
+    label="The run of the {name_of(run.bus)}"
+    class="visits"
+    cards={false}
+  >
+    view cell(row, field) {
+      if field == "likely" {
+        <Riders count={row.likely}/>
+      } else {
+        "{@table.cell_text(row, field)}"
+      }
+    }
+  </data_table.Table>
+  <p class="note">"Both loads are those on leaving the stop."</p>
 }
 
 view Riders(count: Int) {

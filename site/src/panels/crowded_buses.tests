@@ -1,4 +1,5 @@
-import test_tabs { BrowserTab, css, open_tab }
+import test_tabs { BrowserTab, css, open_tab, wait }
+import ../city/stops { Stop }
 import ../helpers { commuters, crowded_morning, one_way, open_rows }
 
 with test_tabs
@@ -11,7 +12,7 @@ fn open_list(rows: [Text]) -> BrowserTab {
 
 // Each row's line, bus, likely load, its stop, "at least" load and minutes.
 fn rows_of(tab: BrowserTab) -> List<Text> {
-  cells = tab.texts(css(".bus-name > *, .highest > *, tr:has(.bus-name) > td:nth-child(n + 3)"))
+  cells = tab.texts(css(".bus-name > *, .highest > *, .bus-row > td:nth-child(n + 3)"))
   cells.chunks(6).map(row => row.join(" | "))
 }
 
@@ -99,5 +100,80 @@ test "a phone has room for every tab and every column" {
     expect not tab.overflows_horizontally(css(".list-of-buses"))
     list = tab.bounding_box(css(".list-of-buses"))
     expect list.x >= 0.0 and list.x + list.width <= F64(width)
+  }
+}
+
+const to_dunes = "Line 3, 07:00 to Dunes"
+
+fn run_of(tab: BrowserTab) -> List<Text> {
+  tab.texts(css(".run tbody td")).chunks(6).map(row => row.join(" "))
+}
+
+// The stops that the map's marked stretches leave.
+fn marked(tab: BrowserTab, level: Str = "") -> List<Str> {
+  Stop.all
+    .filter(stop => tab.count(css(".chosen-bus .mark{level}[data-stop={stop.name}]")) > 0)
+    .map(stop => stop.label)
+}
+
+test "choosing a row shows its bus's run, and marks where its riders likely stand" {
+  tab = open_list(crowded_morning)
+  expect run_of(tab).is_empty() and marked(tab).is_empty()
+  if each(true, false) { tab.click(to_dunes) } else { tab.press_in(to_dunes, "enter") }
+  expect tab.texts(css(".run th"))
+    == ["Stop", "Time", "On", "Likely off", "At least", "Likely load"]
+  expect run_of(tab) == [
+    "Highfield 07:00 45 0 45 45",
+    "Quarry Road 07:03 10 0 16 55",
+    "Elm Cross 07:06 0 25 4 30",
+    "Library 07:09 0 0 4 30",
+    "Old Market 07:11 0 22 1 8",
+    "Weavers 07:14 0 0 1 8",
+    "Brickfields 07:17 0 0 1 8",
+    "Saltmarsh 07:20 0 0 1 8",
+    "Dunes 07:23 0 8 0 0",
+  ]
+  expect marked(tab, level: ".crowding-standing") == ["Highfield"]
+  expect marked(tab, level: ".crowding-packed") == ["Quarry Road"]
+  expect tab.attribute(css(".mark[data-stop=quarry_road]"), "d") == "M 245 135 L 320 210"
+  expect tab.is_focused(to_dunes) and tab.attribute(to_dunes, "aria-expanded") == "true"
+
+  tab.press_in(to_dunes, "space")
+  expect run_of(tab).is_empty() and marked(tab).is_empty()
+}
+
+test "a chosen bus shows its whole run whatever is picked, for as long as it's listed" {
+  tab = open_list(crowded_morning)
+  tab.click(to_dunes)
+  whole = run_of(tab)
+  tab.click("Quarry Road")
+  expect run_of(tab) == whole and marked(tab) == ["Highfield", "Quarry Road"]
+  tab.click("Elm Cross")
+  expect run_of(tab).is_empty() and marked(tab).is_empty()
+}
+
+test "one bus is chosen at a time, and the map marks the stretches in its own direction" {
+  tab = open_list(commuters(33, "07:00", "Elm Cross"))
+  tab.click(to_dunes)
+  expect marked(tab) == ["Highfield", "Quarry Road"]
+  tab.click("Line 3, 16:45 to Highfield")
+  expect marked(tab) == ["Elm Cross", "Quarry Road"]
+  expect run_of(tab).size == 9 and run_of(tab)[8] == "Highfield 17:08 0 33 0 0"
+  tab.click("Riders")
+  expect marked(tab).is_empty()
+}
+
+test "the run that's chosen comes into view, and fits a phone" {
+  tab = open_tab("/")
+  (width, height) = each((320, 700), (1280, 720))
+  tab.resize(width, height)
+  tab.click("Crowded buses")
+  for name in ["Line 1, 07:50 to Larkhill", "Line 4, 08:00 to Science Park"] {
+    tab.click(name)
+    wait(1s)
+    run = tab.bounding_box(css(".run"))
+    expect tab.bounding_box(name).y >= 0.0 and run.y + run.height <= F64(height) + 1.0
+    expect not tab.overflows_horizontally(css(".list-of-buses"))
+    expect not tab.overflows_horizontally(css(".visits"))
   }
 }
