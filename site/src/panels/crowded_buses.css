@@ -1,4 +1,5 @@
 .crowded { display: grid; grid-template-columns: minmax(0, 1fr); gap: 8px }
+header { display: flex; flex-wrap: wrap; align-items: center; justify-content: space-between }
 .counts { display: grid; margin: 0; padding: 8px 12px; border-radius: 8px; background: var(--muted) }
 .rest { justify-self: start }
 

@@ -1,12 +1,14 @@
 // The table of the buses whose riders likely have to stand.
 import browser
 import fields
+import icons { Icon }
 import extra/data_table { Query }
 import ../badges { LineBadge }
 import ../crowds { usual_rows }
 import ../dashboard
 import ../rules/crowded { CrowdedBus, count_over_limits }
 import ../rules/likely { LikelyRun }
+import ../rules/load_file
 import ../rules/loads { Bus, comfortable_load, crowding, seats }
 import ../rules/taps { clock_time }
 
@@ -14,7 +16,16 @@ pub view CrowdedBuses() {
   live without_pattern = likely.without_pattern(dashboard.likely_runs)
 
   <section class="crowded">
-    <h3>"Buses likely to carry over {seats}"</h3>
+    <header>
+      <h3>"Buses likely over {seats}"</h3>
+      <button
+        class="ghost small"
+        data-tip="Download every bus's run, as CSV, whatever is picked"
+        on.click={download()}
+      >
+        <Icon name={icons.download}/>"Download loads"
+      </button>
+    </header>
     if crowds.found.is_empty() {
       <p class="counts" role="status">
         if dashboard.selection.is_everything() {
@@ -50,6 +61,10 @@ pub view CrowdedBuses() {
       </button>
     }
   </section>
+}
+
+fn download() {
+  Files.download(File([load_file.write_loads(dashboard.likely_runs)], "loads.csv"))
 }
 
 view Counts(label: Str, highest: [Int]) {

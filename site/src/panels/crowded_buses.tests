@@ -177,3 +177,59 @@ test "the run that's chosen comes into view, and fits a phone" {
     expect not tab.overflows_horizontally(css(".visits"))
   }
 }
+
+fn download_loads(tab: BrowserTab) -> List<Text> {
+  tab.click("Download loads")
+  (tab.downloads().last() else panic("it was saved")).text().lines().map(row => "{row}")
+}
+
+test "the download has the run of every bus that somebody rides, whatever is picked" {
+  tab = open_list(crowded_morning)
+  rows = download_loads(tab)
+  expect rows.size == 28
+    and rows[..10] == [
+      "line,toward,departure,stop,time,on,likely_off,at_least,likely",
+      "3,Dunes,07:00,Highfield,07:00,45,0,45,45",
+      "3,Dunes,07:00,Quarry Road,07:03,10,0,16,55",
+      "3,Dunes,07:00,Elm Cross,07:06,0,25,4,30",
+      "3,Dunes,07:00,Library,07:09,0,0,4,30",
+      "3,Dunes,07:00,Old Market,07:11,0,22,1,8",
+      "3,Dunes,07:00,Weavers,07:14,0,0,1,8",
+      "3,Dunes,07:00,Brickfields,07:17,0,0,1,8",
+      "3,Dunes,07:00,Saltmarsh,07:20,0,0,1,8",
+      "3,Dunes,07:00,Dunes,07:23,0,8,0,0",
+    ]
+  expect rows[10..19].all(row => row.starts_with("3,Highfield,16:45,"))
+  expect rows[19..].all(row => row.starts_with("3,Highfield,17:00,"))
+  for name in ["Line 1 Crosstown", "12:00–12:59", "Likely"] { tab.click(name) }
+  expect download_loads(tab) == rows
+}
+
+test "the first made-up day's download has 9,993 rows, and agrees with the list and the chart" {
+  tab = open_tab("/")
+  tab.click("Crowded buses")
+  rows = download_loads(tab)[1..].map(row => row.split(',').list().map(cell => "{cell}"))
+  expect rows.size == 9993
+
+  tab.click("Show 86 more buses")
+  var from_file = List<Text>()
+  for run in rows.chunks_by(row => row[..3].join(" ")) {
+    top = run.max_by(row => number(row[8])) else panic("a run has stops")
+    at_least = run.map(row => number(row[7])).max() else panic("a run has stops")
+    if number(top[8]) <= 32 { continue }
+    from_file.push("{top[0]} | {top[2]} to {top[1]} | {top[8]} | from {top[3]} | {at_least}")
+  }
+
+  expect rows_of(tab).map(row => "{row.cut_last('|').0.trim()}").sorted() == from_file.sorted()
+
+  for name in ["Riders", "Likely", "Chart line 2"] { tab.click(name) }
+  leaving = rows.filter(row => row[1] == "Lighthouse" and row[3] != "Lighthouse")
+  loads =
+    leaving.group_by(row => copy row[3]).map((_, at_stop) => at_stop.map(row => number(row[8])))
+  expect tab.texts(css(".load .outbound .aboard")).map(number) == loads.map(it => it.sum())
+  expect tab.texts(css(".load .outbound .peak")).map(number) == loads.filter_map(it => it.max())
+}
+
+fn number(text: Str) -> Int {
+  text.replace(",", "").to_int() else panic("that isn't a number")
+}
