@@ -80,4 +80,13 @@ test "the largest file opens, even when one card has half of its taps" {
   expect ledger_of(tab)[0] == "300,000"
   tab.click("Follow a card")
   expect tab.has_text(css(".diary h3"), "Card cash") and tab.count(css(".diary .ride")) < 100
+
+  // The 75,000 ride from Pinecrest to Central, and back.
+  for name in ["Likely", "Crowded buses", "Line 2, 08:00 to Lighthouse", "Download loads"] {
+    tab.click(name)
+  }
+
+  expect tab.texts(css(".run .riders"))[..5] == ["75,000", "75,000", "75,000", "75,000", "0"]
+  expect tab.downloads()[0].text().lines()[1]
+    == "2,Lighthouse,08:00,Pinecrest,08:00,75000,0,75000,75000"
 }

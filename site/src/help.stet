@@ -2,6 +2,7 @@
 import widgets/dialog { Dialog }
 import ./dashboard
 import ./rules/journeys { max_transfer_minutes }
+import ./rules/patterns { fewest_rides_in_an_hour }
 
 const example_file = """
   card,time,line,toward,stop
@@ -30,6 +31,18 @@ pub view Help(on.close) {
     <p>
       "Any other ride stays unknown, and is drawn hatched. Boarding another line within "
       "{max_transfer_minutes} minutes of an exit is a transfer, which joins two rides into a journey."
+    </p>
+    <h3>"Likely loads"</h3>
+    <p>
+      "A bus's “at least” load takes a rider with an unknown exit only one stop. Its likely load "
+      "has such riders follow a pattern: the inferred rides from the same stop, on the same line "
+      "and direction, in the same hour. If those are fewer than {fewest_rides_in_an_hour}, it's the "
+      "whole day's. Whatever share of the pattern rides on past a stop, that share of these riders "
+      "likely does. With no pattern, they likely ride one stop."
+    </p>
+    <p>
+      <b>"This assumes that unknown riders travel like the others."</b>
+      " Where they don't, a likely load can be too high or too low. It never gives a ride an exit."
     </p>
     <h3>"Your own taps"</h3>
     <p>

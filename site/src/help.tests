@@ -14,3 +14,10 @@ test "the help gives the walk that's in use, and its example file can be opened"
   open_file(tab, "example.csv", example_file)
   expect ledger_of(tab) == ["2", "2", "0"]
 }
+
+test "the help explains the likely load, and what it assumes" {
+  tab = open_tab("/")
+  tab.click("How it works")
+  expect tab.has_text(css("dialog"), "If those are fewer than 5, it's the whole day's.")
+  expect tab.is_visible("This assumes that unknown riders travel like the others.")
+}
