@@ -18,6 +18,8 @@ pub live chosen = if @shown.any(row => row.bus == @picked) {
   none
 }
 
-pub fn toggle_bus(bus: Bus) { @picked = if @picked == bus { none } else { bus } }
+pub fn toggle_bus(bus: Bus) {
+  @picked = if @picked == bus { none } else { bus }
+}
 
 pub fn toggle_rest() { @shows_all = not @shows_all }

@@ -12,7 +12,7 @@ pub view Standing(run: LikelyRun) {
     // The edges go under all of the marks, so that two stretches in a row look like one band.
     for layer in ["edge", "mark"] {
       for position, load in run.loads key position {
-        level = crowding(load.likely())
+        level = crowding(load.likely)
         if level == :seated { continue }
         <path
           class="crowding-{level.name}"

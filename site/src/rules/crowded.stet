@@ -15,13 +15,26 @@ pub data CrowdedBus {
 // Whether the stretch from the stop at `position` is on the picked line, and leaves the picked stop
 // in the picked hour.
 spec fn is_kept(bus: Bus, position: Int, selection: Selection) -> Bool {
+  if not 0 <= position < bus.route.calls().size - 1 { return false }
   if selection.line is some(line) and bus.route.line != line { return false }
   if selection.stop is some(stop) and bus.route.calls()[position].stop != stop { return false }
-  if selection.hour is some(hour) { bus.hour_at(position) == hour } else { true }
+  if selection.hour is some(hour) { bus.leaves_in(hour, position) } else { true }
 }
 
 spec fn is_crowded_at(position: Int, run: LikelyRun, selection: Selection) -> Bool {
-  is_kept(run.bus, position, selection) and run.loads[position].likely() > 32
+  is_kept(run.bus, position, selection) and run.loads[position].likely > 32
+}
+
+// The timetable's minutes on the crowded ones of a run's first `stretches`.
+spec fn crowded_minutes(run: LikelyRun, stretches: Int, selection: Selection) -> Int {
+  require 0 <= stretches <= run.loads.size
+
+  calls = run.bus.route.calls()
+  range_list(0, stretches).sum(it => if is_crowded_at(it, run, selection) {
+    calls[it + 1].minutes - calls[it].minutes
+  } else {
+    0
+  })
 }
 
 spec fn is_crowded(run: LikelyRun, selection: Selection) -> Bool {
@@ -29,24 +42,23 @@ spec fn is_crowded(run: LikelyRun, selection: Selection) -> Bool {
 }
 
 spec fn CrowdedBus.is_of(self, run: LikelyRun, selection: Selection) -> Bool {
+  opaque
+
   @bus == run.bus
     and 0 <= @position < run.loads.size
     and is_crowded_at(@position, run, selection)
-    and @likely == run.loads[@position].likely()
+    and @likely == run.loads[@position].likely
     and (every position, load in run.loads {
       if is_kept(@bus, position, selection) {
         load.at_least <= @at_least
-          and load.likely() <= @likely
-          and (position >= @position or load.likely() < @likely)
+          and load.likely <= @likely
+          and (position >= @position or load.likely < @likely)
       }
     })
     and (any position, load in run.loads {
       is_kept(@bus, position, selection) and load.at_least == @at_least
     })
-    and @minutes
-      == range_list(0, run.loads.size)
-        .filter(position => is_crowded_at(position, run, selection))
-        .sum(position => @bus.route.minutes_between(position, position + 1))
+    and @minutes == crowded_minutes(run, run.loads.size, selection)
 }
 
 spec fn may_come_before(a: CrowdedBus, b: CrowdedBus) -> Bool {
@@ -59,22 +71,28 @@ spec fn may_come_before(a: CrowdedBus, b: CrowdedBus) -> Bool {
   a.bus.route.is_outbound or not b.bus.route.is_outbound
 }
 
-pub fn crowded_buses(runs: [LikelyRun], selection: Selection) -> List<CrowdedBus> {
-  // There's a row for each crowded bus and no other, with that bus's own figures.
-  claim result.size == runs.count(run => is_crowded(run, selection))
-  claim every row in result {
-    any run in runs { row.is_of(run, selection) }
-  }
-
-  claim every run in runs {
-    if is_crowded(run, selection) {
-      any row in result { row.is_of(run, selection) }
+// There's a row for each crowded bus and no other, with that bus's own figures.
+spec fn are_rows_of(rows: [CrowdedBus], runs: [LikelyRun], selection: Selection) -> Bool {
+  rows.size == runs.count(run => is_crowded(run, selection))
+    and (every row in rows {
+      any run in runs { row.is_of(run, selection) }
+    })
+    and every run in runs {
+      not is_crowded(run, selection) or any row in rows { row.is_of(run, selection) }
     }
-  }
+}
 
+pub fn crowded_buses(runs: [LikelyRun], selection: Selection) -> List<CrowdedBus> {
+  claim are_rows_of(result, runs, selection)
   claim every i in 1..result.size { may_come_before(result[i - 1], result[i]) }
 
-  rows = runs.filter_map(run => row_for(run, selection))
+  var rows = List<CrowdedBus>()
+  for at, run in runs {
+    invariant are_rows_of(rows, runs[..at], selection)
+
+    if row_for(run, selection) is some(row) { rows.push(row) }
+  }
+
   rows.sorted_by(row => (-row.likely, row.bus.departure, row.bus.route.index()))
 }
 
@@ -83,22 +101,40 @@ fn row_for(run: LikelyRun, selection: Selection) -> CrowdedBus? {
   claim if result is some(row) { row.is_of(run, selection) }
 
   (bus, loads) = (run.bus, run.loads)
-  kept = List
-    .filled_by(loads.size, position => position)
-    .filter(
-      position => (selection.line is none or selection.line == bus.route.line)
-        and (selection.stop is none or selection.stop == bus.route.stop_at(position))
-        and (selection.hour is none or selection.hour == bus.hour_at(position))
-    )
-  standing = kept.filter(position => loads[position].likely() > seats)
-  fullest = try standing.max_by(position => (loads[position].likely(), -position))
+  kept = List.filled_by(loads.size, it => it).filter(position => keeps(selection, bus, position))
+  standing = kept.filter(position => loads[position].likely > seats)
+  fullest = try standing.max_by(position => (loads[position].likely, -position))
   CrowdedBus {
     bus,
-    likely: loads[fullest].likely(),
+    likely: loads[fullest].likely,
     position: fullest,
     at_least: try kept.map(position => loads[position].at_least).max(),
-    minutes: standing.sum(position => bus.route.minutes_between(position, position + 1)),
+    minutes: minutes_standing(run, selection),
   }
+}
+
+fn keeps(selection: Selection, bus: Bus, position: Int) -> Bool {
+  require 0 <= position < bus.route.calls().size - 1
+  claim result == is_kept(bus, position, selection)
+
+  (selection.line is none or selection.line == bus.route.line)
+    and (selection.stop is none or selection.stop == bus.route.stop_at(position))
+    and (selection.hour is none or selection.hour == bus.hour_at(position))
+}
+
+fn minutes_standing(run: LikelyRun, selection: Selection) -> Int {
+  claim result == crowded_minutes(run, run.loads.size, selection)
+
+  var minutes = 0
+  for position, load in run.loads {
+    invariant minutes == crowded_minutes(run, position, selection)
+
+    if load.likely > seats and keeps(selection, run.bus, position) {
+      minutes += run.bus.route.minutes_between(position, position + 1)
+    }
+  }
+
+  minutes
 }
 
 // A packed bus is one of the crowded ones too.

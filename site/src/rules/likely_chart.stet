@@ -1,8 +1,11 @@
 // The likely load along a line, which is its "at least" load and each of its buses' estimates.
 import ../city/lines { Route }
-import ./likely { LikelyRun }
-import ./loads { LineLoad, Peak, Stretch }
+import ./day { Ride }
+import ./likely { LikelyRun, are_runs_of, likely_load_is_possible, maybe_on }
+import ./loads { LineLoad, Peak, Stretch, bus_of, line_load, load_on, may_ride_on, rides_on }
 import ./selection { Selection }
+
+part proofs/likely_chart
 
 pub fn with_estimates(sure: LineLoad, runs: [LikelyRun], selection: Selection) -> LineLoad {
   claim result.line == sure.line
@@ -17,17 +20,25 @@ pub fn with_estimates(sure: LineLoad, runs: [LikelyRun], selection: Selection) -
 }
 
 fn along(route: Route, sure: [Stretch], runs: [LikelyRun], selection: Selection) -> List<Stretch> {
+  require sure.size == route.calls().size - 1
   claim are_estimated(result, sure, route, runs, selection)
 
   List.filled_by(sure.size, position => {
-    leaving = runs.filter(run => leaves(run, route, position, selection.hour))
+    leaving = runs_leaving(route, position, selection.hour, runs)
     picked = if selection.stop is some(stop) { route.position_of(stop) } else { none }
     stretch_at(position, sure[position], leaving, picked)
   })
 }
 
-fn leaves(run: LikelyRun, route: Route, position: Int, hour: Int?) -> Bool {
-  run.bus.route == route and (hour is none or hour == run.bus.hour_at(position))
+spec fn is_leaving(run: LikelyRun, route: Route, position: Int, hour: Int?) -> Bool {
+  run.bus.route == route and if hour is some(it) { run.bus.leaves_in(it, position) } else { true }
+}
+
+fn runs_leaving(route: Route, position: Int, hour: Int?, runs: [LikelyRun]) -> List<LikelyRun> {
+  require 0 <= position < route.calls().size - 1
+  claim identical(result, runs.filter(run => is_leaving(run, route, position, hour)))
+
+  runs.filter(run => run.bus.route == route and (hour is none or hour == run.bus.hour_at(position)))
 }
 
 spec fn are_estimated(
@@ -37,8 +48,8 @@ spec fn are_estimated(
   runs: [LikelyRun],
   selection: Selection,
 ) -> Bool {
-  stretches.size == sure.size and every position, stretch in stretches {
-    leaving = runs.filter(run => leaves(run, route, position, selection.hour))
+  stretches.size == sure.size == route.calls().size - 1 and every position, stretch in stretches {
+    leaving = runs.filter(run => is_leaving(run, route, position, selection.hour))
     is_estimated(stretch, position, sure[position], leaving)
   }
 }
@@ -47,10 +58,11 @@ spec fn are_estimated(
 // those buses' likely loads.
 spec fn is_estimated(stretch: Stretch, position: Int, sure: Stretch, leaving: [LikelyRun]) -> Bool {
   has_right_peak = match stretch.fullest {
-    none => every run in leaving { run.loads[position].likely() <= 0 }
-    some(peak) => (every run in leaving { run.loads[position].likely() <= peak.riders })
+    none => every run in leaving { run.loads[position].likely <= 0 }
+    some(peak) => (every run in leaving { run.loads[position].likely <= peak.riders })
       and any run in leaving {
-        run.loads[position].likely() == peak.riders and run.bus.minute_at(position) == peak.minute
+        run.loads[position].likely == peak.riders
+          and run.bus.departure + run.bus.route.calls()[position].minutes == peak.minute
       }
   }
 
@@ -72,7 +84,7 @@ fn stretch_at(position: Int, sure: Stretch, leaving: [LikelyRun], picked: Int?) 
   }
 
   peaks = leaving.map(run => Peak {
-    riders: run.loads[position].likely(),
+    riders: run.loads[position].likely,
     minute: run.bus.minute_at(position),
   })
 
@@ -83,5 +95,41 @@ fn stretch_at(position: Int, sure: Stretch, leaving: [LikelyRun], picked: Int?) 
     estimated_from_selected_stop: from_picked,
     maybe_aboard: sure.maybe_aboard - estimated,
     fullest: peaks.filter(peak => peak.riders > 0).max_by(peak => (peak.riders, -peak.minute)),
+  }
+}
+
+// The chart agrees with its buses' runs, and never estimates more riders than were maybe aboard.
+pub proof fn chart_adds_up_its_buses(
+  route: Route,
+  position: Int,
+  rides: [Ride],
+  runs: [LikelyRun],
+  selection: Selection,
+) {
+  require are_runs_of(runs, rides) and 0 <= position < route.calls().size - 1
+
+  spec leaving = runs.filter(run => is_leaving(run, route, position, selection.hour))
+  claim if line_load(route.line, rides, selection) returns sure
+      and with_estimates(sure, runs, selection) returns load {
+    stretch = (if route.is_outbound { load.outbound } else { load.inbound })[position]
+    stretch.aboard == leaving.sum(run => run.loads[position].likely)
+      and stretch.estimated >= 0
+      and stretch.maybe_aboard >= 0
+  }
+
+  hour = selection.hour
+  buses_add_up(route, position, hour, runs, rides)
+  leaving_runs_are_true(route, position, hour, runs, rides)
+  estimates_add_up(position, leaving, rides)
+  if line_load(route.line, rides, selection) returns sure
+      and with_estimates(sure, runs, selection) returns load {
+    before = (if route.is_outbound { sure.outbound } else { sure.inbound })[position]
+    after = (if route.is_outbound { load.outbound } else { load.inbound })[position]
+    prove before.aboard
+      == rides.filter(ride => ride.tap.route == route).count(ride => rides_on(ride, position, hour))
+    prove before.maybe_aboard == rides
+      .filter(ride => ride.tap.route == route)
+      .count(ride => may_ride_on(ride, position, hour))
+    prove is_estimated(after, position, before, leaving)
   }
 }

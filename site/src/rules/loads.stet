@@ -40,8 +40,15 @@ pub fn Bus.hour_at(self, position: Int) -> Int {
   spec minute = @minute_at(position)
   claim 4 <= result <= 27
   claim (result == 4 or result * 60 <= minute) and (result == 27 or minute < result * 60 + 60)
+  claim @leaves_in(result, position)
 
   (@minute_at(position) / 60).clamp(first_hour, last_hour)
+}
+
+// The same rule for claims, where it can't overflow.
+pub spec fn Bus.leaves_in(self, hour: Int, position: Int) -> Bool {
+  minute = @departure + @route.calls()[position].minutes
+  4 <= hour <= 27 and (hour == 4 or hour * 60 <= minute) and (hour == 27 or minute < hour * 60 + 60)
 }
 
 // Whether a ride is known to go on from the stop at `position` to the next. Whoever taps rides at
@@ -78,13 +85,13 @@ pub proof fn every_load_is_in_one_hour(ride: Ride, position: Int) {
 }
 
 // Whether it's also known to go on from that stop, by its tap there or by its exit further on.
-spec fn rides_on(ride: Ride, position: Int, hour: Int?) -> Bool {
+pub spec fn rides_on(ride: Ride, position: Int, hour: Int?) -> Bool {
   has_boarded(ride, position, hour)
     and (ride.tap.position == position or (ride.exit is :inferred(exit) and position < exit))
 }
 
 // Whether it began at an earlier stop, and nobody knows where it ends.
-spec fn may_ride_on(ride: Ride, position: Int, hour: Int?) -> Bool {
+pub spec fn may_ride_on(ride: Ride, position: Int, hour: Int?) -> Bool {
   has_boarded(ride, position, hour) and ride.tap.position < position and ride.exit is :unknown(_)
 }
 

@@ -83,14 +83,58 @@ pub spec fn is_pattern(pattern: Pattern?, route: Route, rides: [Ride]) -> Bool {
 fn by_origin(rides: [Ride], is_hourly: Bool) -> Map<Origin, Pattern> {
   claim has_each_origin(result, rides, is_hourly)
 
-  groups = rides.filter(ride => ride.exit is :inferred(_)).group_by(it => origin_of(it, is_hourly))
+  groups = grouped(rides, is_hourly)
   var patterns = Map<Origin, Pattern>()
-  for origin, group in groups { patterns[origin] = pattern_of(origin.route, group) }
+  for known_origin, group in groups {
+    invariant every it: Origin { patterns.has(it) == (groups.has(it) and not _rest.has(it)) }
+    invariant every it, pattern in patterns {
+      groups.get(it) is some(its_rides) and pattern.is_of(it.route, its_rides)
+    }
+
+    origin = known_origin else continue
+    patterns[origin] = pattern_of(origin.route, group)
+  }
 
   patterns
 }
 
-fn origin_of(ride: Ride, is_hourly: Bool) -> Origin {
+fn grouped(rides: [Ride], is_hourly: Bool) -> Map<Origin?, List<Ride>> {
+  claim every origin: Origin {
+    if (origin.hour is not none) == is_hourly {
+      wanted = rides_from(origin.route, origin.position, origin.hour, rides)
+      if result.get(origin) is some(group) { group == wanted } else { wanted.is_empty() }
+    }
+  }
+
+  groups = rides.group_by(ride => origin_of(ride, is_hourly))
+  prove every origin: Origin {
+    if (origin.hour is not none) == is_hourly {
+      wanted = rides_from(origin.route, origin.position, origin.hour, rides)
+      if groups.get(origin) is some(group) { group == wanted } else { wanted.is_empty() }
+    }
+  } by {
+    group_is_rides_from(origin, rides)
+    spec own = rides.filter(ride => origin_of(ride, is_hourly) == origin)
+    prove if (origin.hour is not none) == is_hourly {
+      own == rides_from(origin.route, origin.position, origin.hour, rides)
+    }
+
+    prove if groups.get(origin) is some(group) { group == own } else { own.is_empty() }
+  }
+
+  groups
+}
+
+proof fn group_is_rides_from(origin: Origin, rides: [Ride]) {
+  claim rides.filter(ride => origin_of(ride, origin.hour is not none) == origin)
+    == rides_from(origin.route, origin.position, origin.hour, rides)
+
+  if rides.size > 0 { group_is_rides_from(origin, rides[..rides.size - 1]) }
+}
+
+// This is none for a ride whose exit is unknown, since that's in no pattern.
+fn origin_of(ride: Ride, is_hourly: Bool) -> Origin? {
+  if ride.exit is :unknown(_) { return none }
   (route, position) = (ride.tap.route, ride.tap.position)
   Origin {
     route,
