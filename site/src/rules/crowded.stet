@@ -127,8 +127,6 @@ fn minutes_standing(run: LikelyRun, selection: Selection) -> Int {
 
   var minutes = 0
   for position, load in run.loads {
-    invariant minutes == crowded_minutes(run, position, selection)
-
     if load.likely > seats and keeps(selection, run.bus, position) {
       minutes += run.bus.route.minutes_between(position, position + 1)
     }

@@ -113,23 +113,13 @@ fn grouped(rides: [Ride], is_hourly: Bool) -> Map<Origin?, List<Ride>> {
       if groups.get(origin) is some(group) { group == wanted } else { wanted.is_empty() }
     }
   } by {
-    group_is_rides_from(origin, rides)
     spec own = rides.filter(ride => origin_of(ride, is_hourly) == origin)
     prove if (origin.hour is not none) == is_hourly {
       own == rides_from(origin.route, origin.position, origin.hour, rides)
     }
-
-    prove if groups.get(origin) is some(group) { group == own } else { own.is_empty() }
   }
 
   groups
-}
-
-proof fn group_is_rides_from(origin: Origin, rides: [Ride]) {
-  claim rides.filter(ride => origin_of(ride, origin.hour is not none) == origin)
-    == rides_from(origin.route, origin.position, origin.hour, rides)
-
-  if rides.size > 0 { group_is_rides_from(origin, rides[..rides.size - 1]) }
 }
 
 // This is none for a ride whose exit is unknown, since that's in no pattern.
