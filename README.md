@@ -8,6 +8,10 @@ where that card next boarded. It runs in the browser, with no server.
   end, where they change buses, and the load along the route with its fullest bus.
 - **Missing links** ranks the busiest journeys that have no direct bus, and draws the way round.
 - **Follow a card** explains each guess in one card's day, and why the unknown rides are unknown.
+- **Crowded buses** lists the buses whose riders likely stand. Choosing one shows its whole run, and
+  marks those stretches on the map. **Download loads** saves the run of every bus that's ridden.
+- **At least** or **Likely** chooses the loads in the chart and on the moving buses. A likely load
+  adds an estimate of the riders whose exits are unknown.
 - **Longest walk** sets how far a rider may have walked. The taps are made up, so the page can
   also say how many of its guesses are right.
 - **Play the day** moves the buses over the map, each with its load.
@@ -70,6 +74,19 @@ These are proved, in site/src/rules, for any taps and any longest walk.
 - The counts behind the moving buses are each bus's part of that load. Those behind the map's line
   widths are the inferred riders alone.
 
+**Likely loads,** as they're defined below
+- Each bus that's boarded has one run. At each stop, that has the riders who tapped there, how many
+  of them had no pattern, the "at least" load, and the likely load, by the right pattern and
+  rounding.
+- A likely load is no less than the "at least" load, and no more than that plus those who are maybe
+  aboard. The riders likely off are never negative, and add up exactly to the riders on.
+- On Likely, the chart's total for a stop is the sum of the likely loads of the buses that leave it
+  in the picked hour, and its fullest bus there has the highest of them. It takes just its estimated
+  riders away from those who are maybe aboard, which never go below zero.
+- The list has a row for each bus whose likely load passes 32 on a stretch that's kept, and no
+  other, in order. A row's loads, stop and minutes are those of its run's kept stretches.
+- The counts behind the moving buses, the chosen run and the download are the runs' own loads.
+
 **The ranking**
 - It has every pair of ends that a journey joins and no one line passes within 400 m of, and no
   other. Each has all of its journeys, and the busiest come first. A journey on one bus is never in
@@ -77,9 +94,9 @@ These are proved, in site/src/rules, for any taps and any longest walk.
 - A row's usual way is one that somebody takes, and no other is taken more often. Its minutes are
   the median.
 
-The claims state the 150 m, the 400 m, the 30 minutes, the 32 and the 48 themselves, so a slip in
-one of the code's constants is refused. The compiler also refuses Stet code that would use the
-browser's storage, make a request or link to an address (package.stet).
+The claims state the 150 m, the 400 m, the 30 minutes, the five rides, the 32 and the 48
+themselves, so a slip in one of the code's constants is refused. The compiler also refuses Stet
+code that would use the browser's storage, make a request or link to an address (package.stet).
 
 ### Where the proofs stop
 
@@ -92,13 +109,18 @@ say that the page passes those the right taps, walk or selection, or draws their
 - That each reason is counted under its own name, and which of its counts a moving bus shows.
 - The distances and timetables, and which of two equals comes first or is named, such as a card's
   two boardings in one minute. A slow model checks shared cards' exits and journeys.
+- The likely share from the picked stop, the totals above the list of crowded buses, and the rows of
+  the download of loads. A slow model checks the likely loads too.
+- That the switch changes nothing but the chart and the moving buses. Only the inference of exits
+  can make a ride, so an estimate can't give one an exit.
 - Reading and writing files, the made-up taps and the share of guesses that are right.
 - That New day, or a second file, wins over a file that's still being read.
 - What a click picks, which line is charted, the playback, and following a card, with the words that
   explain it.
 - That each panel and the download follow the walk and the selection as they should, that the
-  ranking shows 12 rows, and all that's drawn. Page tests read the figures and the drawings back,
-  mostly against a day of 14 taps that was worked out by hand (site/src/helpers.tests).
+  ranking and the list show 12 rows, and all that's drawn. Page tests read the figures and the
+  drawings back, mostly against days of 14 and 61 taps that were worked out by hand
+  (site/src/helpers.tests).
 - That the legend covers no stop or name on the unzoomed map, in 33 sizes of window, and that a stop
   that the keyboard reaches on a zoomed map comes into view.
 
@@ -106,7 +128,8 @@ The 10 MB limit and each row of a file, with its date, are checked at run time, 
 
 Nothing proves that a guess is true. On the first made-up day, with a walk of 400 m, 88% of exits
 are inferred, and 96% of those are right. Those figures come from the made-up riders' habits, and
-say nothing about a real town.
+say nothing about a real town. Nor is an estimate proved to be near the truth. That day likely has
+21 packed buses, where 16 are sure to be.
 
 ## Likely loads
 
@@ -130,6 +153,8 @@ too low.
   that hour, and a row's figures and the counts above the list come from those alone.
 - A chosen bus's run, its marks on the map, the count of riders with no pattern and the download of
   loads aren't narrowed by what's picked. A tap at a route's last stop is in none of them.
+- No bus is chosen at first. Its run opens under its row and shows for as long as that row does, and
+  choosing it again closes it.
 
 These must always hold:
 - On every bus at every stop, the likely load is no less than the "at least" load, and no more than
@@ -154,12 +179,12 @@ These must always hold:
 - A selection picks taps, and with them the whole of any journey that they're part of. So more
   journeys than taps can be unknown, when it's a later ride that has no exit.
 - Whoever taps rides at least one stop. So a rider whose exit is unknown is aboard to the next stop,
-  and is then drawn hatched, as maybe aboard to the route's end. That's why a bus's figure is given
-  as "at least". A tap at a route's last stop loads nothing.
+  and is then drawn hatched, as maybe aboard to the route's end. That's a bus's "at least" load.
+  A tap at a route's last stop loads nothing.
 - For the load, an hour picks the buses that leave each stop in it, whenever their riders tapped.
   One that leaves just outside the day's 24 hours counts in the first or the last of them.
 - The load chart starts on the line on offer with the most selected taps. If there are none, it's
-  the one with the most riders aboard, summed over its stops both ways. Ties go to the lowest
+  the one with the most riders surely aboard, summed over its stops both ways. Ties go to the lowest
   number.
 - A tap belongs to the nearest bus in the timetable. A bus has 32 seats, and is packed above 48.
 - If a file has a `date` column, its taps from 04:00 to 23:59 must share one date, and those after
@@ -179,17 +204,17 @@ These must always hold:
   pace. No allowance is made for a bus that beats its timetable.
 - **Within a minute, the file's order decides.** A card's boardings in one minute are taken in the
   order of their first rows, so reordering those rows can change its exits.
-- **A file can be up to 10 MB.** A download has more columns, so that of a file over about 6.5 MB
-  can be too large to open again.
+- **A file can be up to 10 MB.** A download of taps has more columns, so that of a file over about
+  6.5 MB can be too large to open again.
 
 ## The code
 
 | In site/src | |
 |-|-|
 | city/ | The stops, lines and timetables |
-| rules/ | Exits, journeys, loads, the ranking and the files, with no vars or views |
+| rules/ | Exits, journeys, loads, estimates, the two rankings and the files, with no vars or views |
 | sample/ | The made-up townspeople, and their taps |
-| source, dashboard, ranking, following, playback | The page's state |
+| source, dashboard, ranking, crowds, following, playback | The page's state |
 | map/, panels/ and the rest | Its views |
 
 It uses Stet's look, data table, zoomable, tabs, combobox, dialog, toasts, tooltips, uploads and
