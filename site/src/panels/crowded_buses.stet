@@ -48,7 +48,12 @@ pub view CrowdedBuses() {
       </p>
     }
     if not crowds.found.is_empty() {
-      <p class="note">"Choose a bus to see its run, and where its riders likely stand."</p>
+      <p class="note hint">
+        if dashboard.selection.stop is not none or dashboard.selection.hour is not none {
+          "These figures are for the picked stretches alone. "
+        }
+        "Choose a bus to see its whole run, and where its riders likely stand."
+      </p>
       <BusTable/>
     }
     if crowds.found.size > usual_rows {

@@ -34,7 +34,9 @@ test "a crowded bus is listed with both of its loads, on either side of the swit
 
 test "a picked stop narrows the rows and the counts, but not the riders who had no pattern" {
   tab = open_list(crowded_morning)
+  expect not tab.has_text(css(".hint"), "for the picked stretches alone")
   tab.click("Quarry Road")
+  expect tab.has_text(css(".hint"), "for the picked stretches alone")
   expect rows_of(tab) == ["3 | 07:00 to Dunes | 55 | from Quarry Road | 16 | 3"]
   expect counts_of(tab)
     == "Likely, 1 bus is over 32 and 1 is over 48. At least, none is over 32 and none is over 48."
