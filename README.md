@@ -16,7 +16,7 @@ where that card next boarded. It runs in the browser, with no server.
   also say how many of its guesses are right.
 - **Play the day** moves the buses over the map, each with its load.
 - **New day** makes up other taps. **Download** saves every tap with its exit, and **Open taps**
-  reads a CSV file with the columns `card,time,line,toward,stop`, for this town's lines.
+  reads a CSV file with the columns `card,time,line,toward,stop`, as a fare system exports it.
 
 It's written in Stet, whose pages are experimental, and has only been tried in Chromium. These
 commands need Node 22.15 or later, and the tests need Chromium.
@@ -164,6 +164,25 @@ These must always hold:
 - An estimate never becomes an exit. Unknown rides stay unknown, and the ledger, journeys, ranking,
   line widths and download of taps don't use it.
 
+## A fare system's file
+
+- **Seconds.** A time may end in a colon and two digits of seconds, from 00 to 59. They're dropped,
+  never rounded, so they decide nothing. The page and its downloads show minutes.
+- **Other lines.** A row whose line isn't blank, and isn't one of the seven, is left out of the
+  ledger, the hours, the journeys, the loads and both downloads. So it's never a card's next
+  boarding or first stop. Its card, time and any date are checked as on every row, and its `toward`
+  and `stop` may be anything, or blank. A file with only such rows is refused.
+- While that file is open, a note by the ledger says how many taps were left out, whatever is
+  picked. It names the three commonest of those lines with their counts, and says how many more
+  lines there are. Ties go to the line that's first in the file.
+- Those names are compared whole, as trimmed text, so `Rail` and `rail` are two lines. The note
+  shows a name's first 40 characters at most. `03` and `+3` are line 3, but `3A` and `3.0` aren't.
+
+These must always hold:
+- No row is dropped unseen. With nothing picked, the ledger's taps and the taps left out add up
+  exactly to the file's rows of taps.
+- Seconds and rows on other lines change no answer, so a file gives the same ones without them.
+
 ## What the brief left open
 
 - A walk is a straight line, even across the river. It's 400 m at first, and can be 0 to 1,000 m.
@@ -191,9 +210,10 @@ These must always hold:
   midnight must share one, which may be another. Otherwise it's refused, by the first row that
   differs. Dates are compared as trimmed text, and no more is checked: not that they're real dates,
   or that the second follows the first. A file with no such column is taken to be one day.
-- One bad row refuses all of a file, so that no tap is dropped unseen. The notice quotes a cell's
-  first 40 characters at most. Of several files that are dropped together, only the first is read,
-  and the page says so. Nothing is saved or sent anywhere, and a reload starts over.
+- One bad row refuses all of a file, so that no tap is dropped unseen. The notice gives its number
+  in the file, counting rows on other lines too, and quotes a cell's first 40 characters at most. Of
+  several files that are dropped together, only the first is read, and the page says so. Nothing is
+  saved or sent anywhere, and a reload starts over.
 
 ## Limits
 
@@ -203,7 +223,10 @@ These must always hold:
 - **Nobody gets to their next bus faster than 150 m a minute,** which is twice the made-up riders'
   pace. No allowance is made for a bus that beats its timetable.
 - **Within a minute, the file's order decides.** A card's boardings in one minute are taken in the
-  order of their first rows, so reordering those rows can change its exits.
+  order of their first rows, whatever their seconds, so reordering those rows can change its exits.
+- **Two buses can both read "04:00",** one at each end of the day. Each has its own rows, in the
+  day's order, in the list of crowded buses and the download of loads, but nothing else marks which
+  is which.
 - **A file can be up to 10 MB.** A download of taps has more columns, so that of a file over about
   6.5 MB can be too large to open again.
 
