@@ -27,6 +27,12 @@ test "a file is refused with the reason, and the row that it's in" {
   expect refusal(good + "a,08:00,2").starts_with("It isn't valid CSV")
 }
 
+test "seconds don't decide the order of a card's boardings in one minute" {
+  rows = "a,08:00:59,2,Lighthouse,Central\na,08:00:01,3,Dunes,Library\n"
+  expect Day(read_taps(header + rows), 400).rides.map(ride => ride.tap.stop())
+    == [:central, :library]
+}
+
 test "rides are written with their exits, or why they have none" {
   expect write_rides(Day(clerk("a") + visitor("b"), 400).rides).lines() == [
     "card,time,line,toward,stop,exit_stop,exit_time,why_unknown",

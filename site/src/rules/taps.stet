@@ -34,14 +34,22 @@ pub fn clock_time(minute: Int) -> Text {
 }
 
 // Reads a time such as "07:45". Half past midnight can be "00:30" or, as timetables have it,
-// "24:30".
+// "24:30". Any seconds, as in "07:45:59", are checked and dropped.
 pub fn parse_time(text: Str) -> Minute? {
-  (hour_text, some(minute_text)) = text.cut(':') else return none
-  if not 1 <= hour_text.size <= 2 or minute_text.size != 2 { return none }
+  (hour_text, some(rest)) = text.cut(':') else return none
+  (minute_text, second_text) = rest.cut(':')
+  if not 1 <= hour_text.size <= 2 { return none }
   hour = try hour_text.parse_digits(10)
-  minute = try minute_text.parse_digits(10)
-  if minute >= 60 { return none }
+  minute = try parse_sixtieths(minute_text)
+  if second_text is some(seconds) and parse_sixtieths(seconds) is none { return none }
   Minute.of((if hour < first_hour { hour + 24 } else { hour }) * 60 + minute)
+}
+
+// Minutes and seconds both have two digits, from 00 to 59.
+fn parse_sixtieths(text: Str) -> Int? {
+  if text.size != 2 { return none }
+  number = try text.parse_digits(10)
+  if number < 60 { number } else { none }
 }
 
 expect parse_time("7:45") == 465 and parse_time("04:00") == 240
@@ -53,4 +61,20 @@ test "what isn't a time is refused" {
 
 test "a time reads back as it was written" (minute: Minute) {
   expect parse_time(clock_time(minute)) == minute
+}
+
+test "seconds are dropped, and never rounded" {
+  for minute in 240..1680 {
+    for second in 0..60 {
+      expect parse_time("{clock_time(minute)}:{second.zero_pad(2)}") == Minute.of(minute)
+    }
+  }
+
+  expect parse_time("7:45:30") == 465 and parse_time("27:59:59") == 1679
+}
+
+test "seconds are two digits from 00 to 59, after a time that's good without them" {
+  expect parse_time("07:00:" + each("60", "5", "", "00.5", "000", "+5", "-0", " 5", "00:00"))
+    is none
+  expect parse_time(each("", ":00", "7:", "7:5", "07:60", "28:00", "007:45") + ":00") is none
 }
