@@ -74,3 +74,6 @@ pub const crowded_morning = commuters(2, "07:00", "Elm Cross")
   + commuters(1, "07:00", "Dunes")
   + one_way(39, "07:00", "Highfield")
   + one_way(10, "07:03", "Quarry Road")
+
+// The note on the taps that were left out, if there is one. Its quote marks are drawn by CSS.
+pub fn note_of(tab: BrowserTab) -> List<Text> { tab.texts(css(".ledger .left-out")) }

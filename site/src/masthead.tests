@@ -17,8 +17,8 @@ test "the page starts with a made-up day, and can make up another or open a file
 
 test "a bad file is refused with the reason, and the open taps stay" {
   tab = open_small_day()
-  open_file(tab, "bad.csv", small_day + "\nfay,09:00,8,Dunes,Highfield")
-  expect tab.is_visible("bad.csv wasn't opened. Row 16: there's no line “8”.")
+  open_file(tab, "bad.csv", small_day + "\nfay,09:00,,Dunes,Highfield")
+  expect tab.is_visible("bad.csv wasn't opened. Row 16: the line is blank.")
   tab.add_file("photo.png", "image/png", [0x89, 0xff, 0xfe])
   tab.drop_files(css(".app"), ["photo.png"])
   expect tab.is_visible("photo.png wasn't opened. It isn't UTF-8 text.")

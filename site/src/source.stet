@@ -1,7 +1,7 @@
 // The taps that are open, which are either made up here or read from a file.
 import widgets/toasts
 import ./city/stops { Stop }
-import ./rules/tap_file
+import ./rules/tap_file { TapFile }
 import ./sample/sample { Sample }
 import ./rules/taps { Tap }
 
@@ -23,13 +23,13 @@ pub BrowserReading is Reading {
   }
 }
 
-pub type Source = made_up(number: Int, sample: Sample) | file(name: Text, taps: List<Tap>)
+pub type Source = made_up(number: Int, sample: Sample) | file(name: Text, contents: TapFile)
 
 pub var source = made_up(1)
 
 pub live taps = match @source {
   :made_up(_, sample) => sample.taps
-  :file(_, taps) => taps
+  :file(_, contents) => contents.taps
 }
 
 pub live name = match @source {

@@ -13,11 +13,12 @@ p { margin: 0 }
 .bar { display: flex; width: 100%; height: 10px; overflow: hidden; border-radius: 5px; background: var(--muted) }
 .bar span { transition: width 0.3s }
 .score { width: 100%; color: var(--muted-foreground); font-size: 0.8125rem }
-.score b { color: var(--foreground) }
+.score b, .left-out b { color: var(--foreground) }
+.left-out { width: 100%; overflow-wrap: anywhere }
 
 /* The slider's place doesn't depend on the figures, or it would jump while it's being dragged. */
 @container (width < 31.5rem) {
   .walk { display: flex; flex: 1 0 100%; order: 1; align-items: center; gap: 12px }
   .walk span { flex: 0 0 8.25rem }
-  .score { order: 2 }
+  .score, .left-out { order: 2 }
 }

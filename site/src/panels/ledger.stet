@@ -1,5 +1,7 @@
 // Accounts for every selected tap, as an inferred exit or an unknown one.
 import ../dashboard
+import ../rules/other_lines { LeftOut }
+import ../rules/tap_file { cut_short }
 import ../sample/sample
 import ../source
 import ../words { percent, share }
@@ -43,7 +45,28 @@ pub view Ledger() {
         " of the inferred exits are right."
       </p>
     }
+    if source.source is :file(_, contents) and contents.left_out.taps > 0 {
+      <LeftOutNote left_out={contents.left_out}/>
+    }
   </section>
+}
+
+// This is about the whole file, whatever is picked. A name can be a number, so it's in quotes.
+view LeftOutNote(left_out: LeftOut) {
+  <p class="note left-out">
+    <b>{left_out.taps.with_noun("tap")}</b>
+    if left_out.taps == 1 { " on another line was" } else { " on other lines were" }
+    " left out: "
+    for i, line in left_out.commonest {
+      if i > 0 {
+        if i + 1 < left_out.commonest.size { ", " } else { " and " }
+      }
+      <q><bdi>{cut_short(line.name)}</bdi></q>
+      " {line.taps.with_commas()}"
+    }
+    if left_out.more_lines > 0 { ", and {left_out.more_lines.with_noun("more line")}" }
+    "."
+  </p>
 }
 
 view WalkSlider() {

@@ -1,5 +1,5 @@
 import test_tabs { css, open_tab }
-import ../helpers { ledger_of, open_small_day }
+import ../helpers { anns_day, ledger_of, note_of, open_rows, open_small_day }
 import ../rules/day { Day }
 
 with test_tabs
@@ -78,4 +78,31 @@ test "every panel follows the walk" {
   expect tab.attribute("08:00–08:59", "aria-description") == "0 inferred, 4 unknown"
   tab.click("Missing links")
   expect tab.has_text(css(".summary"), "Of the 5 journeys whose end is known, 4 (80%) have no")
+}
+
+fn on_lines(names: [Text]) -> List<Text> { anns_day + names.map(name => "x,09:00,{name},,\n") }
+
+test "the note on other lines reads well for one tap, for one more line, and for thousands" {
+  expect note_of(open_rows(on_lines([]))) == []
+  expect note_of(open_rows(on_lines(["Rail"]))) == ["1 tap on another line was left out: Rail 1."]
+  expect note_of(open_rows(on_lines(["c", "b", "a"])))
+    == ["3 taps on other lines were left out: c 1, b 1 and a 1."]
+  expect note_of(open_rows(on_lines(["c", "b", "a", "d", "d"])))
+    == ["5 taps on other lines were left out: d 2, c 1 and b 1, and 1 more line."]
+  expect note_of(open_rows(on_lines(List.filled_by(2400, i => if i % 2 == 0 {
+    "Rail"
+  } else {
+    "S{i}"
+  }))))
+    == ["2,400 taps on other lines were left out: Rail 1,200, S1 1 and S3 1, and 1,198 more lines."]
+}
+
+test "long names are compared whole, cut short in the note, and fit a phone" {
+  forty = "W".repeat(40)
+  tab = open_rows(on_lines([forty + "a", forty, forty + "b".repeat(30_000), forty + "a"]))
+  expect note_of(tab)
+    == ["4 taps on other lines were left out: {forty}… 2, {forty} 1 and {forty}… 1."]
+  tab.resize(360, 700)
+  expect not tab.overflows_horizontally(css("html"))
+    and not tab.overflows_horizontally(css(".left-out"))
 }

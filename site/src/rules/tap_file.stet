@@ -1,9 +1,11 @@
 // Reads taps from a CSV file, and writes rides to one.
 import csv
+import unicode
 import ../city/lines { Line }
 import ../city/stops { Stop }
 import ./day { Ride }
-import ./taps { Tap, clock_time, parse_time }
+import ./other_lines { LeftOut, count_left_out }
+import ./taps { Minute, Tap, clock_time, parse_time }
 
 pub const columns: List<Text> = ["card", "time", "line", "toward", "stop"]
 
@@ -13,27 +15,50 @@ pub data Unreadable { reason: Text }
 const most_quoted_characters = 40
 
 // A cell can be as long as the file, and a notice has to fit on the screen.
-fn quoted(cell_text: Str) -> Text {
+pub fn cut_short(cell_text: Str) -> Text {
   start = cell_text.first_chars(most_quoted_characters)
-  if start == cell_text { "“{start}”" } else { "“{start}…”" }
+  if start == cell_text { start } else { "{start}…" }
 }
 
+fn quoted(cell_text: Str) -> Text { "“{cut_short(cell_text)}”" }
+
+// A file's taps on the town's lines, and a count of the rest.
+pub data TapFile { taps: List<Tap>, left_out: LeftOut }
+
+type Row = on_town_line(Tap) | on_other_line(name: Text)
+
 // One bad row refuses the whole file. Skipping it would leave the totals short of the file's taps.
-pub fn read_taps(text: Str) -> List<Tap> {
-  taps = read_rows(text) catch e {
+pub fn read_taps(text: Str) -> TapFile {
+  rows = read_rows(text) catch e {
     match e {
       Unreadable(problem) => fail problem
       csv.ParseError(problem) => fail Unreadable { reason: "It isn't valid CSV ({problem})." }
     }
   }
 
-  if taps.is_empty() { fail Unreadable { reason: "It has no taps." } }
-  taps
+  if rows.is_empty() { fail Unreadable { reason: "It has no taps." } }
+  sort_out(rows)
 }
 
-fn read_rows(text: Str) -> List<Tap> {
-  var taps = List<Tap>()
-  if text.is_blank() { return taps }
+fn sort_out(rows: [Row]) -> TapFile {
+  var taps = List<Tap>(), other_lines = List<Text>()
+  for row in rows {
+    match row {
+      :on_town_line(tap) => taps.push(tap)
+      :on_other_line(name) => other_lines.push(name)
+    }
+  }
+
+  if taps.is_empty() {
+    fail Unreadable { reason: "It has no taps on the town's lines." }
+  }
+
+  TapFile { taps, left_out: count_left_out(other_lines) }
+}
+
+fn read_rows(text: Str) -> List<Row> {
+  var rows = List<Row>()
+  if text.is_blank() { return rows }
 
   var reader = csv.named_reader(text, csv.guess_separator(text))
   reader.rename_columns(name => name.trim().lower_ascii())
@@ -44,15 +69,15 @@ fn read_rows(text: Str) -> List<Tap> {
   var dates = Map<DayPart, Text>()
   while reader.next() {
     {
-      tap = read_tap(reader)
-      if reader.get("date") is some(date) { check_date(date.trim(), tap, edit dates) }
-      taps.push(tap)
+      (minute, row) = read_row(reader)
+      if reader.get("date") is some(date) { check_date(date.trim(), minute, edit dates) }
+      rows.push(row)
     } catch e {
       fail Unreadable { reason: "Row {reader.row_number}: {e.reason}" }
     }
   }
 
-  taps
+  rows
 }
 
 // Some files date a tap after midnight by the calendar, and some by the day that it belongs to.
@@ -62,8 +87,8 @@ table DayPart | label: Str {
 }
 
 // `dates` has the first date that each part of the day was given.
-fn check_date(date: Str, tap: Tap, edit dates: Map<DayPart, Text>) {
-  part: DayPart = if tap.hour() < 24 { :daytime } else { :small_hours }
+fn check_date(date: Str, minute: Minute, edit dates: Map<DayPart, Text>) {
+  part: DayPart = if minute < 24 * 60 { :daytime } else { :small_hours }
   first = dates.get_or_insert(part, date)
   if date != first {
     fail Unreadable {
@@ -77,16 +102,21 @@ fn cell(reader: csv.Reader, column: Str) -> Str {
   (reader.get(column) else panic("the header was checked")).trim()
 }
 
-fn read_tap(reader: csv.Reader) -> Tap {
+// Every row has a time, which its date is checked by, even if it's on another line.
+fn read_row(reader: csv.Reader) -> (Minute, Row) {
   // A spreadsheet's mark can hide more spaces.
   card = csv.unescape_formula(cell(reader, "card")).trim()
   if card.is_empty() { fail Unreadable { reason: "the card is blank." } }
 
-  (time, number) = (cell(reader, "time"), cell(reader, "line"))
+  time = cell(reader, "time")
   minute = parse_time(time)
     else fail Unreadable { reason: "{quoted(time)} isn't a time such as 07:45." }
-  line = Line.all.first_where(it => number.to_int() == it.number)
-    else fail Unreadable { reason: "there's no line {quoted(number)}." }
+
+  // A no-break space would otherwise make another line of a blank, or of one of the town's.
+  name = unicode.trim(cell(reader, "line"))
+  if name.is_empty() { fail Unreadable { reason: "the line is blank." } }
+  line = Line.all.first_where(it => name.to_int() == it.number)
+    else return (minute, :on_other_line(name))
 
   (toward, stop) = (stop_named(cell(reader, "toward")), stop_named(cell(reader, "stop")))
   both_ways = [line.outbound(), line.inbound()]
@@ -95,7 +125,7 @@ fn read_tap(reader: csv.Reader) -> Tap {
   position = route.position_of(stop)
     else fail Unreadable { reason: "line {line.number} doesn't call at {stop.label}." }
 
-  Tap { card, minute, route, position }
+  (minute, :on_town_line(Tap { card, minute, route, position }))
 }
 
 fn stop_named(name: Str) -> Stop {

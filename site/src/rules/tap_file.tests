@@ -3,13 +3,15 @@ import ./helpers { Boarding, clerk, tap, taps_from, visitor }
 
 const header = "card,time,line,toward,stop\n"
 
+fn taps_in(text: Str) -> List<Tap> { read_taps(text).taps }
+
 fn refusal(text: Str) -> Text {
   _ = read_taps(text) catch e { return e.reason }
   "accepted"
 }
 
 test "columns are found by name, whatever their case, order or separator" {
-  expect read_taps("Stop; Line ;fare;Toward;Time;Card\n central ;2;1.50;PINECREST;7:05;x1\n")
+  expect taps_in("Stop; Line ;fare;Toward;Time;Card\n central ;2;1.50;PINECREST;7:05;x1\n")
     == [tap("x1", "07:05", Line.ferry.inbound(), :central)]
 }
 
@@ -20,7 +22,7 @@ test "a file is refused with the reason, and the row that it's in" {
   expect refusal("card,time,line,stop\n") == "It has no column called “toward”."
   expect refusal(good + " ,08:00,2,Lighthouse,Central") == "Row 3: the card is blank."
   expect refusal(good + "a,8am,2,Lighthouse,Central") == "Row 3: “8am” isn't a time such as 07:45."
-  expect refusal(good + "a,08:00,9,Lighthouse,Central") == "Row 3: there's no line “9”."
+  expect refusal(good + "a,08:00, ,Lighthouse,Central") == "Row 3: the line is blank."
   expect refusal(good + "a,08:00,2,Central,Museum") == "Row 3: line 2 doesn't end at Central."
   expect refusal(good + "a,08:00,2,Lighthouse,Dunes") == "Row 3: line 2 doesn't call at Dunes."
   expect refusal(good + "a,08:00,2,Lighthouse,Mars") == "Row 3: there's no stop called “Mars”."
@@ -29,8 +31,7 @@ test "a file is refused with the reason, and the row that it's in" {
 
 test "seconds don't decide the order of a card's boardings in one minute" {
   rows = "a,08:00:59,2,Lighthouse,Central\na,08:00:01,3,Dunes,Library\n"
-  expect Day(read_taps(header + rows), 400).rides.map(ride => ride.tap.stop())
-    == [:central, :library]
+  expect Day(taps_in(header + rows), 400).rides.map(ride => ride.tap.stop()) == [:central, :library]
 }
 
 test "rides are written with their exits, or why they have none" {
@@ -45,7 +46,7 @@ test "rides are written with their exits, or why they have none" {
 test "written rides read back as the same taps" (boardings: List<Boarding>) {
   taps = taps_from(boardings) + visitor(each("007", "1E5", "=1+1", "'a", "a,b"))
   rides = Day(taps, 400).rides
-  expect read_taps(write_rides(rides)) == rides.map(ride => ride.tap)
+  expect taps_in(write_rides(rides)) == rides.map(ride => ride.tap)
 }
 
 test "a bad row refuses the file wherever it is" (boardings: List<Boarding>, place: u8) {
@@ -84,7 +85,7 @@ test "a file opens just when each part of its day has one date" (rows: List<(Whe
       return
     }
 
-    expect read_taps(text).size == i + 1
+    expect taps_in(text).size == i + 1
   }
 }
 
@@ -102,8 +103,8 @@ test "no refusal quotes more than 40 characters of a cell, whichever cell it is"
             + rows.map(cells => cells.map(it => "{it}").join(",")).join("\n")
         )
 
-        // Any name will do for a card.
-        expect if column == 0 { reason == "accepted" } else { reason.contains(quote) }
+        // Any name will do for a card, or for another line.
+        expect if column is 0 | 2 { reason == "accepted" } else { reason.contains(quote) }
         expect reason.char_count() < 200
       }
     }
@@ -123,17 +124,17 @@ test "no refusal quotes more than 40 characters of a cell, whichever cell it is"
 
 test "any card that a file can name survives a download" (name: Text) {
   escaped = name.replace("\"", "\"\"")
-  taps = read_taps(header + "\"{escaped}\",08:00,2,Lighthouse,Central") catch e {
+  taps = taps_in(header + "\"{escaped}\",08:00,2,Lighthouse,Central") catch e {
     expect name.trim().is_empty() and e.reason == "Row 2: the card is blank."
     return
   }
 
-  expect read_taps(write_rides(Day(taps, 400).rides)) == taps
+  expect taps_in(write_rides(Day(taps, 400).rides)) == taps
 }
 
 test "a card's name loses the spaces behind a spreadsheet's mark, as it does any others" {
-  taps = read_taps(header + "' 0a,08:00,2,Lighthouse,Central")
-  expect taps[0].card == "0a" and read_taps(write_rides(Day(taps, 400).rides)) == taps
+  taps = taps_in(header + "' 0a,08:00,2,Lighthouse,Central")
+  expect taps[0].card == "0a" and taps_in(write_rides(Day(taps, 400).rides)) == taps
 }
 
 test "a name of marks, spaces, signs and numbers, in any order, survives a download" {
@@ -141,9 +142,61 @@ test "a name of marks, spaces, signs and numbers, in any order, survives a downl
   for a in pieces {
     for b in pieces {
       for c in pieces {
-        taps = read_taps(header + "\"{a}{b}{c}1E5\",08:00,2,Lighthouse,Central")
-        expect read_taps(write_rides(Day(taps, 400).rides)) == taps
+        taps = taps_in(header + "\"{a}{b}{c}1E5\",08:00,2,Lighthouse,Central")
+        expect taps_in(write_rides(Day(taps, 400).rides)) == taps
       }
     }
   }
+}
+
+test "a line is the town's by its number, and any other name is counted as trimmed text" {
+  lines = [
+    "3",
+    "03",
+    "+3",
+    " 3\u{a0}",
+    "3A",
+    "rail",
+    "Rail",
+    " Rail ",
+    "Rail\u{a0}",
+    "3.0",
+    "Market",
+  ]
+  file = read_taps(header + lines.map(line => "a,08:00,{line},Dunes,Library\n").join(""))
+  expect file.taps == List.filled(4, tap("a", "08:00", Line.market.outbound(), :library))
+  expect file.left_out.commonest.map(it => "{it.name} {it.taps}") == ["Rail 3", "3A 1", "rail 1"]
+  expect file.left_out.taps == 7 and file.left_out.more_lines == 2
+  expect refusal(header + "a,08:00,{each("", "\t", "\u{a0}")},,") == "Row 2: the line is blank."
+}
+
+test "a row on another line can be the first to give a date, by its own time" {
+  dated = "card,time,line,toward,stop,date\nr,23:59:59,Rail,,,Monday\nr,00:00:00,Rail,,,Tuesday\n"
+  expect refusal(dated + "a,08:00,3,Dunes,Library,Monday") == "accepted"
+  expect refusal(dated + "a,08:00,3,Dunes,Library,Tuesday").starts_with("Row 4: its date is")
+  expect refusal(dated + "a,03:59,3,Dunes,Library,Monday").starts_with("Row 4: its date is")
+}
+
+// What a fare system adds to a tap: its seconds, and perhaps the same card's ride on another line.
+data Exported { boarding: Boarding, second: u8, other_line: u8? }
+
+test "seconds and other lines change no tap, and every row is counted" (rows: List<Exported>) {
+  taps = taps_from(rows.map(row => row.boarding))
+  var text: Text = header
+  for i, it in taps {
+    time = "{clock_time(it.minute)}:{(rows[i].second % 60).zero_pad(2)}"
+    stops = "{it.route.terminus().label},{it.stop().label}"
+    if rows[i].other_line is some(number) {
+      text.add("{it.card},{time},{Int(number) + 8},{stops}\n")
+    }
+
+    text.add("{it.card},{time},{it.route.line.number},{stops}\n")
+  }
+
+  file = read_taps(text) catch e {
+    expect rows.is_empty() and e.reason == "It has no taps."
+    return
+  }
+
+  expect file.taps == taps and file.taps.size + file.left_out.taps == text.lines().size - 1
 }
