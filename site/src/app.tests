@@ -1,5 +1,5 @@
 import test_tabs { css, open_tab, wait }
-import ./helpers { ledger_of, open_file, open_small_day }
+import ./helpers { ledger_of, note_of, open_file, open_small_day }
 
 with test_tabs
 
@@ -89,4 +89,19 @@ test "the largest file opens, even when one card has half of its taps" {
   expect tab.texts(css(".run .riders"))[..5] == ["75,000", "75,000", "75,000", "75,000", "0"]
   expect tab.downloads()[0].text().lines()[1]
     == "2,Lighthouse,08:00,Pinecrest,08:00,75000,0,75000,75000"
+}
+
+test "the largest file opens, even when nearly every row is on a line of its own" {
+  set_time_limit(180s)
+  var text = "card,time,line,toward,stop\na,08:00:30,2,Lighthouse,Pinecrest\n"
+  for number in 0..500_000 { text.add("r,8:00:59,S{number},,\n") }
+  text.add("r,8:00:59,S499999,,\n")
+
+  expect 9_000_000 < text.size <= 10_000_000
+  tab = open_tab("/")
+  open_file(tab, "large.csv", text)
+  expect ledger_of(tab) == ["1", "0", "1"]
+  expect note_of(tab) == [
+    "500,001 taps on other lines were left out: S499999 2, S0 1 and S1 1, and 499,997 more lines.",
+  ]
 }

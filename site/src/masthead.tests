@@ -1,5 +1,5 @@
-import test_tabs { css, open_tab }
-import ./helpers { ledger_of, open_file, open_small_day, small_day }
+import test_tabs { BrowserTab, css, open_tab }
+import ./helpers { header, ledger_of, note_of, open_file, open_rows, open_small_day, small_day }
 
 with test_tabs
 
@@ -114,4 +114,112 @@ test "the download has the exits for the walk that's in use" {
   files = tab.downloads().map(file => file.text())
   expect files[0].lines()[13] == "ed,08:00,1,Larkhill,Westgate,Eastbank,08:21,"
   expect files[1].lines()[13] == "ed,08:00,1,Larkhill,Westgate,,,too_far"
+}
+
+// A fare system's own export, with seconds and with taps on other lines.
+const exported: List<Text> = [
+  "a,07:00:59,3,Dunes,Highfield\n",
+  "r,07:10:00,Rail,,Alder Bay Station\n",
+  "s,07:40,S1,Academy,Library\n",
+  "a,17:00:01,3,Highfield,Old Market\n",
+  "r,18:05:30, Rail ,,\n",
+]
+
+const exported_note = "3 taps on other lines were left out: Rail 2 and S1 1."
+
+fn download_rows(tab: BrowserTab, button: Str) -> List<Text> {
+  tab.click(button)
+  (tab.downloads().last() else panic("it was saved")).text().lines().map(row => "{row}")
+}
+
+test "an export opens, and its note stays whatever is picked" {
+  tab = open_rows(exported)
+  expect ledger_of(tab) == ["2", "2", "0"] and note_of(tab) == [exported_note]
+  expect tab.attribute("07:00–07:59", "aria-description") == "1 inferred, 0 unknown"
+  tab.click("Line 1 Crosstown")
+  expect ledger_of(tab) == ["0", "0", "0"] and note_of(tab) == [exported_note]
+  tab.click("Line 1 Crosstown")
+  tab.click("Highfield")
+  expect ledger_of(tab) == ["1", "1", "0"] and note_of(tab) == [exported_note]
+  tab.click("18:00–18:59")
+  expect ledger_of(tab) == ["0", "0", "0"] and note_of(tab) == [exported_note]
+}
+
+test "New day takes the note away, and so does a file with no other lines" {
+  tab = open_rows(exported)
+  tab.click("New day")
+  expect note_of(tab) == []
+  open_file(tab, "again.csv", header + exported.join(""))
+  expect note_of(tab) == [exported_note]
+  open_file(tab, "small.csv", small_day)
+  expect note_of(tab) == []
+}
+
+test "an export's downloads have neither its seconds nor its other lines" {
+  tab = open_rows(exported)
+  expect download_rows(tab, "Download") == [
+    "card,time,line,toward,stop,exit_stop,exit_time,why_unknown",
+    "a,07:00,3,Dunes,Highfield,Old Market,07:11,",
+    "a,17:00,3,Highfield,Old Market,Highfield,17:11,",
+  ]
+
+  tab.click("Crowded buses")
+  buses = download_rows(tab, "Download loads")[1..].map(row => row.split(',').list()[..3].join(" "))
+  expect buses == List<Text>.filled(9, "3 Dunes 07:00") + List<Text>.filled(9, "3 Highfield 16:45")
+}
+
+test "taps that differ only in their seconds are one boarding" {
+  tab = open_rows(exported + ["a,07:00:05,3,Dunes,Highfield\n"])
+  expect ledger_of(tab) == ["3", "3", "0"]
+  expect download_rows(tab, "Download")[1..3]
+    == List.filled(2, "a,07:00,3,Dunes,Highfield,Old Market,07:11,")
+}
+
+test "03:59:59 is the day's last minute, and bad seconds refuse a file" {
+  text = header + exported.join("")
+  tab = open_tab("/")
+  open_file(tab, "late.csv", text.replace("17:00:01", "03:59:59"))
+  expect download_rows(tab, "Download")[2] == "a,03:59,3,Highfield,Old Market,Highfield,04:10,"
+  for i, time in ["07:00:60", "07:00:5", "07:00:", "07:00:00.5"] {
+    open_file(tab, "{i}.csv", text.replace("07:00:59", time))
+    expect tab.is_visible("{i}.csv wasn't opened. Row 2: “{time}” isn't a time such as 07:45.")
+  }
+}
+
+test "the note names an export's three commonest other lines, and counts the rest" {
+  lines = ["9", "Ferry", "Ferry", "8", "9", "Ferry"]
+  tab = open_rows(exported + List.filled_by(6, i => "c{i},09:00,{lines[i]},,\n"))
+  expect ledger_of(tab) == ["2", "2", "0"]
+  expect note_of(tab)
+    == ["9 taps on other lines were left out: Ferry 3, Rail 2 and 9 2, and 2 more lines."]
+}
+
+test "any other bad row refuses an export, and the open taps keep their note" {
+  tab = open_rows(exported)
+  for i, (row, reason) in [
+    ("t,08:00,,Dunes,Highfield", "the line is blank."),
+    ("t,08:00,3,Dunes,Alder Bay Station", "there's no stop called “Alder Bay Station”."),
+    ("t,noon,Rail,,", "“noon” isn't a time such as 07:45."),
+    (",08:00,Rail,,", "the card is blank."),
+  ] {
+    open_file(tab, "{i}.csv", header + exported.join("") + row)
+    expect tab.is_visible("{i}.csv wasn't opened. Row 7: {reason}")
+    expect tab.texts(css(".source")) == ["rows.csv"]
+    expect ledger_of(tab) == ["2", "2", "0"] and note_of(tab) == [exported_note]
+  }
+}
+
+test "a file with only other lines is refused" {
+  tab = open_rows(exported.filter(row => not row.starts_with("a,")))
+  expect tab.is_visible("rows.csv wasn't opened. It has no taps on the town's lines.")
+  expect tab.texts(css(".source")) == ["Made-up day 1"] and note_of(tab) == []
+}
+
+test "a row on another line has its date checked" {
+  text = "date," + header + exported.map(row => "2027-01-04,{row}").join("")
+  tab = open_tab("/")
+  open_file(tab, "two.csv", text.replace("2027-01-04,s,", "2027-01-05,s,"))
+  expect tab.has_text(css(".toast"), "two.csv wasn't opened. Row 4: its date is “2027-01-05”")
+  open_file(tab, "one.csv", text)
+  expect ledger_of(tab) == ["2", "2", "0"] and note_of(tab) == [exported_note]
 }
