@@ -49,6 +49,16 @@ pub view Help(on.close) {
       "Open or drop a CSV file of one day's taps on Alder Bay's lines. Download gives you one to start from."
     </p>
     <pre>{example_file}</pre>
+    <p>
+      "A time may end in seconds, as in 07:30:59. They're dropped, never rounded, so they decide "
+      "nothing."
+    </p>
+    <p>
+      "A row on a line that isn't one of the town's seven, such as the train, is left out of every "
+      "figure and both downloads, and a note under the total of taps counts such rows. Its card, "
+      "time and any date are still checked, but its toward and stop can be anything. A file with "
+      "only such rows is refused, and so is one with a bad row, such as one that names no line."
+    </p>
     <footer><button class="primary" on.click={on.close()}>"Close"</button></footer>
   </Dialog>
 }

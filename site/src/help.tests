@@ -21,3 +21,10 @@ test "the help explains the likely load, and what it assumes" {
   expect tab.has_text(css("dialog"), "If those are fewer than 5, it's the whole day's.")
   expect tab.is_visible("This assumes that unknown riders travel like the others.")
 }
+
+test "the help gives the rules for seconds and for other lines" {
+  tab = open_tab("/")
+  tab.click("How it works")
+  expect tab.has_text(css("dialog"), "as in 07:30:59. They're dropped, never rounded")
+  expect tab.has_text(css("dialog"), "is left out of every figure and both downloads")
+}
