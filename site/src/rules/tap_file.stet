@@ -41,8 +41,25 @@ pub fn read_taps(text: Str) -> TapFile {
 }
 
 fn sort_out(rows: [Row]) -> TapFile {
+  // No row is dropped unseen.
+  claim if succeeds { result.taps.size + result.left_out.taps == rows.size }
+
+  // The taps are just those on the town's lines, in the file's order, and there has to be one.
+  claim if succeeds {
+    result.taps == rows.filter_map(row => if row is :on_town_line(tap) { some(tap) } else { none })
+  }
+
+  claim fails == every row in rows { row is :on_other_line(_) }
+  claim if succeeds {
+    every it in result.left_out.commonest { it.taps == rows.count_of(:on_other_line(it.name)) }
+  }
+
   var taps = List<Tap>(), other_lines = List<Text>()
-  for row in rows {
+  for at, row in rows {
+    invariant every name: Text {
+      other_lines.count_of(name) == rows[..at].count_of(:on_other_line(name))
+    }
+
     match row {
       :on_town_line(tap) => taps.push(tap)
       :on_other_line(name) => other_lines.push(name)
@@ -57,8 +74,7 @@ fn sort_out(rows: [Row]) -> TapFile {
 }
 
 fn read_rows(text: Str) -> List<Row> {
-  var rows = List<Row>()
-  if text.is_blank() { return rows }
+  if text.is_blank() { return [] }
 
   var reader = csv.named_reader(text, csv.guess_separator(text))
   reader.rename_columns(name => name.trim().lower_ascii())
@@ -66,8 +82,18 @@ fn read_rows(text: Str) -> List<Row> {
     fail Unreadable { reason: "It has no column called “{missing}”." }
   }
 
-  var dates = Map<DayPart, Text>()
+  read_below_header(edit reader)
+}
+
+fn read_below_header(edit reader: csv.Reader) -> List<Row> {
+  // It reads until there are no more rows, and keeps each one that it finds.
+  claim if succeeds { last csv.Reader.next returned false }
+  claim if succeeds { csv.Reader.next.calls.size == result.size + 1 }
+
+  var rows = List<Row>(), dates = Map<DayPart, Text>()
   while reader.next() {
+    invariant csv.Reader.next.calls.size == rows.size
+
     {
       (minute, row) = read_row(reader)
       if reader.get("date") is some(date) { check_date(date.trim(), minute, edit dates) }
