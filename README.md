@@ -94,9 +94,16 @@ These are proved, in site/src/rules, for any taps and any longest walk.
 - A row's usual way is one that somebody takes, and no other is taken more often. Its minutes are
   the median.
 
-The claims state the 150 m, the 400 m, the 30 minutes, the five rides, the 32 and the 48
-themselves, so a slip in one of the code's constants is refused. The compiler also refuses Stet
-code that would use the browser's storage, make a request or link to an address (package.stet).
+**Taps on other lines**
+- In a file that opens, each row that the CSV reader finds is either kept as a tap or counted as
+  left out, and the two add up exactly to the rows. A file with no row to keep is refused. Telling
+  which kind a row is, and reading its cells, are only tested.
+- The counts behind the note name the three commonest other lines, or all if there are fewer, with
+  the commonest first. Each has its own count, and the number of lines that go unnamed is exact.
+
+The claims state the 150 m, the 400 m, the 30 minutes, the five rides, the 32, the 48 and the three
+lines themselves, so a slip in one of the code's constants is refused. The compiler also refuses
+Stet code that would use the browser's storage, make a request or link to an address (package.stet).
 
 ### Where the proofs stop
 
@@ -113,6 +120,8 @@ say that the page passes those the right taps, walk or selection, or draws their
   the download of loads. A slow model checks the likely loads too.
 - That the switch changes nothing but the chart and the moving buses. Only the inference of exits
   can make a ride, so an estimate can't give one an exit.
+- That seconds are dropped, for every second of the day, and that a tie between other lines goes to
+  the first in the file, against a slow model.
 - Reading and writing files, the made-up taps and the share of guesses that are right.
 - That New day, or a second file, wins over a file that's still being read.
 - What a click picks, which line is charted, the playback, and following a card, with the words that
@@ -224,6 +233,8 @@ These must always hold:
   pace. No allowance is made for a bus that beats its timetable.
 - **Within a minute, the file's order decides.** A card's boardings in one minute are taken in the
   order of their first rows, whatever their seconds, so reordering those rows can change its exits.
+- **A ride on another line is no clue.** If a card takes a bus to the train, that ride's exit is
+  judged by the card's next boarding on the town's lines, as if the train had never been taken.
 - **Two buses can both read "04:00",** one at each end of the day. Each has its own rows, in the
   day's order, in the list of crowded buses and the download of loads, but nothing else marks which
   is which.
