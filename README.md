@@ -36,10 +36,11 @@ These are proved, in site/src/rules, for any taps and any longest walk.
 - Taps with the same card, minute, line, direction and stop are one boarding, wherever they are in
   the file, and all of its riders have the same exit.
 - An inferred exit is later on the same route, and within the longest walk of the card's next
-  boarding. For the last of a card's boardings, the day's first stop stands in for the next.
-- It's also nearer to that stop than where the ride began, and the bus gets there in time for the
-  rider to make the next boarding at a jog, of 150 m a minute. No other stop that passes these tests
-  leaves a shorter walk.
+  boarding. For the last of a card's boardings, the day's first stop stands in for the next. Putting
+  a card's boardings in order of time, which decides the next and the first, is only tested.
+- The exit is also nearer to that stop than where the ride began, and leaves time to make the next
+  boarding at a jog, of 150 m a minute. A ride is timed from its tap, by the timetable's minutes
+  between stops. No other stop that passes these tests leaves a shorter walk.
 - A ride is unknown exactly when no stop passes them. Its reason is the first of these that's true:
   the card has no other boarding, no later stop is nearer, none is within a walk, or the bus is too
   late.
@@ -61,45 +62,48 @@ These are proved, in site/src/rules, for any taps and any longest walk.
 
 **Loads**
 - A tap belongs to the nearest bus in the timetable.
-- The load that leaves a stop is everyone who tapped there, and the earlier riders whose inferred
-  exit is further on, on the buses that leave it in the picked hour. Those from the picked stop, and
-  the earlier riders with no exit, who are maybe aboard, are counted on the same buses.
+- The "at least" load that leaves a stop is everyone who tapped there, and the earlier riders whose
+  inferred exit is further on. Earlier riders whose exit is unknown are counted as "maybe aboard".
+  Both counts, and the share from the picked stop, cover the buses that leave in the picked hour.
 - Everyone who taps, except at a route's last stop, is counted exactly once on their bus as it
   leaves their stop. Nobody is both aboard and maybe aboard on one stretch.
-- Each rider who leaves a stop does so in exactly one of the day's 24 hours, and within the span
-  that's worked out for the timeline and the playback.
+- Each rider who leaves a stop does so in exactly one of the day's 24 hours. That hour is among
+  those that are worked out for the timeline and the playback.
 - The fullest bus has the riders that it's said to have, where and when it's said to. No bus of that
   line is known to be fuller in that hour, in either direction.
 - Riders stand when there are over 32 of them, and a bus is packed with over 48.
-- The counts behind the moving buses are each bus's part of that load. Those behind the map's line
+- The counts behind the moving buses are each bus's own "at least" load. Those behind the map's line
   widths are the inferred riders alone.
 
 **Likely loads,** as they're defined below
-- Each bus that's boarded has one run. At each stop, that has the riders who tapped there, how many
-  of them had no pattern, the "at least" load, and the likely load, by the right pattern and
-  rounding.
+- Each bus that's boarded has one run, which is its figures stop by stop. These are right: the
+  riders who tapped, how many of them had no pattern, the "at least" load and the likely load.
 - A likely load is no less than the "at least" load, and no more than that plus those who are maybe
   aboard. The riders likely off are never negative, and add up exactly to the riders on.
 - On Likely, the chart's total for a stop is the sum of the likely loads of the buses that leave it
-  in the picked hour, and its fullest bus there has the highest of them. It takes just its estimated
-  riders away from those who are maybe aboard, which never go below zero.
-- The list has a row for each bus whose likely load passes 32 on a stretch that's kept, and no
-  other, in order. A row's loads, stop and minutes are those of its run's kept stretches.
+  in the picked hour, and its fullest bus there has the highest of them. "Maybe aboard" goes down by
+  just the estimated riders, and never below zero.
+- The list of crowded buses has just those whose likely load passes 32 on a picked stretch, highest
+  first. A row's loads, stop and minutes come from the picked stretches alone.
 - The counts behind the moving buses, the chosen run and the download are the runs' own loads.
 
 **The ranking**
-- It has every pair of ends that a journey joins and no one line passes within 400 m of, and no
-  other. Each has all of its journeys, and the busiest come first. A journey on one bus is never in
-  it.
+- Two stops are ranked exactly when a journey runs between them, and no one line passes within 400 m
+  of both. Each pair has all of its journeys, and the busiest come first. A journey on one bus is
+  never ranked.
 - A row's usual way is one that somebody takes, and no other is taken more often. Its minutes are
   the median.
 
 **Taps on other lines**
-- In a file that opens, each row that the CSV reader finds is either kept as a tap or counted as
-  left out, and the two add up exactly to the rows. A file with no row to keep is refused. Telling
-  which kind a row is, and reading its cells, are only tested.
-- The counts behind the note name the three commonest other lines, or all if there are fewer, with
-  the commonest first. Each has its own count, and the number of lines that go unnamed is exact.
+
+Three steps of opening a file are each proved alone. Reading a row's cells, telling which kind of
+row it is, and passing everything from step to step are only tested. So it's tested, and not proved,
+that a whole file loses no row and gets the right note.
+- Reading goes on to the last row that the CSV reader finds, and skips none on the way.
+- Each row that was read is either kept as a tap or counted as left out, and the two add up exactly.
+  If there's none to keep, the file is refused.
+- Counting the rows left out finds the three commonest lines, or all if there are fewer, with the
+  commonest first. Each has its own count, and the number of further lines is exact.
 
 The claims state the 150 m, the 400 m, the 30 minutes, the five rides, the 32, the 48 and the three
 lines themselves, so a slip in one of the code's constants is refused. The compiler also refuses
