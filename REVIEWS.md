@@ -84,3 +84,68 @@ come first.
 
 The limits on the order of rows within a minute, and on the two "04:00" buses, are as README.md
 gives them, and the owner has already settled both.
+
+## 2027-01-09, a second review, of 25b838e
+
+Two small bugs, both by Find a stop, and no wrong figure. The code is as the review above had it,
+so its two bugs are still open.
+
+**Tried,** on the release build in Chromium, where that review didn't look:
+- 840 random picks, walks, files and plays in one sitting. At 70 points, the panels and the map
+  matched a fresh page that was put straight into the same state.
+- The moving buses at 56 moments against the download of loads, and the words for 300 followed cards
+  against the download of taps. All agreed.
+- The "at least" loads of three made-up days, against where their riders really got off.
+- Every stop by touch on six screens, the keyboard's focus, pasting, the file chooser, a drop while
+  How it works is open, Back, printing, dark mode and forced colors.
+- Working with files of 8 and 9.6 MB: all 1,002 crowded buses listed, the walk moved, and the day
+  played. No click that was timed took a second.
+
+Files have the header `card,time,line,toward,stop`, and the walk is 400 m.
+
+### Bugs
+
+**1. Find a stop denies that a stop exists if its name has a space at either end.**
+- Input: type `Central ` into Find a stop, with the space that a phone's keyboard adds after a
+  suggested word, and press Enter. ` central` does the same.
+- Right: Central is offered and picked, as it is without the space. A file's stop cell is trimmed.
+- Seen: "No stop has that name.", and nothing is picked.
+
+**2. On a phone, picking a stop pushes Find a stop off the screen.**
+- Input: on a touch screen 360 px wide, tap Container Port.
+- Right: the page still fits the screen, as it does with nothing picked. README.md says that the
+  layout becomes one column on a phone.
+- Seen: the page is 398 px wide and scrolls sideways, and a third of the box is cut off. It's too
+  wide for 27 of the 49 stops, by up to 48 px for Customs House. At 390 px it's 5 stops, at 320 px
+  all of them, and at 412 px none.
+
+### For the owner to decide
+
+These break no written rule. The likeliest to matter come first.
+
+1. **A late bus can hide a packed one, or make one.** This matters more now that real exports open.
+   Take 30 cards at `07:04,1,Larkhill,Westgate` and 30 at 07:05, which is one queue for a late bus.
+   They become two buses of 30, and "No bus is crowded." At 07:00 and 07:01 they're one bus of 60.
+   And 25 at 07:06 with 25 at 07:14 become one packed bus, with "at least 50 riders". README.md
+   gives the rule of the nearest bus, but neither its limits nor How it works gives this effect.
+2. **A stand-in for a card is followed as one person.** That's `cash`, or long numbers that a
+   spreadsheet has rounded to `4.00638E+11`. Three strangers, as `cash,07:00,3,Dunes,Highfield`,
+   `cash,07:19,1,Larkhill,Old Market` and `cash,17:03,1,Westgate,Hospital`, open as 3 = 2 + 1 and
+   rank Highfield ↔ Hospital. Nothing warns of a card with an impossible day, even with 3,000 taps.
+3. **Taps at a route's last stop leave the loads with no word.** Sixty cards at
+   `07:00,3,Highfield,Highfield`, as from a reader that still has the last trip's direction, are 60
+   in the ledger, but "No bus is crowded." README.md gives the rule, and the page gives no count.
+4. **A refusal stays up after the mended file has opened.** Open a.csv with
+   `a,noon,3,Dunes,Highfield`, mend it, and open it again within 15 s. The page has its taps, and
+   still says "a.csv wasn't opened".
+5. **The bar charts are blank in print, and in forced colors,** as in Windows' high contrast. Print
+   was tried without background graphics. The figures stay, but the hours have none, and the
+   hatching and the marks for standing and packed go.
+6. **A touch screen can't show how many are maybe aboard.** The count is only in a bar's tip, such
+   as "291 aboard, and up to 255 more", and neither a tap nor a long press brings that up.
+7. **"At least" isn't quite a floor,** since it trusts the inferred exits. On the first made-up day
+   it's above the true load on 173 of 8,908 stretches. On the three days tried, every bus that it
+   put over 32 or 48 really was.
+8. **The ledger's shares can add up to 101%.** On the first made-up day, Elm Cross at 09:00 has
+   72 = 63 + 9, as 88% and 13%. So do 15 of the 980 pairs of a stop and an hour. The counts are
+   exact.
