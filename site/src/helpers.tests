@@ -77,3 +77,18 @@ pub const crowded_morning = commuters(2, "07:00", "Elm Cross")
 
 // The note on the taps that were left out, if there is one. Its quote marks are drawn by CSS.
 pub fn note_of(tab: BrowserTab) -> List<Text> { tab.texts(css(".ledger .left-out")) }
+
+pub fn download_rows(tab: BrowserTab, button: Str) -> List<Text> {
+  tab.click(button)
+  (tab.downloads().last() else panic("it was saved")).text().lines().map(row => "{row}")
+}
+
+// Each ride's exit and its time, or why it has none, as the download gives them.
+pub fn exits_of(tab: BrowserTab) -> List<Text> {
+  download_rows(tab, "Download")[1..].map(row => "{row.split(',').list()[5..].join(" ").trim()}")
+}
+
+// A card that rides line 3 at 07:00 and at 17:00, and boards a school bus too.
+pub fn school_day(time: Str = "07:15", stop: Str = "Library") -> List<Text> {
+  ["a,07:00,3,Dunes,Highfield\n", "a,{time},S1,Academy,{stop}\n", "a,17:00,3,Highfield,Dunes\n"]
+}

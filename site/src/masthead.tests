@@ -1,5 +1,5 @@
-import test_tabs { BrowserTab, css, open_tab }
-import ./helpers { header, ledger_of, note_of, open_file, open_rows, open_small_day, small_day }
+import test_tabs { css, open_tab }
+import ./helpers { download_rows, header, ledger_of, note_of, open_file, open_rows, open_small_day, small_day }
 
 with test_tabs
 
@@ -126,11 +126,6 @@ const exported: List<Text> = [
 ]
 
 const exported_note = "3 taps on other lines were left out: Rail 2 and S1 1."
-
-fn download_rows(tab: BrowserTab, button: Str) -> List<Text> {
-  tab.click(button)
-  (tab.downloads().last() else panic("it was saved")).text().lines().map(row => "{row}")
-}
 
 test "an export opens, and its note stays whatever is picked" {
   tab = open_rows(exported)
