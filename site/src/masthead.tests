@@ -1,5 +1,7 @@
 import test_tabs { css, open_tab }
-import ./helpers { download_rows, header, ledger_of, note_of, open_file, open_rows, open_small_day, small_day }
+import ./helpers {
+  download_rows, header, ledger_of, note_of, open_file, open_rows, open_small_day, small_day,
+}
 
 with test_tabs
 

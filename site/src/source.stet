@@ -3,7 +3,7 @@ import widgets/toasts
 import ./city/stops { Stop }
 import ./rules/tap_file { TapFile }
 import ./sample/sample { Sample }
-import ./rules/taps { Tap }
+import ./rules/taps { Tap, on_town_lines }
 
 // A day of taps in a town this size is under a megabyte, and a far larger file would hang the page.
 const most_megabytes = 10
@@ -28,8 +28,8 @@ pub type Source = made_up(number: Int, sample: Sample) | file(name: Text, conten
 pub var source = made_up(1)
 
 pub live taps = match @source {
-  :made_up(_, sample) => sample.taps
-  :file(_, contents) => contents.taps
+  :made_up(_, sample) => on_town_lines(sample.taps)
+  :file(_, contents) => on_town_lines(contents.taps)
 }
 
 pub live name = match @source {

@@ -1,21 +1,31 @@
 // Puts into words how a ride's exit was inferred, or why it couldn't be.
-import ./city/stops { Stop, meters_between }
+import ./city/stops { meters_between }
 import ./rules/day { Ride }
 import ./rules/exits { nearest_later_stop }
-import ./rules/taps { clock_time }
+import ./rules/tap_file { quoted }
+import ./rules/taps { AnyTap, clock_time }
 
 pub fn explain(ride: Ride) -> Text {
-  target = ride.clue.stop() else return "The card wasn't tapped again, so there's nothing to go on."
-  evidence = if ride.clue is :next_boarding(_, minute) {
-    "The card next boards at {target.label}, at {clock_time(minute)}."
-  } else {
-    "This is the day's last ride, and the day began at {target.label}."
+  evidence = match ride.clue {
+    :next_boarding(next) =>
+      "The card next boards {whereabouts(next)}, at {clock_time(next.minute())}."
+    :first_boarding(first) => "This is the day's last ride, and the day began {whereabouts(first)}."
+    :nothing => return "The card wasn't tapped again, so there's nothing to go on."
   }
 
-  "{evidence} {reasoning(ride, target)}"
+  "{evidence} {reasoning(ride)}"
 }
 
-fn reasoning(ride: Ride, target: Stop) -> Text {
+fn whereabouts(boarding: AnyTap) -> Text {
+  var parts = List<Text>()
+  if boarding is :on_other_line(other) { parts.push("on another line, {quoted(other.line)}") }
+  if boarding.stop() is some(stop) { parts.push("at {stop.label}") }
+  parts.join(", ")
+}
+
+fn reasoning(ride: Ride) -> Text {
+  target = ride.clue.stop()
+    else return "That wasn't at one of the town's stops, so there's nothing to go on."
   if ride.exit == :unknown(:no_closer) { return "This bus goes no nearer to it." }
   if ride.exit == :unknown(:too_soon) { return "Nobody on this bus could have got there by then." }
   nearest = ride.exit_stop()

@@ -3,6 +3,7 @@ import ../helpers {
   download_rows, exits_of, ledger_of, note_of, open_file, open_rows, open_small_day, school_day,
 }
 import ../rules/day { Day }
+import ../rules/taps { on_town_lines }
 import ../sample/sample
 import ../words { hour_span }
 
@@ -20,7 +21,7 @@ fn card_of(tab: BrowserTab) -> Text {
 
 test "the outcomes add up to the taps, and each leads to its cards" {
   tab = open_cards()
-  expect tab.texts(css(".outcome b")) == ["9", "3", "1", "0", "1", "0"]
+  expect tab.texts(css(".outcome b")) == ["9", "3", "1", "0", "1", "0", "0"]
   expect tab.is_disabled("The bus heads away 0")
   tab.click("Too far to walk 1")
   expect card_of(tab) == "Card ed 1 of 1" and tab.is_disabled("Next card")
@@ -41,7 +42,7 @@ test "a ride that leaves no time for the walk is counted as too soon" {
       a,07:09,1,Larkhill,Old Market
       """,
   )
-  expect tab.texts(css(".outcome b")) == ["0", "0", "0", "1", "0", "1"]
+  expect tab.texts(css(".outcome b")) == ["0", "0", "0", "1", "0", "1", "0"]
 }
 
 test "the map draws the ride in focus, and the walk that it allows" {
@@ -62,7 +63,7 @@ test "the map draws the ride in focus, and the walk that it allows" {
   tab.type("Longest walk", "300")
   expect tab.texts(css(".ride[aria-pressed=true] .ends")) == ["08:00 1 Westgate → unknown"]
   expect tab.attribute(css(".walkable"), "r") == "50.0" and card_of(tab) == "Card ed 2 of 2"
-  expect tab.texts(css(".outcome b")) == ["7", "3", "1", "0", "3", "0"]
+  expect tab.texts(css(".outcome b")) == ["7", "3", "1", "0", "3", "0", "0"]
 }
 
 test "the cards go round in a circle, and follow the selection" {
@@ -85,7 +86,7 @@ test "the cards go round in a circle, and follow the selection" {
 test "the outcomes count the selected rides, and lead to a selected one" {
   tab = open_cards()
   tab.click("Line 3 Market")
-  expect tab.texts(css(".outcome b")) == ["2", "2", "1", "0", "0", "0"]
+  expect tab.texts(css(".outcome b")) == ["2", "2", "1", "0", "0", "0", "0"]
   expect tab.texts(css(".outcome[aria-pressed=true]")) == ["By the next boarding 2"]
 
   tab.click("Line 1 Crosstown")
@@ -136,7 +137,7 @@ test "a made-up rider's true exit is given when the guess missed it" {
 
 test "a wrong guess is owned up to, and a right one isn't" {
   made_up = sample.make_up(1)
-  rides = Day(made_up.taps, 400).rides
+  rides = Day(on_town_lines(made_up.taps), 400).rides
   wrong = rides.first_where(
     ride => ride.exit is :inferred(_) and ride.exit_stop() != made_up.true_exits[ride.tap]
   ) else panic("some guesses are wrong")
@@ -174,7 +175,7 @@ test "each of two taps in the same minute on a shared card can be followed" {
       a,17:10,2,Pinecrest,Central
       """,
   )
-  expect tab.texts(css(".outcome b")) == ["2", "1", "0", "0", "0", "0"]
+  expect tab.texts(css(".outcome b")) == ["2", "1", "0", "0", "0", "0", "0"]
   for row in [2, 1] {
     tab.click(css(".diary :nth-child({row} of li:has(.ride)) .ride"))
     expect tab.count(css(".ride[aria-pressed=true]")) == 1

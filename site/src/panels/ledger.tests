@@ -1,6 +1,7 @@
 import test_tabs { css, open_tab }
 import ../helpers { anns_day, ledger_of, note_of, open_rows, open_small_day }
 import ../rules/day { Day }
+import ../rules/taps { on_town_lines }
 
 with test_tabs
 
@@ -28,7 +29,7 @@ test "a shorter walk leaves more rides unknown" {
 
 test "guesses are marked only where the true exits are known" {
   made_up = sample.make_up(1)
-  inferred = Day(made_up.taps, 400).rides.filter(ride => ride.exit is :inferred(_))
+  inferred = Day(on_town_lines(made_up.taps), 400).rides.filter(ride => ride.exit is :inferred(_))
   wrong = inferred.count(ride => ride.exit_stop() != made_up.true_exits[ride.tap])
   expect open_tab("/").texts(css(".score b")) == [percent(inferred.size - wrong, inferred.size)]
   expect open_small_day().count(css(".score")) == 0
@@ -42,7 +43,7 @@ test "the first made-up day has the figures that README.md gives" {
 
 test "the guesses that are marked are the selected ones" {
   made_up = sample.make_up(1)
-  inferred = Day(made_up.taps, 400).rides
+  inferred = Day(on_town_lines(made_up.taps), 400).rides
     .filter(ride => ride.exit is :inferred(_) and ride.tap.stop() == :central)
   right = inferred.count(ride => ride.exit_stop() == made_up.true_exits[ride.tap])
   tab = open_tab("/")

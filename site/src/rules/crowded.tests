@@ -1,12 +1,11 @@
 import ../city/lines { Line, Route }
 import ../city/stops { Stop }
-import ./day { Day }
-import ./helpers { Crowds, at, commuters, crowded_morning, one_way, tap, taps_of }
+import ./helpers { Crowds, at, commuters, crowded_morning, day_of, one_way, tap, taps_of }
 import ./likely { likely_runs }
 import ./taps { Tap }
 
 fn list_of(taps: [Tap], selection: Selection = Selection {}) -> List<CrowdedBus> {
-  crowded_buses(likely_runs(Day(taps, 400).rides), selection)
+  crowded_buses(likely_runs(day_of(taps, 400).rides), selection)
 }
 
 // The highest likely load, the stop that it's from, the highest "at least" load and the minutes.
@@ -56,7 +55,7 @@ test "the highest load is first, then the earlier bus of the day, the lower line
     (33, "08:00", Line.market.inbound()),
     (33, "00:30", Line.crosstown.outbound()),
   ]
-  runs = likely_runs(Day(in_order.flat_map(it => crowd(it.0, it.1, it.2)), 400).rides)
+  runs = likely_runs(day_of(in_order.flat_map(it => crowd(it.0, it.1, it.2)), 400).rides)
   expect crowded_buses(each(runs, runs.reversed()), Selection {}).map(it => it.bus)
     == in_order.map(it => Bus { route: it.2, departure: at(it.1) })
 }
@@ -66,7 +65,7 @@ test "a bus counts as packed with 49 riders, and as crowded too" {
 }
 
 test "a row says what its bus's run does, over the stops that are kept" (crowds: Crowds) {
-  runs = likely_runs(Day(taps_of(crowds), 400).rides)
+  runs = likely_runs(day_of(taps_of(crowds), 400).rides)
   for stop in [none, Stop.quarry_road, Stop.library] {
     for hour in [none, 4, 8, 27] {
       rows = crowded_buses(runs, Selection { stop, hour })

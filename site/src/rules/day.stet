@@ -1,12 +1,12 @@
 // A day of taps, each with its inferred exit or the reason that it has none.
 import ../city/stops { Stop, are_within, squared_meters }
 import ./exits { Clue, Exit, guess_exit, is_believable }
-import ./taps { Tap }
+import ./taps { AnyTap, Tap }
 
 // Equal taps are one boarding, by that many riders on a shared card.
 pub type Ride {
   pub readonly tap: Tap,
-  pub readonly boarding: Size,  // This is the tap's place among the day's boardings.
+  pub readonly boarding: Size,  // This is the tap's place among the day's boardings, on any line.
   pub readonly rider: Size,     // This counts the boarding's riders from 0.
   pub readonly clue: Clue,
   pub readonly exit: Exit,
@@ -22,20 +22,24 @@ pub fn Ride.exit_stop(self) -> Stop? { @tap.route.stop_at(try @exit_position()) 
 pub fn Ride.arrival(self) -> Int? { @tap.arrival_at(try @exit_position()) }
 
 // Only `Day.new` can make one of these, so every ride that the page shows keeps these rules.
-pub type Day { pub readonly walk: Int, boardings: List<Tap>, pub readonly rides: List<Ride> }
+pub type Day { pub readonly walk: Int, boardings: List<AnyTap>, pub readonly rides: List<Ride> }
   // Each card's boardings are together, in order of time, and none is there twice.
   claim every i in 1..@boardings.size { order_of(@boardings[i - 1]) <= order_of(@boardings[i]) }
   claim every i, tap in @boardings {
     every earlier in 0..i { @boardings[earlier] != tap }
   }
-  // The rides go through each boarding's riders in turn, and skip none.
-  claim every ride in @rides { @boardings.get(ride.boarding) == ride.tap }
+  // The rides go through the riders of each boarding on the town's lines in turn, and skip none.
+  claim every ride in @rides {
+    @boardings.get(ride.boarding) == AnyTap.on_town_line(ride.tap)
+  }
   claim every i, ride in @rides {
-    if i == 0 { ride.boarding == 0 and ride.rider == 0 } else { comes_next(@rides[i - 1], ride) }
+    if i == 0 { ride.rider == 0 } else { comes_next(@rides[i - 1], ride) }
   }
   claim @rides.all_distinct(ride => (ride.rider, ride.boarding))
-  claim @boardings.size == if @rides.last() is some(last) { last.boarding + 1 } else { 0 }
-  // A ride's clue is its card's next boarding, or else the card's first stop.
+  claim every i, tap in @boardings {
+    tap is :on_other_line(_) or any ride in @rides { ride.boarding == i }
+  }
+  // A ride's clue is its card's next boarding on any line, or else the card's first.
   claim every ride in @rides { is_clue_for(@boardings, ride.boarding, ride.clue) }
   // Riders who board together on one card have the same exit.
   claim every ride in @rides {
@@ -51,9 +55,11 @@ pub type Day { pub readonly walk: Int, boardings: List<Tap>, pub readonly rides:
   }
   // Nobody has to go faster than a jog, of 150 m a minute, to make their next boarding.
   claim every ride in @rides {
-    if ride.exit is :inferred(exit) and ride.clue is :next_boarding(stop, minute) {
-      reach = 150 * (minute - ride.tap.arrival_at(exit))
-      reach >= 0 and squared_meters(ride.tap.route.stop_at(exit), stop) <= reach * reach
+    if ride.exit is :inferred(exit) and ride.clue is :next_boarding(next) {
+      reach = 150 * (next.minute() - ride.tap.arrival_at(exit))
+      reach >= 0
+        and next.stop() is some(stop)
+        and squared_meters(ride.tap.route.stop_at(exit), stop) <= reach * reach
     }
   }
   // Each exit is the best guess that its clue allows.
@@ -68,45 +74,57 @@ pub type Day { pub readonly walk: Int, boardings: List<Tap>, pub readonly rides:
     }
   }
 
-fn order_of(tap: Tap) -> (Str, Int) { (tap.card, tap.minute) }
+fn order_of(tap: AnyTap) -> (Str, Int) { (tap.card(), tap.minute()) }
 
 spec fn comes_next(ride: Ride, next: Ride) -> Bool {
   (next.boarding == ride.boarding and next.rider == ride.rider + 1)
-    or (next.boarding == ride.boarding + 1 and next.rider == 0)
+    or (next.boarding > ride.boarding and next.rider == 0)
 }
 
-spec fn is_clue_for(taps: [Tap], i: Int, clue: Clue) -> Bool {
+spec fn is_clue_for(taps: [AnyTap], i: Int, clue: Clue) -> Bool {
   opaque
 
-  card = taps[i].card
-  if i + 1 < taps.size and taps[i + 1].card == card {
-    clue == :next_boarding(taps[i + 1].stop(), taps[i + 1].minute)
-  } else if i > 0 and taps[i - 1].card == card {
+  card = taps[i].card()
+  if i + 1 < taps.size and taps[i + 1].card() == card {
+    clue == :next_boarding(taps[i + 1])
+  } else if i > 0 and taps[i - 1].card() == card {
     any first in 0..i {
-      taps[first].card == card
-        and (every earlier in 0..first { taps[earlier].card != card })
-        and clue == :first_stop(taps[first].stop())
+      taps[first].card() == card
+        and (every earlier in 0..first { taps[earlier].card() != card })
+        and clue == :first_boarding(taps[first])
     }
   } else {
     clue == :nothing
   }
 }
 
-pub fn Day.new(taps: [Tap], walk: Int) -> Day {
-  // Every tap becomes one ride, and no ride is made up.
-  claim is_permutation(result.rides.map(ride => ride.tap), taps)
+pub fn Day.new(taps: [AnyTap], walk: Int) -> Day {
+  // Every tap on the town's lines becomes one ride, and no ride is made up.
+  claim is_permutation(
+    result.rides.map(ride => AnyTap.on_town_line(ride.tap)),
+    taps.filter(tap => tap is :on_town_line(_)),
+  )
+
+  // The boardings are just the taps, on whatever line.
+  claim every tap in taps { result.boardings.has(tap) }
+  claim every tap in result.boardings { taps.has(tap) }
   claim result.walk == walk
 
   ordered = taps.sorted_by(tap => order_of(tap))
   (boardings, riders) = boardings_in(ordered)
   var rides = List<Ride>()
-  for boarding, tap in boardings {
+  for boarding, any_tap in boardings {
     invariant are_rides_on(boardings, rides) and every ride in rides { ride.boarding < boarding }
-    invariant every it: Tap {
-      rides.map(ride => ride.tap).count_of(it)
-        == if boardings[..boarding].has(it) { ordered.count_of(it) } else { 0 }
+    invariant every it: AnyTap {
+      rides.map(ride => AnyTap.on_town_line(ride.tap)).count_of(it)
+        == if it is :on_town_line(_) and boardings[..boarding].has(it) {
+          ordered.count_of(it)
+        } else {
+          0
+        }
     }
 
+    :on_town_line(tap) = any_tap else continue
     clue = clue_for(boardings, boarding)
     exit = guess_exit(tap, clue, walk)
     spec before = rides
@@ -116,9 +134,10 @@ pub fn Day.new(taps: [Tap], walk: Int) -> Day {
           or (ride.boarding == boarding and ride.exit == exit and ride.rider < rider)
       }
 
-      invariant every it: Tap {
-        rides.map(ride => ride.tap).count_of(it)
-          == before.map(ride => ride.tap).count_of(it) + if it == tap { rider } else { 0 }
+      invariant every it: AnyTap {
+        rides.map(ride => AnyTap.on_town_line(ride.tap)).count_of(it)
+          == before.map(ride => AnyTap.on_town_line(ride.tap)).count_of(it)
+            + if it == any_tap { rider } else { 0 }
       }
 
       rides.push(Ride { tap, boarding, rider, clue, exit })
@@ -128,15 +147,15 @@ pub fn Day.new(taps: [Tap], walk: Int) -> Day {
   Day { walk, boardings, rides }
 }
 
-spec fn are_rides_on(boardings: [Tap], rides: [Ride]) -> Bool {
+spec fn are_rides_on(boardings: [AnyTap], rides: [Ride]) -> Bool {
   every ride in rides {
-    boardings.get(ride.boarding) == ride.tap
+    boardings.get(ride.boarding) == AnyTap.on_town_line(ride.tap)
       and is_clue_for(boardings, ride.boarding, ride.clue)
       and every other in rides { other.tap != ride.tap or other.exit == ride.exit }
   }
 }
 
-spec fn are_boardings_of(taps: [Tap], boardings: [Tap], riders: [Int]) -> Bool {
+spec fn are_boardings_of(taps: [AnyTap], boardings: [AnyTap], riders: [Int]) -> Bool {
   riders.size == boardings.size
     and (every tap in taps { boardings.has(tap) })
     and every i, tap in boardings {
@@ -147,19 +166,18 @@ spec fn are_boardings_of(taps: [Tap], boardings: [Tap], riders: [Int]) -> Bool {
 }
 
 // The different taps, in the order of their first rows, and how many riders made each.
-fn boardings_in(ordered: [Tap]) -> (List<Tap>, List<Int>) {
+fn boardings_in(ordered: [AnyTap]) -> (List<AnyTap>, List<Int>) {
   proved require ordered.is_sorted_by(tap => order_of(tap))
   claim are_boardings_of(ordered, result.0, result.1)
 
-  var boardings = List<Tap>(), riders = List<Int>()
+  var boardings = List<AnyTap>(), riders = List<Int>(), places = Map<AnyTap, Int>()
   for row, tap in ordered {
     invariant are_boardings_of(ordered[..row], boardings, riders)
 
-    // The search stops at another card or minute, since no equal tap can come before that.
-    found = boardings.find_last_where(it => it == tap or order_of(it) != order_of(tap))
-    if found is some(at) and boardings[at] == tap {
+    if places.get(tap) is some(at) {
       riders[at] += 1
     } else {
+      places[tap] = boardings.size
       boardings.push(tap)
       riders.push(1)
     }
@@ -168,17 +186,15 @@ fn boardings_in(ordered: [Tap]) -> (List<Tap>, List<Int>) {
   (boardings, riders)
 }
 
-fn clue_for(ordered: [Tap], i: Int) -> Clue {
+fn clue_for(ordered: [AnyTap], i: Int) -> Clue {
   require 0 <= i < ordered.size
   proved require ordered.is_sorted_by(tap => order_of(tap))
   claim is_clue_for(ordered, i, result)
 
-  card = ordered[i].card
-  if ordered.get(i + 1) is some(next) and next.card == card {
-    return :next_boarding(next.stop(), next.minute)
-  }
+  card = ordered[i].card()
+  if ordered.get(i + 1) is some(next) and next.card() == card { return :next_boarding(next) }
 
   var first = i
-  while first > 0 and ordered[first - 1].card == card { first -= 1 }
-  if first == i { :nothing } else { :first_stop(ordered[first].stop()) }
+  while first > 0 and ordered[first - 1].card() == card { first -= 1 }
+  if first == i { :nothing } else { :first_boarding(ordered[first]) }
 }

@@ -1,7 +1,7 @@
 import ../city/lines { Line }
-import ./helpers { tap }
+import ./helpers { day_of, tap }
 
-fn exits_of(taps: [Tap]) -> List<Stop?> { Day(taps, 400).rides.map(ride => ride.exit_stop()) }
+fn exits_of(taps: [Tap]) -> List<Stop?> { day_of(taps, 400).rides.map(ride => ride.exit_stop()) }
 
 test "each exit comes from the next boarding, and the last from the day's first stop" {
   taps = [
@@ -19,7 +19,7 @@ test "one card's taps say nothing about another's" {
     tap("a", "07:30", Line.ferry.outbound(), :pinecrest),
     tap("b", "17:00", Line.ferry.inbound(), :central),
   ]
-  expect Day(taps, 400).rides.all(ride => ride.exit == :unknown(:only_tap))
+  expect day_of(taps, 400).rides.all(ride => ride.exit == :unknown(:only_tap))
 }
 
 test "a ride after midnight is the day's last" {
@@ -27,8 +27,8 @@ test "a ride after midnight is the day's last" {
     tap("a", "00:20", Line.ferry.inbound(), :central),
     tap("a", "19:00", Line.ferry.outbound(), :pinecrest),
   ]
-  expect Day(taps, 400).rides.map(ride => ride.clue)
-    == [:next_boarding(:central, 1460), :first_stop(:pinecrest)]
+  expect day_of(taps, 400).rides.map(ride => ride.clue)
+    == [:next_boarding(:on_town_line(taps[0])), :first_boarding(:on_town_line(taps[1]))]
 }
 
 test "a card's taps in one minute are taken in the order that they're given" {
@@ -49,4 +49,4 @@ test "equal taps are one boarding wherever they are, and its first row sets its 
     == [none, :lighthouse, :lighthouse, :central, :central]
 }
 
-expect Day([], 400).rides.is_empty()
+expect day_of([], 400).rides.is_empty()

@@ -1,26 +1,27 @@
 // Guesses where one ride ended, from where its card turned up afterward.
 import ../city/stops { Stop, are_within, squared_meters }
-import ./taps { Tap }
+import ./taps { AnyTap, Tap }
 
 // This is a jog, and twice a walking pace, since times are in whole minutes and buses run early.
 const fastest_meters_a_minute = 150
 
-// Where the card was seen after a ride. The day's last ride has no next boarding, so it's taken to
-// be the ride home, to the stop where the day began.
-pub type Clue = next_boarding(stop: Stop, minute: Int) | first_stop(stop: Stop) | nothing
+// Where the card was seen after a ride, on any line. The day's last boarding has no next one, so
+// it's taken to be the ride home, to the stop where the day began.
+pub type Clue = next_boarding(AnyTap) | first_boarding(AnyTap) | nothing
 
 // Why a ride has no believable exit.
 pub type Doubt =
-  | only_tap   // The card wasn't seen again.
-  | no_closer  // The bus goes no nearer to the clue than where it was boarded.
-  | too_far    // It goes nearer, but not within a walk.
-  | too_soon   // It passes within a walk, but too late to make the card's next boarding.
+  | only_tap    // The card wasn't seen again.
+  | no_closer   // The bus goes no nearer to the clue than where it was boarded.
+  | too_far     // It goes nearer, but not within a walk.
+  | too_soon    // It passes within a walk, but too late to make the card's next boarding.
+  | other_line  // The clue is on another line, and isn't at one of the town's stops.
 
 pub type Exit = inferred(position: Int) | unknown(doubt: Doubt)
 
 pub fn Clue.stop(self) -> Stop? {
   match self {
-    :next_boarding(stop, _) | :first_stop(stop) => stop
+    :next_boarding(boarding) | :first_boarding(boarding) => boarding.stop()
     :nothing => none
   }
 }
@@ -30,8 +31,8 @@ pub spec fn is_believable(tap: Tap, clue: Clue, walk: Int, position: Int) -> Boo
   target = clue.stop() else return false
   if not tap.position < position < tap.route.calls().size { return false }
   remaining = squared_meters(tap.route.stop_at(position), target)
-  is_in_time = if clue is :next_boarding(_, minute) {
-    reach = 150 * (minute - tap.arrival_at(position))
+  is_in_time = if clue is :next_boarding(next) {
+    reach = 150 * (next.minute() - tap.arrival_at(position))
     reach >= 0 and remaining <= reach * reach
   } else {
     true
@@ -42,7 +43,8 @@ pub spec fn is_believable(tap: Tap, clue: Clue, walk: Int, position: Int) -> Boo
 
 // The reason for a ride that has no believable exit, which is the first test that every stop fails.
 spec fn reason_for(tap: Tap, clue: Clue, walk: Int) -> Doubt {
-  target = clue.stop() else return :only_tap
+  if clue is :nothing { return :only_tap }
+  target = clue.stop() else return :other_line
   calls = tap.route.calls()
   at_first = squared_meters(tap.stop(), target)
   if every later in tap.position + 1..calls.size {
@@ -77,12 +79,13 @@ pub fn guess_exit(tap: Tap, clue: Clue, walk: Int) -> Exit {
 
   claim if result is :unknown(doubt) { doubt == reason_for(tap, clue, walk) }
 
-  target = clue.stop() else return :unknown(:only_tap)
+  if clue is :nothing { return :unknown(:only_tap) }
+  target = clue.stop() else return :unknown(:other_line)
   positions = List.filled_by(tap.route.calls().size, position => position)
   believable = positions.filter(
     position => position > tap.position
       and is_a_walk_from(target, tap, position, walk)
-      and is_in_time_for(clue, tap, position)
+      and is_in_time_for(clue, target, tap, position)
   )
   exit = believable.min_by(position => squared_meters(tap.route.stop_at(position), target))
     else return :unknown(doubt_about(tap, target, walk))
@@ -106,11 +109,11 @@ fn is_a_walk_from(target: Stop, tap: Tap, position: Int, walk: Int) -> Bool {
     and squared_meters(stop, target) < squared_meters(tap.stop(), target)
 }
 
-fn is_in_time_for(clue: Clue, tap: Tap, position: Int) -> Bool {
-  :next_boarding(stop, minute) = clue else return true
-  spare_minutes = minute - tap.arrival_at(position)
+fn is_in_time_for(clue: Clue, target: Stop, tap: Tap, position: Int) -> Bool {
+  :next_boarding(next) = clue else return true
+  spare_minutes = next.minute() - tap.arrival_at(position)
   spare_minutes >= 0
-    and are_within(fastest_meters_a_minute * spare_minutes, tap.route.stop_at(position), stop)
+    and are_within(fastest_meters_a_minute * spare_minutes, tap.route.stop_at(position), target)
 }
 
 // Names the test that even the stop nearest to the target failed.

@@ -1,11 +1,13 @@
 import ../city/lines { Line }
-import ./helpers { at, tap }
+import ./helpers { other_tap, tap }
 
 // The bus reaches Central at 08:12, after four stretches of three minutes.
 const eastbound = tap("a", "08:00", Line.crosstown.outbound(), :orchard_row)
 
+fn seen(time: Str, stop: Stop) -> AnyTap { other_tap("a", time, "Rail", :town_stop(stop)) }
+
 fn exit_toward(stop: Stop, time: Str, walk: Int) -> Text {
-  match guess_exit(eastbound, :next_boarding(stop, at(time)), walk) {
+  match guess_exit(eastbound, :next_boarding(seen(time, stop)), walk) {
     :inferred(position) => eastbound.route.stop_at(position).label
     :unknown(doubt) => doubt.name
   }
@@ -37,7 +39,8 @@ test "the bus has to arrive before the next boarding" {
 test "nobody gets off one stop and boards at another in the same minute" {
   // This bus reaches the Library at 07:09, and Old Market, which is 390 m on, at 07:11.
   boarding = tap("a", "07:00", Line.market.outbound(), :highfield)
-  expect guess_exit(boarding, :next_boarding(:old_market, at("07:09")), 400) == :unknown(:too_soon)
+  expect guess_exit(boarding, :next_boarding(seen("07:09", :old_market)), 400)
+    == :unknown(:too_soon)
 
   // The eastbound bus reaches Eastbank at 08:18, and the Vicarage is 932 m from there.
   expect exit_toward(:vicarage, "08:18", 1000) == "too_soon"
@@ -46,13 +49,14 @@ test "nobody gets off one stop and boards at another in the same minute" {
 test "of two stops that are as near, the earlier is chosen" {
   // The Theater and Central are both 510 m from the Guildhall.
   boarding = tap("a", "08:00", Line.campus.outbound(), :heath_end)
-  expect guess_exit(boarding, :first_stop(:guildhall), 600) == :inferred(4)
+  expect guess_exit(boarding, :first_boarding(seen("06:00", :guildhall)), 600) == :inferred(4)
 }
 
 test "a lone tap, or one at the end of the route, has no exit" {
   expect guess_exit(eastbound, :nothing, 1000) == :unknown(:only_tap)
   at_terminus = tap("a", "08:00", Line.crosstown.outbound(), :larkhill)
-  expect guess_exit(at_terminus, :first_stop(:larkhill), 1000) == :unknown(:no_closer)
+  expect guess_exit(at_terminus, :first_boarding(seen("06:00", :larkhill)), 1000)
+    == :unknown(:no_closer)
 }
 
 test "a nearer stop that the bus reaches too late gives way to one that it reaches in time" {
@@ -67,5 +71,6 @@ test "a nearer stop that the bus reaches too late gives way to one that it reach
 test "a stop that's only as near as the start is no closer" {
   // The Guildhall is 510 m from both the Theater and Central, which is the next stop.
   boarding = tap("a", "08:00", Line.campus.outbound(), :theater)
-  expect guess_exit(boarding, :first_stop(:guildhall), 600) == :unknown(:no_closer)
+  expect guess_exit(boarding, :first_boarding(seen("06:00", :guildhall)), 600)
+    == :unknown(:no_closer)
 }

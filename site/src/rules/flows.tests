@@ -1,8 +1,7 @@
-import ./day { Day }
-import ./helpers { clerk, nurse, tap, visitor }
+import ./helpers { clerk, day_of, nurse, tap, visitor }
 import ./journeys { link }
 
-const trips = link(Day(nurse("a") + nurse("b") + clerk("c") + visitor("d"), 400).rides)
+const trips = link(day_of(nurse("a") + nurse("b") + clerk("c") + visitor("d"), 400).rides)
 
 test "a destination is where the whole journey ends, and not where it changes buses" {
   found = destinations(trips)
@@ -26,7 +25,7 @@ test "the busiest transfer comes first, and each change of a longer journey is c
     tap("s", "07:20", Line.crosstown.outbound(), :old_market),
     tap("s", "07:40", Line.campus.outbound(), :central),
   ]
-  found = transfers(link(Day(student + nurse("a"), 400).rides))
+  found = transfers(link(day_of(student + nurse("a"), 400).rides))
   expect found.map(it => (it.change.from, it.change.to, it.change.stop, it.riders)) == [
     (:market, :crosstown, :old_market, 2),
     (:crosstown, :campus, :central, 1),

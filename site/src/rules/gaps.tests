@@ -1,9 +1,8 @@
-import ./day { Day }
-import ./helpers { clerk, nurse, tap, visitor }
+import ./helpers { clerk, day_of, nurse, tap, visitor }
 import ./journeys { link }
 import ./taps { Tap }
 
-fn ranking_of(taps: [Tap]) -> List<Gap> { ranking(link(Day(taps, 400).rides)) }
+fn ranking_of(taps: [Tap]) -> List<Gap> { ranking(link(day_of(taps, 400).rides)) }
 
 test "a service is direct if one line passes within a short walk of both ends" {
   expect has_direct_service(Ends { first: :westgate, second: :hospital })
@@ -53,7 +52,7 @@ test "journeys there and back count together, and the busiest come first" {
 }
 
 test "the usual way reads from the first end, even for those who set out from the second" {
-  homeward = link(Day(nurse("a"), 400).rides)[1..]
+  homeward = link(day_of(nurse("a"), 400).rides)[1..]
   expect ranking(homeward)[0].usual_lines() == [:market, :crosstown]
 }
 
@@ -83,7 +82,7 @@ test "a change of bus that wasn't needed is no gap" {
     tap("a", "09:05", Line.crosstown.outbound(), :old_market),
     tap("a", "15:00", Line.crosstown.inbound(), :central),
   ]
-  expect link(Day(taps, 400).rides)[0].rides.size == 2
+  expect link(day_of(taps, 400).rides)[0].rides.size == 2
   expect ranking_of(taps).is_empty()  // Line 1 calls 390 m from the Library.
 }
 

@@ -1,7 +1,8 @@
 // Shorthand for the tests of the rules.
 import ../city/lines { Line, Route }
 import ../city/stops { Stop }
-import ./taps { Tap, Minute, parse_time }
+import ./day { Day }
+import ./taps { AnyTap, Minute, OtherTap, Place, Tap, on_town_lines, parse_time }
 
 pub fn at(time: Str) -> Minute { parse_time(time) else panic("that isn't a time") }
 
@@ -9,6 +10,13 @@ pub fn tap(card: Str, time: Str, route: Route, stop: Stop) -> Tap {
   position = route.position_of(stop) else panic("the route doesn't call there")
   Tap { card, minute: at(time), route, position }
 }
+
+pub fn other_tap(card: Str, time: Str, line: Str, place: Place) -> AnyTap {
+  :on_other_line(OtherTap { card, minute: at(time), line, toward: "", place })
+}
+
+// A day with no taps on other lines.
+pub fn day_of(taps: [Tap], walk: Int) -> Day { Day(on_town_lines(taps), walk) }
 
 pub type Card = ann | bo | cy
 

@@ -1,10 +1,9 @@
 import ../city/lines { Line }
-import ./day { Day }
 import ./exits { Clue, Exit, guess_exit }
-import ./helpers { tap }
+import ./helpers { day_of, tap }
 import ./taps { Tap }
 
-fn journeys_of(taps: [Tap]) -> List<Journey> { link(Day(taps, 400).rides) }
+fn journeys_of(taps: [Tap]) -> List<Journey> { link(day_of(taps, 400).rides) }
 
 fn ends_of(taps: [Tap]) -> List<(Stop, Stop?)> {
   journeys_of(taps).map(it => (it.origin(), it.destination()))
@@ -109,8 +108,8 @@ fn model_journeys(rows: [Tap]) -> List<List<Leg>> {
   var ended = List<List<Leg>>(), underway = List<List<Leg>>()
   for i, boarding in boardings {
     clue: Clue = match boardings.get(i + 1) {
-      some(next) => :next_boarding(next.stop(), next.minute)
-      none => if i == 0 { :nothing } else { :first_stop(boardings[0].stop()) }
+      some(next) => :next_boarding(:on_town_line(next))
+      none => if i == 0 { :nothing } else { :first_boarding(:on_town_line(boardings[0])) }
     }
 
     leg = Leg { tap: boarding, exit: guess_exit(boarding, clue, 400) }

@@ -1,11 +1,12 @@
 import ../city/lines { Line }
-import ./day { Day }
 import ./helpers {
-  Boarding, Crowds, at, commuters, crowded_morning, one_way, tap, taps_from, taps_of,
+  Boarding, Crowds, at, commuters, crowded_morning, day_of, one_way, tap, taps_from, taps_of,
 }
 import ./taps { Tap }
 
-fn runs_of(taps: [Tap], walk: Int = 400) -> List<LikelyRun> { likely_runs(Day(taps, walk).rides) }
+fn runs_of(taps: [Tap], walk: Int = 400) -> List<LikelyRun> {
+  likely_runs(day_of(taps, walk).rides)
+}
 
 fn visits_to_dunes(time: Str, runs: [LikelyRun]) -> List<Visit> {
   bus = Bus { route: Line.market.outbound(), departure: at(time) }
@@ -87,9 +88,9 @@ fn expect_model_agrees(rides: [Ride]) {
 }
 
 test "a slow model agrees on crowds that share buses and hours" (crowds: Crowds) {
-  expect_model_agrees(Day(taps_of(crowds), 400).rides)
+  expect_model_agrees(day_of(taps_of(crowds), 400).rides)
 }
 
 test "a slow model agrees on taps all over town" (boardings: List<Boarding>) {
-  expect_model_agrees(Day(taps_from(boardings), 1000).rides)
+  expect_model_agrees(day_of(taps_from(boardings), 1000).rides)
 }

@@ -1,12 +1,11 @@
 import ../city/lines { Line }
-import ./day { Day }
-import ./helpers { Crowds, at, commuters, crowded_morning, one_way, taps_of }
+import ./helpers { Crowds, at, commuters, crowded_morning, day_of, one_way, taps_of }
 import ./likely { likely_runs }
 import ./loads { line_load }
 import ./taps { Tap }
 
 fn chart(taps: [Tap], selection: Selection) -> LineLoad {
-  rides = Day(taps, 400).rides
+  rides = day_of(taps, 400).rides
   with_estimates(line_load(:market, rides, selection), likely_runs(rides), selection)
 }
 
@@ -41,7 +40,7 @@ test "of two buses that are likely as full, the earlier is named, and an empty o
 test "the chart adds up its buses' likely loads, and its stops' shares add up to it" (
   crowds: Crowds,
 ) {
-  rides = Day(taps_of(crowds), 400).rides
+  rides = day_of(taps_of(crowds), 400).rides
   runs = likely_runs(rides)
   route = Line.market.outbound()
   for hour in [none, 4, 7, 8, 27] {

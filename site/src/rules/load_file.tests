@@ -1,11 +1,10 @@
 import ../city/lines { Line }
-import ./day { Day }
-import ./helpers { one_way, tap }
+import ./helpers { day_of, one_way, tap }
 import ./likely { likely_runs }
 import ./taps { Tap }
 
 fn rows_for(taps: [Tap]) -> List<Text> {
-  write_loads(likely_runs(Day(taps, 400).rides)).lines().map(row => "{row}")
+  write_loads(likely_runs(day_of(taps, 400).rides)).lines().map(row => "{row}")
 }
 
 test "buses go by line, then direction with the left first, and then departure in the day" {

@@ -1,5 +1,4 @@
-import ./day { Day }
-import ./helpers { Boarding, at, clerk, nurse, tap, taps_from, visitor }
+import ./helpers { Boarding, at, clerk, day_of, nurse, tap, taps_from, visitor }
 import ./journeys { link }
 
 const southbound = Line.ferry.outbound()
@@ -11,7 +10,7 @@ const sailor = [
   tap("sailor", "18:02", Line.ferry.inbound(), :ferry_quay),
 ]
 
-const rides = Day(clerk("a") + clerk("b") + visitor("c") + sailor, 400).rides
+const rides = day_of(clerk("a") + clerk("b") + visitor("c") + sailor, 400).rides
 
 test "riders are aboard from their tap to their exit, or for one stop if that's unknown" {
   stretches = along(southbound, rides, Selection { stop: :linden_park })
@@ -44,7 +43,7 @@ test "an hour narrows those who are maybe aboard, and those from the selected st
 }
 
 test "an unknown ride is aboard from its own stop to the next, and maybe aboard only after that" {
-  lone = Day([tap("a", "07:56", southbound, :central)], 400).rides
+  lone = day_of([tap("a", "07:56", southbound, :central)], 400).rides
   expect along(southbound, lone, Selection {}).map(it => it.aboard) == [0, 0, 0, 0, 1, 0, 0, 0]
   expect along(southbound, lone, Selection {}).map(it => it.maybe_aboard)
     == [0, 0, 0, 0, 0, 1, 1, 1]
@@ -53,14 +52,14 @@ test "an unknown ride is aboard from its own stop to the next, and maybe aboard 
 }
 
 test "a tap at a route's last stop loads nothing" {
-  lone = Day([tap("a", "08:21", southbound, :lighthouse)], 400).rides
+  lone = day_of([tap("a", "08:21", southbound, :lighthouse)], 400).rides
   load = line_load(:ferry, lone, Selection {})
   expect (load.outbound + load.inbound).all(it => it.aboard == 0 and it.maybe_aboard == 0)
   expect load.fullest() is none
 }
 
 test "of two buses that are as full, the earlier is named" {
-  expect along(southbound, Day(clerk("a") + sailor, 400).rides, Selection {})[2].fullest
+  expect along(southbound, day_of(clerk("a") + sailor, 400).rides, Selection {})[2].fullest
     == Peak { riders: 1, minute: at("07:51") }
 }
 
@@ -70,7 +69,8 @@ test "a line's fullest bus can be going either way" {
     tap("j", "12:09", southbound, :museum),
     tap("j", "17:10", Line.ferry.inbound(), :central),
   ]
-  expect line_load(:ferry, Day(clerk("a") + clerk("b") + joiner, 400).rides, Selection {}).fullest()
+  expect line_load(:ferry, day_of(clerk("a") + clerk("b") + joiner, 400).rides, Selection {})
+      .fullest()
     == Fullest {
       route: Line.ferry.inbound(),
       position: 4,
@@ -93,11 +93,11 @@ test "a bus is packed only above its comfortable load" {
 }
 
 test "traffic adds up both directions" {
-  expect traffic(:market, link(Day(nurse("a"), 400).rides)) == [2, 2, 2, 2, 0, 0, 0, 0]
+  expect traffic(:market, link(day_of(nurse("a"), 400).rides)) == [2, 2, 2, 2, 0, 0, 0, 0]
 }
 
 test "the load is everyone who got on, less everyone who got off" (boardings: List<Boarding>) {
-  day = Day(taps_from(boardings), 1000)
+  day = day_of(taps_from(boardings), 1000)
   for route in lines.routes {
     on_route = day.rides.filter(ride => ride.tap.route == route)
     var aboard = 0, maybe_aboard = 0

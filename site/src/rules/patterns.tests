@@ -1,11 +1,10 @@
 import ../city/lines { Line }
-import ./day { Day }
-import ./helpers { at, commuters, crowded_morning }
+import ./helpers { at, commuters, crowded_morning, day_of }
 import ./taps { Tap }
 
 fn to_dunes(time: Str) -> Bus { Bus { route: Line.market.outbound(), departure: at(time) } }
 
-fn patterns_of(taps: [Tap]) -> Patterns { Patterns(Day(taps, 400).rides) }
+fn patterns_of(taps: [Tap]) -> Patterns { Patterns(day_of(taps, 400).rides) }
 
 test "a pattern has the inferred rides from one stop, in one direction" {
   patterns = patterns_of(crowded_morning)

@@ -22,22 +22,24 @@ pub fn Tally.new(rides: [Ride]) -> Tally {
 }
 
 // How a ride's exit was inferred, or why it wasn't.
-pub table Outcome | label: Str                | is_inferred: Bool {
-  next_boarding   | "By the next boarding"    | true
-  ride_home       | "By the day's first stop" | true
-  only_tap        | "The card's only tap"     | false
-  no_closer       | "The bus heads away"      | false
-  too_far         | "Too far to walk"         | false
-  too_soon        | "Tapped again too soon"   | false
+pub table Outcome | label: Str                 | is_inferred: Bool {
+  next_boarding   | "By the next boarding"     | true
+  ride_home       | "By the day's first stop"  | true
+  only_tap        | "The card's only tap"      | false
+  no_closer       | "The bus heads away"       | false
+  too_far         | "Too far to walk"          | false
+  too_soon        | "Tapped again too soon"    | false
+  other_line      | "Other line, stop unknown" | false
 }
 
 pub fn outcome_of(ride: Ride) -> Outcome {
   match ride.exit {
-    :inferred(_) => if ride.clue is :first_stop(_) { :ride_home } else { :next_boarding }
+    :inferred(_) => if ride.clue is :first_boarding(_) { :ride_home } else { :next_boarding }
     :unknown(:only_tap) => :only_tap
     :unknown(:no_closer) => :no_closer
     :unknown(:too_far) => :too_far
     :unknown(:too_soon) => :too_soon
+    :unknown(:other_line) => :other_line
   }
 }
 
@@ -53,6 +55,7 @@ pub proof fn outcomes_add_up(rides: [Ride]) {
       + count_of(:no_closer, rides)
       + count_of(:too_far, rides)
       + count_of(:too_soon, rides)
+      + count_of(:other_line, rides)
     == rides.count(ride => ride.exit is :unknown(_))
 
   if rides.size > 0 { outcomes_add_up(rides[..rides.size - 1]) }

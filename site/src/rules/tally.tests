@@ -1,9 +1,8 @@
 import ../city/lines { Line }
-import ./day { Day }
-import ./helpers { tap, taps_from, Boarding }
+import ./helpers { Boarding, day_of, tap, taps_from }
 
 test "rides are counted in the hour of their tap" {
-  day = Day(
+  day = day_of(
     [
       tap("a", "07:59", Line.ferry.outbound(), :pinecrest),
       tap("a", "00:10", Line.ferry.inbound(), :central),
@@ -16,7 +15,7 @@ test "rides are counted in the hour of their tap" {
 }
 
 test "the hours and the outcomes add up to the taps" (boardings: List<Boarding>) {
-  rides = Day(taps_from(boardings), 400).rides
+  rides = day_of(taps_from(boardings), 400).rides
   expect by_hour(rides).sum(it => it.tally.taps) == boardings.size
   expect Outcome.all.sum(outcome => count_of(outcome, rides)) == boardings.size
 }

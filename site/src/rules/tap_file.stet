@@ -20,7 +20,7 @@ pub fn cut_short(cell_text: Str) -> Text {
   if start == cell_text { start } else { "{start}…" }
 }
 
-fn quoted(cell_text: Str) -> Text { "“{cut_short(cell_text)}”" }
+pub fn quoted(cell_text: Str) -> Text { "“{cut_short(cell_text)}”" }
 
 // A file's taps on the town's lines, and a count of the rest.
 pub data TapFile { taps: List<Tap>, left_out: LeftOut }

@@ -1,5 +1,4 @@
-import ./day { Day }
-import ./helpers { Boarding, clerk, tap, taps_from, visitor }
+import ./helpers { Boarding, clerk, day_of, tap, taps_from, visitor }
 
 const header = "card,time,line,toward,stop\n"
 
@@ -31,11 +30,12 @@ test "a file is refused with the reason, and the row that it's in" {
 
 test "seconds don't decide the order of a card's boardings in one minute" {
   rows = "a,08:00:59,2,Lighthouse,Central\na,08:00:01,3,Dunes,Library\n"
-  expect Day(taps_in(header + rows), 400).rides.map(ride => ride.tap.stop()) == [:central, :library]
+  expect day_of(taps_in(header + rows), 400).rides.map(ride => ride.tap.stop())
+    == [:central, :library]
 }
 
 test "rides are written with their exits, or why they have none" {
-  expect write_rides(Day(clerk("a") + visitor("b"), 400).rides).lines() == [
+  expect write_rides(day_of(clerk("a") + visitor("b"), 400).rides).lines() == [
     "card,time,line,toward,stop,exit_stop,exit_time,why_unknown",
     "a,08:00,2,Lighthouse,Pinecrest,Central,08:11,",
     "a,17:10,2,Pinecrest,Central,Pinecrest,17:21,",
@@ -45,12 +45,12 @@ test "rides are written with their exits, or why they have none" {
 
 test "written rides read back as the same taps" (boardings: List<Boarding>) {
   taps = taps_from(boardings) + visitor(each("007", "1E5", "=1+1", "'a", "a,b"))
-  rides = Day(taps, 400).rides
+  rides = day_of(taps, 400).rides
   expect taps_in(write_rides(rides)) == rides.map(ride => ride.tap)
 }
 
 test "a bad row refuses the file wherever it is" (boardings: List<Boarding>, place: u8) {
-  var rows = write_rides(Day(taps_from(boardings), 400).rides).lines().map(row => "{row}")
+  var rows = write_rides(day_of(taps_from(boardings), 400).rides).lines().map(row => "{row}")
   index = 1 + Int(place) % rows.size
   rows.insert(index, "a,08:00,2,Lighthouse,Mars,,,")
   expect refusal(rows.join("\n")) == "Row {index + 1}: there's no stop called “Mars”."
@@ -129,12 +129,12 @@ test "any card that a file can name survives a download" (name: Text) {
     return
   }
 
-  expect taps_in(write_rides(Day(taps, 400).rides)) == taps
+  expect taps_in(write_rides(day_of(taps, 400).rides)) == taps
 }
 
 test "a card's name loses the spaces behind a spreadsheet's mark, as it does any others" {
   taps = taps_in(header + "' 0a,08:00,2,Lighthouse,Central")
-  expect taps[0].card == "0a" and taps_in(write_rides(Day(taps, 400).rides)) == taps
+  expect taps[0].card == "0a" and taps_in(write_rides(day_of(taps, 400).rides)) == taps
 }
 
 test "a name of marks, spaces, signs and numbers, in any order, survives a download" {
@@ -143,7 +143,7 @@ test "a name of marks, spaces, signs and numbers, in any order, survives a downl
     for b in pieces {
       for c in pieces {
         taps = taps_in(header + "\"{a}{b}{c}1E5\",08:00,2,Lighthouse,Central")
-        expect taps_in(write_rides(Day(taps, 400).rides)) == taps
+        expect taps_in(write_rides(day_of(taps, 400).rides)) == taps
       }
     }
   }

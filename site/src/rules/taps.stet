@@ -29,6 +29,39 @@ pub proof fn later_stop_is_reached_later(tap: Tap, position: Int) {
   claim tap.arrival_at(position) > tap.minute
 }
 
+// A tap on a service that isn't one of the town's lines, such as the train. It's a clue to the
+// card's other rides, and never a ride itself.
+pub data OtherTap { card: Text, minute: Minute, line: Text, toward: Text, place: Place }
+
+// The name of a place that isn't a stop only tells one boarding from another, as `toward` does.
+pub type Place = town_stop(Stop) | elsewhere(name: Text)
+
+pub type AnyTap = on_town_line(Tap) | on_other_line(OtherTap)
+
+pub fn AnyTap.card(self) -> Str {
+  match self {
+    :on_town_line(tap) => tap.card
+    :on_other_line(tap) => tap.card
+  }
+}
+
+pub fn AnyTap.minute(self) -> Minute {
+  match self {
+    :on_town_line(tap) => tap.minute
+    :on_other_line(tap) => tap.minute
+  }
+}
+
+// This is none if the tap wasn't at one of the town's stops.
+pub fn AnyTap.stop(self) -> Stop? {
+  match self {
+    :on_town_line(tap) => tap.stop()
+    :on_other_line(tap) => if tap.place is :town_stop(stop) { stop } else { none }
+  }
+}
+
+pub fn on_town_lines(taps: [Tap]) -> List<AnyTap> { taps.map(tap => AnyTap.on_town_line(tap)) }
+
 pub fn clock_time(minute: Int) -> Text {
   "{(minute / 60 % 24).zero_pad(2)}:{(minute % 60).zero_pad(2)}"
 }

@@ -1,4 +1,4 @@
-import ../rules/day { Day }
+import ../rules/helpers { day_of }
 import ../rules/loads
 import ../rules/tally { Tally }
 
@@ -17,7 +17,7 @@ test "every made-up tap is on a bus in the timetable, and its rider gets off fur
 
 test "most exits are inferred, and most of those are right, but not all" {
   sample = make_up(1)
-  rides = Day(sample.taps, 400).rides
+  rides = day_of(sample.taps, 400).rides
   tally = Tally(rides)
   right = count_right(rides, sample.true_exits)
   expect 75 < 100 * tally.inferred / tally.taps < 95
