@@ -182,30 +182,37 @@ These must always hold:
 - **Seconds.** A time may end in a colon and two digits of seconds, from 00 to 59. They're dropped,
   never rounded, so they decide nothing. The page and its downloads show minutes.
 - **Other lines.** A row whose line isn't blank, and isn't one of the seven, is left out of the
-  ledger, the hours, the journeys, the loads and both downloads. So it's never a card's next
-  boarding or first stop. Its card, time and any date are checked as on every row, and its `toward`
-  and `stop` may be anything, or blank. A file with only such rows is refused.
+  ledger, the hours, the journeys, the loads and both downloads. Its card, time and any date are
+  checked as on every row, and its `toward` and `stop` may be anything, or blank. A file with only
+  such rows is refused.
+- Such a row is still a boarding of its card, ordered like the others, and no transfer spans it. If
+  its stop is one of the town's, matched as on any row, it serves as the next boarding or the day's
+  first stop, under the usual tests. If not, the ride that needs it is unknown, as `other_line`.
+  Either way, the ride's explanation names the line. A download lacks these rows, so it can give
+  other exits when it's opened again.
 - While that file is open, a note by the ledger says how many taps were left out, whatever is
   picked. It names the three commonest of those lines with their counts, and says how many more
   lines there are. Ties go to the line that's first in the file.
-- Those names are compared whole, as trimmed text, so `Rail` and `rail` are two lines. The note
+- Those names are compared whole, as trimmed text, so `Rail` and `rail` are two lines. The page
   shows a name's first 40 characters at most. `03` and `+3` are line 3, but `3A` and `3.0` aren't.
 
 These must always hold:
 - No row is dropped unseen. With nothing picked, the ledger's taps and the taps left out add up
   exactly to the file's rows of taps.
-- Seconds and rows on other lines change no answer, so a file gives the same ones without them.
+- An inferred exit is later on the same route, and within the longest walk of the card's next
+  boarding on any line, or of the day's first stop for its last boarding.
+- Seconds change no answer.
 
 ## What the brief left open
 
 - A walk is a straight line, even across the river. It's 400 m at first, and can be 0 to 1,000 m.
 - A day runs from 04:00 to 04:00, so a ride at 00:30 is the evening's last.
 - On a shared card, a boarding's first rider goes on as the next boarding's first, the second as the
-  second, and so on. Riders left over end or begin a journey there. A card with only one boarding is
-  unknown, as `only_tap`, however many rode.
-- Boarding another line within 30 minutes of an inferred exit is a transfer, unless that ride ends
-  within 400 m of where the journey began, which makes it the way home from an errand. The very
-  minute of the exit counts, if there's no walk.
+  second, and so on. Riders left over end or begin a journey there. A card with no other boarding on
+  any line is unknown, as `only_tap`, however many rode.
+- Boarding another of the town's lines within 30 minutes of an inferred exit is a transfer, unless
+  that ride ends within 400 m of where the journey began, which makes it the way home from an
+  errand. The very minute of the exit counts, if there's no walk.
 - A service is direct if one line passes within 400 m of both ends, whatever the longest walk is.
   The ranking counts the two directions together, and shows the top 12.
 - A selection picks taps, and with them the whole of any journey that they're part of. So more
@@ -237,8 +244,6 @@ These must always hold:
   pace. No allowance is made for a bus that beats its timetable.
 - **Within a minute, the file's order decides.** A card's boardings in one minute are taken in the
   order of their first rows, whatever their seconds, so reordering those rows can change its exits.
-- **A ride on another line is no clue.** If a card takes a bus to the train, that ride's exit is
-  judged by the card's next boarding on the town's lines, as if the train had never been taken.
 - **Two buses can both read "04:00",** one at each end of the day. Each has its own rows, in the
   day's order, in the list of crowded buses and the download of loads, but nothing else marks which
   is which.

@@ -29,7 +29,7 @@ pub view Help(on.close) {
       <li>"reached in time to get to the next boarding, at no more than a jog."</li>
     </ul>
     <p>
-      "Any other ride stays unknown, and is drawn hatched. Boarding another line within "
+      "Any other ride stays unknown, and is drawn hatched. Boarding another of the town's lines within "
       "{max_transfer_minutes} minutes of an exit is a transfer, which joins two rides into a journey."
     </p>
     <h3>"Likely loads"</h3>
@@ -54,8 +54,13 @@ pub view Help(on.close) {
       "nothing."
     </p>
     <p>
-      "A row on a line that isn't one of the town's seven, such as the train, is left out of every "
-      "figure and both downloads, and a note under the total of taps counts such rows. Its card, "
+      "A row on a line that isn't one of the town's seven, such as the train, is still a boarding "
+      "of its card. If its stop is one of the town's, it serves as the next boarding or the day's "
+      "first stop. If not, the ride that needs it stays unknown. No transfer spans such a row."
+    </p>
+    <p>
+      "The row itself is left out of every figure and both downloads, and a note under the total "
+      "of taps counts such rows. So a download, opened again, can give other exits. The row's card, "
       "time and any date are still checked, but its toward and stop can be anything. A file with "
       "only such rows is refused, and so is one with a bad row, such as one that names no line."
     </p>

@@ -27,4 +27,5 @@ test "the help gives the rules for seconds and for other lines" {
   tab.click("How it works")
   expect tab.has_text(css("dialog"), "as in 07:30:59. They're dropped, never rounded")
   expect tab.has_text(css("dialog"), "is left out of every figure and both downloads")
+  expect tab.has_text(css("dialog"), "it serves as the next boarding or the day's first stop")
 }

@@ -29,7 +29,7 @@ pub var source = made_up(1)
 
 pub live taps = match @source {
   :made_up(_, sample) => on_town_lines(sample.taps)
-  :file(_, contents) => on_town_lines(contents.taps)
+  :file(_, contents) => contents.taps
 }
 
 pub live name = match @source {

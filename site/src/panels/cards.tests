@@ -1,6 +1,6 @@
 import test_tabs { BrowserTab, css, open_tab }
 import ../helpers {
-  download_rows, exits_of, ledger_of, note_of, open_file, open_rows, open_small_day, school_day,
+  download_rows, exits_of, header, ledger_of, note_of, open_file, open_rows, open_small_day, school_day,
 }
 import ../rules/day { Day }
 import ../rules/taps { on_town_lines }
@@ -229,4 +229,19 @@ test "no transfer spans a boarding on another line" {
   without = open_rows([rows[0], rows[2]])
   expect without.texts(css(".destinations li")) == ["Unknown 1"]
   expect without.texts(css(".transfers li")) == ["3 → 1 Old Market 1"]
+}
+
+test "a card's story names the other line, and the map shows only a stop that's in town" {
+  tab = open_rows(school_day())
+  tab.click("Follow a card")
+  expect tab.texts(css(".why"))[0]
+    == "The card next boards on another line, “S1”, at Library, at 07:15. This bus calls there."
+  expect ["cx", "cy"].map(name => tab.attribute(css(".walkable"), name)) == ["320", "295"]
+
+  open_file(tab, "far.csv", header + school_day(stop: "Far Away").join(""))
+  tab.click("Other line, stop unknown 1")
+  expect tab.texts(css(".ride[aria-pressed=true] .why")) == [
+    "The card next boards on another line, “S1”, at 07:15. That wasn't at one of the town's stops, so there's nothing to go on.",
+  ]
+  expect tab.texts(css(".pin")) == ["on", "?"] and tab.count(css(".walkable")) == 0
 }

@@ -5,7 +5,7 @@ import ../city/lines { Line }
 import ../city/stops { Stop }
 import ./day { Ride }
 import ./other_lines { LeftOut, count_left_out }
-import ./taps { Minute, Tap, clock_time, parse_time }
+import ./taps { AnyTap, Minute, OtherTap, Place, Tap, clock_time, parse_time }
 
 pub const columns: List<Text> = ["card", "time", "line", "toward", "stop"]
 
@@ -22,10 +22,8 @@ pub fn cut_short(cell_text: Str) -> Text {
 
 pub fn quoted(cell_text: Str) -> Text { "“{cut_short(cell_text)}”" }
 
-// A file's taps on the town's lines, and a count of the rest.
-pub data TapFile { taps: List<Tap>, left_out: LeftOut }
-
-type Row = on_town_line(Tap) | on_other_line(name: Text)
+// All of a file's taps, and a count of those on other lines, which the figures leave out.
+pub data TapFile { taps: List<AnyTap>, left_out: LeftOut }
 
 // One bad row refuses the whole file. Skipping it would leave the totals short of the file's taps.
 pub fn read_taps(text: Str) -> TapFile {
@@ -40,40 +38,38 @@ pub fn read_taps(text: Str) -> TapFile {
   sort_out(rows)
 }
 
-fn sort_out(rows: [Row]) -> TapFile {
+fn sort_out(rows: [AnyTap]) -> TapFile {
   // No row is dropped unseen.
-  claim if succeeds { result.taps.size + result.left_out.taps == rows.size }
-
-  // The taps are just those on the town's lines, in the file's order, and there has to be one.
   claim if succeeds {
-    result.taps == rows.filter_map(row => if row is :on_town_line(tap) { some(tap) } else { none })
+    result.taps.count(tap => tap is :on_town_line(_)) + result.left_out.taps == rows.size
   }
 
+  // Every row is kept, in the file's order, and one has to be on the town's lines.
+  claim if succeeds { result.taps == rows }
   claim fails == every row in rows { row is :on_other_line(_) }
   claim if succeeds {
-    every it in result.left_out.commonest { it.taps == rows.count_of(:on_other_line(it.name)) }
+    every it in result.left_out.commonest {
+      it.taps == rows.count(row => row is :on_other_line(tap) and tap.line == it.name)
+    }
   }
 
-  var taps = List<Tap>(), other_lines = List<Text>()
+  var other_lines = List<Text>()
   for at, row in rows {
     invariant every name: Text {
-      other_lines.count_of(name) == rows[..at].count_of(:on_other_line(name))
+      other_lines.count_of(name) == rows[..at].count(it => it is :on_other_line(tap) and tap.line == name)
     }
 
-    match row {
-      :on_town_line(tap) => taps.push(tap)
-      :on_other_line(name) => other_lines.push(name)
-    }
+    if row is :on_other_line(tap) { other_lines.push(tap.line) }
   }
 
-  if taps.is_empty() {
+  if other_lines.size == rows.size {
     fail Unreadable { reason: "It has no taps on the town's lines." }
   }
 
-  TapFile { taps, left_out: count_left_out(other_lines) }
+  TapFile { taps: rows, left_out: count_left_out(other_lines) }
 }
 
-fn read_rows(text: Str) -> List<Row> {
+fn read_rows(text: Str) -> List<AnyTap> {
   if text.is_blank() { return [] }
 
   var reader = csv.named_reader(text, csv.guess_separator(text))
@@ -85,18 +81,18 @@ fn read_rows(text: Str) -> List<Row> {
   read_below_header(edit reader)
 }
 
-fn read_below_header(edit reader: csv.Reader) -> List<Row> {
+fn read_below_header(edit reader: csv.Reader) -> List<AnyTap> {
   // It reads until there are no more rows, and keeps each one that it finds.
   claim if succeeds { last csv.Reader.next returned false }
   claim if succeeds { csv.Reader.next.calls.size == result.size + 1 }
 
-  var rows = List<Row>(), dates = Map<DayPart, Text>()
+  var rows = List<AnyTap>(), dates = Map<DayPart, Text>()
   while reader.next() {
     invariant csv.Reader.next.calls.size == rows.size
 
     {
-      (minute, row) = read_row(reader)
-      if reader.get("date") is some(date) { check_date(date.trim(), minute, edit dates) }
+      row = read_row(reader)
+      if reader.get("date") is some(date) { check_date(date.trim(), row.minute(), edit dates) }
       rows.push(row)
     } catch e {
       fail Unreadable { reason: "Row {reader.row_number}: {e.reason}" }
@@ -128,8 +124,7 @@ fn cell(reader: csv.Reader, column: Str) -> Str {
   (reader.get(column) else panic("the header was checked")).trim()
 }
 
-// Every row has a time, which its date is checked by, even if it's on another line.
-fn read_row(reader: csv.Reader) -> (Minute, Row) {
+fn read_row(reader: csv.Reader) -> AnyTap {
   // A spreadsheet's mark can hide more spaces.
   card = csv.unescape_formula(cell(reader, "card")).trim()
   if card.is_empty() { fail Unreadable { reason: "the card is blank." } }
@@ -141,8 +136,10 @@ fn read_row(reader: csv.Reader) -> (Minute, Row) {
   // A no-break space would otherwise make another line of a blank, or of one of the town's.
   name = unicode.trim(cell(reader, "line"))
   if name.is_empty() { fail Unreadable { reason: "the line is blank." } }
-  line = Line.all.first_where(it => name.to_int() == it.number)
-    else return (minute, :on_other_line(name))
+  line = Line.all.first_where(it => name.to_int() == it.number) else {
+    (toward, place) = (cell(reader, "toward").lower_ascii(), place_named(cell(reader, "stop")))
+    return :on_other_line(OtherTap { card, minute, line: name, toward, place })
+  }
 
   (toward, stop) = (stop_named(cell(reader, "toward")), stop_named(cell(reader, "stop")))
   both_ways = [line.outbound(), line.inbound()]
@@ -151,12 +148,19 @@ fn read_row(reader: csv.Reader) -> (Minute, Row) {
   position = route.position_of(stop)
     else fail Unreadable { reason: "line {line.number} doesn't call at {stop.label}." }
 
-  (minute, :on_town_line(Tap { card, minute, route, position }))
+  :on_town_line(Tap { card, minute, route, position })
+}
+
+fn place_named(name: Str) -> Place {
+  stop = Stop.all.first_where(it => it.label.equals_no_case_ascii(name))
+    else return :elsewhere(name.lower_ascii())
+  :town_stop(stop)
 }
 
 fn stop_named(name: Str) -> Stop {
-  Stop.all.first_where(stop => stop.label.equals_no_case_ascii(name))
+  :town_stop(stop) = place_named(name)
     else fail Unreadable { reason: "there's no stop called {quoted(name)}." }
+  stop
 }
 
 // Each row has a tap's own columns and then its exit, so the file can be opened here again.

@@ -2,7 +2,11 @@ import ./helpers { Boarding, clerk, day_of, tap, taps_from, visitor }
 
 const header = "card,time,line,toward,stop\n"
 
-fn taps_in(text: Str) -> List<Tap> { read_taps(text).taps }
+fn town_taps(file: TapFile) -> List<Tap> {
+  file.taps.filter_map(it => if it is :on_town_line(tap) { some(tap) } else { none })
+}
+
+fn taps_in(text: Str) -> List<Tap> { town_taps(read_taps(text)) }
 
 fn refusal(text: Str) -> Text {
   _ = read_taps(text) catch e { return e.reason }
@@ -164,7 +168,7 @@ test "a line is the town's by its number, and any other name is counted as trimm
     "Market",
   ]
   file = read_taps(header + lines.map(line => "a,08:00,{line},Dunes,Library\n").join(""))
-  expect file.taps == List.filled(4, tap("a", "08:00", Line.market.outbound(), :library))
+  expect town_taps(file) == List.filled(4, tap("a", "08:00", Line.market.outbound(), :library))
   expect file.left_out.commonest.map(it => "{it.name} {it.taps}") == ["Rail 3", "3A 1", "rail 1"]
   expect file.left_out.taps == 7 and file.left_out.more_lines == 2
   expect refusal(header + "a,08:00,{each("", "\t", "\u{a0}")},,") == "Row 2: the line is blank."
@@ -180,7 +184,7 @@ test "a row on another line can be the first to give a date, by its own time" {
 // What a fare system adds to a tap: its seconds, and perhaps the same card's ride on another line.
 data Exported { boarding: Boarding, second: u8, other_line: u8? }
 
-test "seconds and other lines change no tap, and every row is counted" (rows: List<Exported>) {
+test "seconds and other lines change no town tap, and every row is counted" (rows: List<Exported>) {
   taps = taps_from(rows.map(row => row.boarding))
   var text: Text = header
   for i, it in taps {
@@ -198,5 +202,5 @@ test "seconds and other lines change no tap, and every row is counted" (rows: Li
     return
   }
 
-  expect file.taps == taps and file.taps.size + file.left_out.taps == text.lines().size - 1
+  expect town_taps(file) == taps and taps.size + file.left_out.taps == text.lines().size - 1
 }
