@@ -1,6 +1,7 @@
 import test_tabs { css, open_tab }
 import ./helpers {
-  download_rows, header, ledger_of, note_of, open_file, open_rows, open_small_day, small_day,
+  download_rows, exits_of, header, ledger_of, note_of, open_file, open_rows, open_small_day,
+  school_day, small_day,
 }
 
 with test_tabs
@@ -219,4 +220,32 @@ test "a row on another line has its date checked" {
   expect tab.has_text(css(".toast"), "two.csv wasn't opened. Row 4: its date is “2027-01-05”")
   open_file(tab, "one.csv", text)
   expect ledger_of(tab) == ["2", "2", "0"] and note_of(tab) == [exported_note]
+}
+
+test "a no-break space at either end of a cell counts as a plain one" {
+  tab = open_rows(["a,07:00,3,Dunes,Highfield\n", "a\u{a0},17:00,3,Highfield,Old Market\n"])
+  expect exits_of(tab) == ["Old Market 07:11", "Highfield 17:11"]
+
+  rows = "a,07:00,3,Dunes,Highfield\u{a0}\na\u{a0},\u{a0}17:00,3,Highfield,Old Market\n"
+  open_file(tab, "copied.csv", header + rows)
+  expect tab.texts(css(".source")) == ["copied.csv"] and ledger_of(tab) == ["2", "2", "0"]
+  expect exits_of(tab) == ["Old Market 07:11", "Highfield 17:11"]
+
+  open_file(tab, "school.csv", header + school_day(stop: "library\u{a0}")[..2].join(""))
+  expect ledger_of(tab) == ["1", "1", "0"] and exits_of(tab) == ["Library 07:09"]
+}
+
+test "a card that's only a no-break space is blank" {
+  tab = open_rows(["\u{a0},07:00,3,Dunes,Highfield\n"])
+  expect tab.is_visible("rows.csv wasn't opened. Row 2: the card is blank.")
+}
+
+test "a no-break space hides neither the date's column nor a date" {
+  start = "card,time,line,toward,stop,date\u{a0}\na,07:00,3,Dunes,Highfield,2027-01-04\n"
+    + "a,17:00,3,Highfield,Old Market,"
+  tab = open_tab("/")
+  open_file(tab, "week.csv", start + "2027-01-08")
+  expect tab.has_text(css("body"), "week.csv wasn't opened. Row 3: its date is “2027-01-08”")
+  open_file(tab, "day.csv", start + "2027-01-04\u{a0}")
+  expect ledger_of(tab) == ["2", "2", "0"]
 }
