@@ -56,7 +56,8 @@ fn sort_out(rows: [AnyTap]) -> TapFile {
   var other_lines = List<Text>()
   for at, row in rows {
     invariant every name: Text {
-      other_lines.count_of(name) == rows[..at].count(it => it is :on_other_line(tap) and tap.line == name)
+      other_lines.count_of(name)
+        == rows[..at].count(it => it is :on_other_line(tap) and tap.line == name)
     }
 
     if row is :on_other_line(tap) { other_lines.push(tap.line) }

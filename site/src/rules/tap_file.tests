@@ -204,3 +204,89 @@ test "seconds and other lines change no town tap, and every row is counted" (row
 
   expect town_taps(file) == taps and taps.size + file.left_out.taps == text.lines().size - 1
 }
+
+// Whatever Stet counts as blank, apart from the two characters that end a row.
+const spaces: List<Text> = List
+  .filled_by(0x10000, code => if Char.of(code) is some(it) { "{it}" } else { "x" })
+  .filter(it => it.is_blank() and it != "\n" and it != "\r")
+
+expect spaces.has("\u{a0}") and spaces.has("\u{3000}") and spaces.has("\u{200b}")
+
+// Every kind of heading and cell. The last two columns have no names, as a spreadsheet leaves them.
+const good_rows: List<Text> = [
+  "card,time,line,toward,stop,date,,",
+  "a,07:00,3,Dunes,Highfield,Monday,,",
+  "a,07:15,S1,Academy,Library,Monday,,",
+  "'007,07:15,Rail,,Far Away,Monday,,",
+]
+
+// A file has one of these as its last row. Only the first is good.
+const last_rows: List<Text> = [
+  "a,17:00,3,Highfield,Dunes,Monday,,",
+  ",17:00,3,Highfield,Dunes,Monday,,",
+  "a,17:00,,Highfield,Dunes,Monday,,",
+  "a,17:00,3,Highfield,Mars,Monday,,",
+  "a,17:00,3,Highfield,Dunes,Friday,,",
+]
+
+table Padding | format: Str {
+  plain       | "<cell>"
+  in_quotes   | "\"<cell>\""
+  of_quotes   | "<\"cell\">"
+}
+
+data Padded { before: Str, after: Str, padding: Padding }
+
+fn answer_to(text: Str) -> (TapFile?, Text) {
+  (some(read_taps(text) catch e { return (none, e.reason) }), "")
+}
+
+// The cells take the paddings in turn.
+fn expect_no_change(last_row: Str, separator: Str, pads: [Padded]) {
+  rows = good_rows + [Text(last_row)]
+  var text = "", turn = 0
+  for row in rows {
+    var cells = List<Text>()
+    for it in row.split(',') {
+      pad = pads[turn % pads.size]
+      cells.push(
+        pad.padding.format.replace("<", pad.before).replace(">", pad.after).replace("cell", it)
+      )
+      turn += 1
+    }
+
+    text.add(cells.join(separator) + "\r\n")
+  }
+
+  answer = answer_to(rows.join("\n"))
+  expect (answer.0 is not none) == (last_row == last_rows[0])
+  expect answer_to(text) == answer
+}
+
+test "no kind of space changes an answer, at either end of every cell and heading" {
+  padding = each(Padding.plain, Padding.in_quotes, Padding.of_quotes)
+  for space in spaces {
+    for separator in [",", ";", "|", "\t"] {
+      if separator == space { continue }
+      for last_row in last_rows {
+        for (before, after) in [(space[..], ""), ("", space[..]), (space[..], space[..])] {
+          expect_no_change(last_row, separator, [Padded { before, after, padding }])
+        }
+      }
+    }
+  }
+}
+
+test "nor does any mix of them" (picks: List<(List<u8>, List<u8>, Padding)>, last_row: u8) {
+  if picks.is_empty() { return }
+  runs = picks.map(
+    it => [it.0, it.1].map(run => run.map(pick => spaces[Int(pick) % spaces.size]).join(""))
+  )
+  pads = List.filled_by(picks.size, i => Padded {
+    before: runs[i][0],
+    after: runs[i][1],
+    padding: picks[i].2,
+  })
+
+  expect_no_change(last_rows[Int(last_row) % last_rows.size], ",", pads)
+}
