@@ -181,6 +181,9 @@ These must always hold:
 
 - **Seconds.** A time may end in a colon and two digits of seconds, from 00 to 59. They're dropped,
   never rounded, so they decide nothing. The page and its downloads show minutes.
+- **Spaces.** Those at either end of a cell or a heading are dropped, inside its quotes or outside.
+  That's every kind, such as tabs, no-break spaces and those with no width. A line of nothing but
+  spaces is a blank line, and is skipped.
 - **Other lines.** A row whose line isn't blank, and isn't one of the seven, is left out of the
   ledger, the hours, the journeys, the loads and both downloads. Its card, time and any date are
   checked as on every row, and its `toward` and `stop` may be anything, or blank. A file with only
@@ -201,7 +204,7 @@ These must always hold:
   exactly to the file's rows of taps.
 - An inferred exit is later on the same route, and within the longest walk of the card's next
   boarding on any line, or of the day's first stop for its last boarding.
-- Seconds change no answer.
+- Seconds change no answer, and nor do spaces around a cell or a heading.
 
 ## What the brief left open
 

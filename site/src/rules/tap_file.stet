@@ -1,13 +1,15 @@
 // Reads taps from a CSV file, and writes rides to one.
 import csv
-import unicode
 import ../city/lines { Line }
 import ../city/stops { Stop }
 import ./day { Ride }
 import ./other_lines { LeftOut, count_left_out }
+import ./spaces { trim_spaces }
 import ./taps { AnyTap, Minute, OtherTap, Place, Tap, clock_time, parse_time }
 
 pub const columns: List<Text> = ["card", "time", "line", "toward", "stop"]
+
+const separators: List<csv.Separator> = [',', ';', '|', '\t']
 
 // What's wrong with a file, as a sentence for the person who opened it.
 pub data Unreadable { reason: Text }
@@ -38,7 +40,7 @@ pub fn read_taps(text: Str) -> TapFile {
   sort_out(rows)
 }
 
-fn sort_out(rows: [AnyTap]) -> TapFile {
+fn sort_out(take rows: List<AnyTap>) -> TapFile {
   // No row is dropped unseen.
   claim if succeeds {
     result.taps.count(tap => tap is :on_town_line(_)) + result.left_out.taps == rows.size
@@ -73,13 +75,49 @@ fn sort_out(rows: [AnyTap]) -> TapFile {
 fn read_rows(text: Str) -> List<AnyTap> {
   if text.is_blank() { return [] }
 
-  var reader = csv.named_reader(text, csv.guess_separator(text))
-  reader.rename_columns(name => name.trim().lower_ascii())
+  separator = separator_of(text)
+  unpadded = without_padding(text, separator)
+  var reader = csv.named_reader(unpadded, separator)
+  reader.rename_columns(name => name.lower_ascii())
   if columns.first_where(name => not reader.names.has(name)) is some(missing) {
     fail Unreadable { reason: "It has no column called “{missing}”." }
   }
 
   read_below_header(edit reader)
+}
+
+// Tabs that pad the cells can mislead a guess, so the headings decide if they can.
+fn separator_of(text: Str) -> csv.Separator {
+  header = text.trim().cut('\n').0.trim().replace("\"", "").lower_ascii()
+  separators.first_where(separator => {
+    names = header.split(separator).list().map(heading => trim_spaces(heading))
+    columns.all(name => names.has(name))
+  }) else csv.guess_separator(text)
+}
+
+// Trims every cell and heading. That can't wait for the CSV reader, which refuses spaces outside a
+// cell's quotes, and takes a heading of spaces for a name.
+fn without_padding(text: Str, separator: csv.Separator) -> Text {
+  var unpadded = "", copied = 0, start = 0, is_quoted = false
+  for at, byte in text.bytes {
+    if byte == '"' { is_quoted = not is_quoted }
+    if is_quoted or (byte != separator and byte is not '\r' | '\n') { continue }
+    trimmed = trim_cell(text[start..at])
+    if trimmed.size < at - start {
+      unpadded.add(text[copied..start] + trimmed)
+      copied = at
+    }
+
+    start = at + 1
+  }
+
+  unpadded + text[copied..start] + trim_cell(text[start..])
+}
+
+fn trim_cell(written: Str) -> Text {
+  outer = trim_spaces(written)
+  inner = outer.strip_prefix("\"")?.strip_suffix("\"") else return outer
+  "\"{trim_spaces(inner)}\""
 }
 
 fn read_below_header(edit reader: csv.Reader) -> List<AnyTap> {
@@ -93,7 +131,7 @@ fn read_below_header(edit reader: csv.Reader) -> List<AnyTap> {
 
     {
       row = read_row(reader)
-      if reader.get("date") is some(date) { check_date(date.trim(), row.minute(), edit dates) }
+      if reader.get("date") is some(date) { check_date(date, row.minute(), edit dates) }
       rows.push(row)
     } catch e {
       fail Unreadable { reason: "Row {reader.row_number}: {e.reason}" }
@@ -122,20 +160,19 @@ fn check_date(date: Str, minute: Minute, edit dates: Map<DayPart, Text>) {
 }
 
 fn cell(reader: csv.Reader, column: Str) -> Str {
-  (reader.get(column) else panic("the header was checked")).trim()
+  reader.get(column) else panic("the header was checked")
 }
 
 fn read_row(reader: csv.Reader) -> AnyTap {
   // A spreadsheet's mark can hide more spaces.
-  card = csv.unescape_formula(cell(reader, "card")).trim()
+  card = trim_spaces(csv.unescape_formula(cell(reader, "card")))
   if card.is_empty() { fail Unreadable { reason: "the card is blank." } }
 
   time = cell(reader, "time")
   minute = parse_time(time)
     else fail Unreadable { reason: "{quoted(time)} isn't a time such as 07:45." }
 
-  // A no-break space would otherwise make another line of a blank, or of one of the town's.
-  name = unicode.trim(cell(reader, "line"))
+  name = cell(reader, "line")
   if name.is_empty() { fail Unreadable { reason: "the line is blank." } }
   line = Line.all.first_where(it => name.to_int() == it.number) else {
     (toward, place) = (cell(reader, "toward").lower_ascii(), place_named(cell(reader, "stop")))

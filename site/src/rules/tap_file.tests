@@ -129,7 +129,7 @@ test "no refusal quotes more than 40 characters of a cell, whichever cell it is"
 test "any card that a file can name survives a download" (name: Text) {
   escaped = name.replace("\"", "\"\"")
   taps = taps_in(header + "\"{escaped}\",08:00,2,Lighthouse,Central") catch e {
-    expect name.trim().is_empty() and e.reason == "Row 2: the card is blank."
+    expect name.is_blank() and e.reason == "Row 2: the card is blank."
     return
   }
 
@@ -142,7 +142,7 @@ test "a card's name loses the spaces behind a spreadsheet's mark, as it does any
 }
 
 test "a name of marks, spaces, signs and numbers, in any order, survives a download" {
-  pieces = ["", "'", " ", "\t", "\n", "=", "-", ";", "0a", "007"]
+  pieces = ["", "'", " ", "\u{a0}", "\t", "\n", "=", "-", ";", "0a", "007"]
   for a in pieces {
     for b in pieces {
       for c in pieces {
@@ -206,11 +206,11 @@ test "seconds and other lines change no town tap, and every row is counted" (row
 }
 
 // Whatever Stet counts as blank, apart from the two characters that end a row.
-const spaces: List<Text> = List
+const all_spaces: List<Text> = List
   .filled_by(0x10000, code => if Char.of(code) is some(it) { "{it}" } else { "x" })
   .filter(it => it.is_blank() and it != "\n" and it != "\r")
 
-expect spaces.has("\u{a0}") and spaces.has("\u{3000}") and spaces.has("\u{200b}")
+expect all_spaces.has("\u{a0}") and all_spaces.has("\u{3000}") and all_spaces.has("\u{200b}")
 
 // Every kind of heading and cell. The last two columns have no names, as a spreadsheet leaves them.
 const good_rows: List<Text> = [
@@ -265,7 +265,7 @@ fn expect_no_change(last_row: Str, separator: Str, pads: [Padded]) {
 
 test "no kind of space changes an answer, at either end of every cell and heading" {
   padding = each(Padding.plain, Padding.in_quotes, Padding.of_quotes)
-  for space in spaces {
+  for space in all_spaces {
     for separator in [",", ";", "|", "\t"] {
       if separator == space { continue }
       for last_row in last_rows {
@@ -280,7 +280,7 @@ test "no kind of space changes an answer, at either end of every cell and headin
 test "nor does any mix of them" (picks: List<(List<u8>, List<u8>, Padding)>, last_row: u8) {
   if picks.is_empty() { return }
   runs = picks.map(
-    it => [it.0, it.1].map(run => run.map(pick => spaces[Int(pick) % spaces.size]).join(""))
+    it => [it.0, it.1].map(run => run.map(pick => all_spaces[Int(pick) % all_spaces.size]).join(""))
   )
   pads = List.filled_by(picks.size, i => Padded {
     before: runs[i][0],
