@@ -249,3 +249,33 @@ test "a no-break space hides neither the date's column nor a date" {
   open_file(tab, "day.csv", start + "2027-01-04\u{a0}")
   expect ledger_of(tab) == ["2", "2", "0"]
 }
+
+const stray_quotes: List<Text> = [
+  "a,07:00,3,Dunes,Highfield\n",
+  "r,07:10,Rail,,\"Alder Bay\n",
+  "b,07:00,3,Dunes,Highfield\n",
+  "a,17:00,3,Highfield,Old Market\n",
+  "r,18:05,Rail,,Gate 2\"\n",
+]
+
+const unclosed = "a cell has a line break in it. A quote may be unclosed."
+
+test "two stray quotes refuse a file, but a quoted comma doesn't" {
+  tab = open_small_day()
+  text = header + stray_quotes.join("")
+  open_file(tab, "q.csv", text)
+  expect ledger_of(tab) == ["14", "12", "2"] and tab.texts(css(".source")) == ["small.csv"]
+  expect tab.is_visible("q.csv wasn't opened. Row 3: {unclosed}")
+
+  open_file(tab, "mended.csv", text.replace("2\"", "2").replace("Bay", "Bay, Gate 2\""))
+  expect ledger_of(tab) == ["3", "2", "1"]
+  expect note_of(tab) == ["2 taps on other lines were left out: Rail 2."]
+}
+
+test "a line break refuses a file even in a column that isn't read" {
+  notes = ["\"two\nlines\"", "", ""]
+  rows = List.filled_by(3, i => "{school_day()[i].trim()},{notes[i]}\n")
+  tab = open_tab("/")
+  open_file(tab, "noted.csv", "{header.trim()},note\n" + rows.join(""))
+  expect tab.is_visible("noted.csv wasn't opened. Row 2: {unclosed}")
+}
