@@ -290,3 +290,57 @@ test "nor does any mix of them" (picks: List<(List<u8>, List<u8>, Padding)>, las
 
   expect_no_change(last_rows[Int(last_row) % last_rows.size], ",", pads)
 }
+
+// Any cell here but a time can be anything, so rows that run together are hard to notice.
+const loose_rows: List<Text> = [
+  "card,time,line,toward,stop,note",
+  "r,07:10,Rail,North,Gate 1,late",
+  "",
+  "a,07:00,3,Dunes,Highfield,full",
+  "r,18:05,Rail,South,Gate 2,early",
+  "a,17:00,3,Highfield,Dunes,empty",
+]
+
+// Each quote is given by its row, its column, and whether it goes before the cell or after it.
+fn with_quotes(quotes: [(Int, Int, Bool)], line_end: Str) -> Text {
+  var rows = loose_rows.map(row => row.split(',').list().map(it => "{it}"))
+  for (row, column, is_before) in quotes {
+    if edit rows[row].get(column) is some(it) {
+      it = if is_before { "\"{it}" } else { "{it}\"" }
+    }
+  }
+
+  rows.map(cells => cells.join(",") + line_end).join("")
+}
+
+test "wherever its quotes are, a file that opens has a tap for each line" (
+  quotes: List<(u8, u8, Bool)>,
+) {
+  // With many quotes, hardly any file would open.
+  for few in quotes.chunks(each(2, 4)) {
+    text = with_quotes(few.map(it => (Int(it.0) % 6, Int(it.1) % 6, it.2)), "\n")
+    if answer_to(text).0 is some(file) { expect town_taps(file).size + file.left_out.taps == 4 }
+  }
+}
+
+test "a quote that's open at its line's end refuses the file by that row, whatever follows" {
+  (row, line_end) = (each(0, 1, 3, 4), each("\n", "\r\n"))
+  reason = "Row {row + 1}: a cell has a line break in it. A quote may be unclosed."
+  for column in 0..6 {
+    for later in (row + 1) * 6..36 {
+      for is_before in [false, true] {
+        quotes = [(row, column, true), (later / 6, later % 6, is_before)]
+        expect refusal(with_quotes(quotes, line_end)) == reason
+      }
+    }
+
+    expect refusal(with_quotes([(row, column, true)], line_end)) == reason
+  }
+}
+
+test "a line break refuses a file anywhere in a cell, unless an earlier row is bad" {
+  stop = each("\nGate", "Ga\rte", "Gate\r\n", "\n", " \r ")
+  row = "r,07:10,Rail,,\"{stop}\"\n"
+  expect refusal(header + row) == "Row 2: a cell has a line break in it. A quote may be unclosed."
+  expect refusal(header + ",07:00,3,Dunes,Library\n" + row) == "Row 2: the card is blank."
+}
