@@ -250,6 +250,8 @@ These must always hold:
 - **Two buses can both read "04:00",** one at each end of the day. Each has its own rows, in the
   day's order, in the list of crowded buses and the download of loads, but nothing else marks which
   is which.
+- **No cell can have a line break in it,** in any column or heading, since two stray quotes would
+  hide the rows between them. The file is refused by the row where that cell begins.
 - **A file can be up to 10 MB.** A download of taps has more columns, so that of a file over about
   6.5 MB can be too large to open again.
 

@@ -51,7 +51,7 @@ pub view Help(on.close) {
     <pre>{example_file}</pre>
     <p>
       "A time may end in seconds, as in 07:30:59. They're dropped, never rounded, so they decide "
-      "nothing."
+      "nothing. Nor do spaces around a cell. A cell with a line break in it refuses the file."
     </p>
     <p>
       "A row on a line that isn't one of the town's seven, such as the train, is still a boarding "

@@ -77,7 +77,12 @@ fn read_rows(text: Str) -> List<AnyTap> {
 
   separator = separator_of(text)
   unpadded = without_padding(text, separator)
-  var reader = csv.named_reader(unpadded, separator)
+  refuse_line_breaks(unpadded, separator)
+  read_table(unpadded, separator)
+}
+
+fn read_table(text: Str, separator: csv.Separator) -> List<AnyTap> {
+  var reader = csv.named_reader(text, separator)
   reader.rename_columns(name => name.lower_ascii())
   if columns.first_where(name => not reader.names.has(name)) is some(missing) {
     fail Unreadable { reason: "It has no column called “{missing}”." }
@@ -118,6 +123,32 @@ fn trim_cell(written: Str) -> Text {
   outer = trim_spaces(written)
   inner = outer.strip_prefix("\"")?.strip_suffix("\"") else return outer
   "\"{trim_spaces(inner)}\""
+}
+
+// CSV lets a cell in quotes run over several lines, so two stray quotes would hide the rows
+// between.
+fn refuse_line_breaks(text: Str, separator: csv.Separator) {
+  before = up_to_broken_quote(text) else return
+
+  // Any fault that comes before the quote is named first.
+  _ = read_table(before, separator) catch csv.ParseError(problem) {
+    if problem.kind != :unclosed_quote { fail problem }
+  }
+
+  row = before.lines().size
+  fail Unreadable { reason: "Row {row}: a cell has a line break in it. A quote may be unclosed." }
+}
+
+// The text as far as the first quote that's still open at a line break.
+fn up_to_broken_quote(text: Str) -> Str? {
+  var start = 0, is_quoted = false
+  for part in text.split('"') {
+    if is_quoted and (part.has('\n') or part.has('\r')) { return text[..start] }
+    start += part.size + 1
+    is_quoted = not is_quoted
+  }
+
+  none
 }
 
 fn read_below_header(edit reader: csv.Reader) -> List<AnyTap> {

@@ -129,7 +129,12 @@ test "no refusal quotes more than 40 characters of a cell, whichever cell it is"
 test "any card that a file can name survives a download" (name: Text) {
   escaped = name.replace("\"", "\"\"")
   taps = taps_in(header + "\"{escaped}\",08:00,2,Lighthouse,Central") catch e {
-    expect name.is_blank() and e.reason == "Row 2: the card is blank."
+    if name.has('\n') or name.has('\r') {
+      expect e.reason == "Row 2: a cell has a line break in it. A quote may be unclosed."
+    } else {
+      expect name.is_blank() and e.reason == "Row 2: the card is blank."
+    }
+
     return
   }
 
@@ -142,7 +147,7 @@ test "a card's name loses the spaces behind a spreadsheet's mark, as it does any
 }
 
 test "a name of marks, spaces, signs and numbers, in any order, survives a download" {
-  pieces = ["", "'", " ", "\u{a0}", "\t", "\n", "=", "-", ";", "0a", "007"]
+  pieces = ["", "'", " ", "\u{a0}", "\t", "=", "-", ";", "0a", "007"]
   for a in pieces {
     for b in pieces {
       for c in pieces {
@@ -324,7 +329,7 @@ test "wherever its quotes are, a file that opens has a tap for each line" (
 }
 
 test "a quote that's open at its line's end refuses the file by that row, whatever follows" {
-  (row, line_end) = (each(0, 1, 3, 4), each("\n", "\r\n"))
+  (row, line_end) = (each(0, 1, 3, 4), each("\n", "\r\n", "\r\r\n"))
   reason = "Row {row + 1}: a cell has a line break in it. A quote may be unclosed."
   for column in 0..6 {
     for later in (row + 1) * 6..36 {
@@ -343,4 +348,9 @@ test "a line break refuses a file anywhere in a cell, unless an earlier row is b
   row = "r,07:10,Rail,,\"{stop}\"\n"
   expect refusal(header + row) == "Row 2: a cell has a line break in it. A quote may be unclosed."
   expect refusal(header + ",07:00,3,Dunes,Library\n" + row) == "Row 2: the card is blank."
+}
+
+test "a quote that doesn't begin its cell opens nothing, and is refused as it's written" {
+  expect refusal(header + "r,07:10,Rail,,Gate 2\"\na,07:00,3,Dunes,Library\n")
+    .starts_with("It isn't valid CSV (an unquoted cell contains a quote, on line 2")
 }
