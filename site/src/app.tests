@@ -1,4 +1,6 @@
-import test_tabs { css, open_tab, wait }
+import test_tabs { BrowserTab, css, open_tab, wait }
+import ./city/stops { Stop }
+import ./dashboard { Topic }
 import ./helpers { ledger_of, note_of, open_file, open_small_day }
 
 with test_tabs
@@ -51,6 +53,37 @@ test "every tab fits a phone, a tablet and a small laptop" {
       expect not tab.overflows_horizontally(css("html"))
         and not tab.overflows_horizontally(css(".findings"))
     }
+  }
+}
+
+fn expect_fits_phones(tab: BrowserTab) {
+  for width in [320, 360, 390] {
+    tab.resize(width, 700)
+    finder = tab.bounding_box("Find a stop")
+    expect not tab.overflows_horizontally(css("html"))
+    expect finder.x >= 0.0 and finder.x + finder.width <= F64(width)
+  }
+}
+
+test "the page fits a phone with nothing picked, and with each stop" {
+  set_time_limit(240s)
+  tab = open_tab("/")
+  expect_fits_phones(tab)
+  for stop in Stop.all {
+    tab.press_in(stop.label, "enter")
+    expect tab.texts(css(".pick")) == ["Boarding at {stop.label}"]
+    expect_fits_phones(tab)
+  }
+}
+
+test "every tab fits a phone with a stop, a line and an hour picked" {
+  set_time_limit(120s)
+  tab = open_tab("/")
+  for name in ["Customs House", "Line 6 Docks", "07:00–07:59"] { tab.click(name) }
+  expect tab.count(css(".pick")) == 3
+  for topic in Topic.all {
+    tab.click(topic.label)
+    expect_fits_phones(tab)
   }
 }
 
