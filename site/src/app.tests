@@ -1,7 +1,7 @@
-import test_tabs { BrowserTab, css, open_tab, wait }
+import test_tabs { BrowserTab, css, open_blank_tab, open_tab, role, wait }
 import ./city/stops { Stop }
 import ./dashboard { Topic }
-import ./helpers { ledger_of, note_of, open_file, open_small_day }
+import ./helpers { commuters, header, ledger_of, note_of, one_way, open_file, open_small_day }
 
 with test_tabs
 
@@ -85,6 +85,70 @@ test "every tab fits a phone with a stop, a line and an hour picked" {
     tab.click(topic.label)
     expect_fits_phones(tab)
   }
+}
+
+// No control, figure or text reaches past the window, and no part of the page has to be scrolled
+// sideways. The layout changes at 480, 512, 640 and 960 pixels across.
+fn expect_nothing_cut_off(tab: BrowserTab) {
+  for width in [320, 360, 400, 480, 512, 640, 960] {
+    tab.resize(width, 700)
+    boxes = tab.bounding_boxes(css("button, input, [role=option], b, small, td, th, p, h1, h2, h3"))
+    expect (width, boxes.count(it => it.x < 0.0 or it.x + it.width > F64(width) + 0.5))
+      == (width, 0)
+    parts = css("html, header, dialog, .findings, .ledger, .data-table, .findings li")
+    expect (width, tab.overflows_horizontally(parts)) == (width, false)
+  }
+}
+
+// A touch screen gets larger text and controls.
+fn open_on(is_touch: Bool) -> BrowserTab {
+  tab = open_blank_tab()
+  if is_touch { tab.add_touch_screen() }
+  tab.visit("/")
+  tab
+}
+
+fn expect_no_tab_cut_off(tab: BrowserTab) {
+  for topic in Topic.all {
+    tab.click(topic.label)
+    expect_nothing_cut_off(tab)
+  }
+
+  tab.click(css(".bus-row:first-child .bus-name"))
+  expect tab.count(css(".run")) == 1
+  expect_nothing_cut_off(tab)
+}
+
+test "nothing is cut off from 320 px up, on any tab, in the help or in the list of stops" {
+  set_time_limit(240s)
+  tab = open_on(each(false, true))
+  expect_no_tab_cut_off(tab)
+  for name in ["Likely", "Riders", "Customs House", "Line 6 Docks", "17:00–17:59"] {
+    tab.press_in(name, "enter")
+  }
+
+  expect_no_tab_cut_off(tab)
+  tab.click("How it works")
+  expect_nothing_cut_off(tab)
+  tab.press("escape")
+  tab.resize(320, 700)
+  tab.type("Find a stop", "c")
+  expect tab.count(role(:option)) > 0
+  expect_nothing_cut_off(tab)
+}
+
+test "nor is it by a file with long names and large counts" {
+  set_time_limit(240s)
+  long = "W".repeat(60)
+  rows = commuters(12_000, "07:00", "Old Market") + one_way(12_000, "07:00", "Quarry Road") + [
+    "A{long},06:00,6,Weavers,Container Port\n",
+    "A{long},06:30,4,Science Park,Theater\n",
+    "A{long},08:00,{long},,Observatory\n",
+  ]
+  tab = open_on(each(false, true))
+  open_file(tab, "{long}.csv", header + rows.join(""))
+  expect ledger_of(tab) == ["36,002", "24,002", "12,000"]
+  expect_no_tab_cut_off(tab)
 }
 
 test "whatever is clicked, the inferred and the unknown add up to the taps" {
