@@ -208,6 +208,7 @@ These must always hold:
 
 ## What the brief left open
 
+- The page fits a window from 320 px up, whatever is picked, with no control or figure cut off.
 - A walk is a straight line, even across the river. It's 400 m at first, and can be 0 to 1,000 m.
 - A day runs from 04:00 to 04:00, so a ride at 00:30 is the evening's last.
 - On a shared card, a boarding's first rider goes on as the next boarding's first, the second as the

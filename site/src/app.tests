@@ -87,16 +87,22 @@ test "every tab fits a phone with a stop, a line and an hour picked" {
   }
 }
 
+// The layout changes at 480, 512, 640 and 960 pixels across.
+const widths = [320, 360, 400, 480, 512, 640, 960]
+
 // No control, figure or text reaches past the window, and no part of the page has to be scrolled
-// sideways. The layout changes at 480, 512, 640 and 960 pixels across.
+// sideways.
+fn expect_all_within(tab: BrowserTab, width: Int) {
+  boxes = tab.bounding_boxes(css("button, input, [role=option], b, small, td, th, p, h1, h2, h3"))
+  expect boxes.filter(it => it.x < 0.0 or it.x + it.width > F64(width) + 0.5) == []
+  parts = css("html, header, dialog, pre, .findings, .ledger, .data-table, .findings li")
+  expect not tab.overflows_horizontally(parts)
+}
+
 fn expect_nothing_cut_off(tab: BrowserTab) {
-  for width in [320, 360, 400, 480, 512, 640, 960] {
+  for width in widths {
     tab.resize(width, 700)
-    boxes = tab.bounding_boxes(css("button, input, [role=option], b, small, td, th, p, h1, h2, h3"))
-    expect (width, boxes.count(it => it.x < 0.0 or it.x + it.width > F64(width) + 0.5))
-      == (width, 0)
-    parts = css("html, header, dialog, .findings, .ledger, .data-table, .findings li")
-    expect (width, tab.overflows_horizontally(parts)) == (width, false)
+    expect_all_within(tab, width)
   }
 }
 
@@ -123,7 +129,7 @@ test "nothing is cut off from 320 px up, on any tab, in the help or in the list 
   set_time_limit(240s)
   tab = open_on(each(false, true))
   expect_no_tab_cut_off(tab)
-  for name in ["Likely", "Riders", "Customs House", "Line 6 Docks", "17:00–17:59"] {
+  for name in ["Likely", "Riders", "Ropewalk", "Line 6 Docks", "07:00–07:59"] {
     tab.press_in(name, "enter")
   }
 
@@ -131,10 +137,13 @@ test "nothing is cut off from 320 px up, on any tab, in the help or in the list 
   tab.click("How it works")
   expect_nothing_cut_off(tab)
   tab.press("escape")
-  tab.resize(320, 700)
-  tab.type("Find a stop", "c")
-  expect tab.count(role(:option)) > 0
-  expect_nothing_cut_off(tab)
+  for width in widths {
+    tab.resize(width, 700)
+    tab.type("Find a stop", "c")
+    expect tab.count(role(:option)) > 0
+    expect_all_within(tab, width)
+    tab.press("escape")
+  }
 }
 
 test "nor is it by a file with long names and large counts" {

@@ -11,3 +11,7 @@ path { fill: none; stroke: var(--line); stroke-linecap: round }
 .walkable { fill: var(--ending); fill-opacity: 0.22; stroke: var(--ending) }
 .stop { fill: var(--card); stroke: var(--foreground); stroke-width: 2 }
 text { fill: var(--foreground); font-size: 13px; font-weight: 600 }
+
+@media (width < 25rem) {
+  pre { padding-inline: 8px; font-size: 0.6875rem }
+}

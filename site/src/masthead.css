@@ -37,5 +37,5 @@ hgroup p { margin: 0; color: var(--muted-foreground); font-size: 0.8125rem }
 @media (width < 40rem) {
   header { flex-wrap: wrap }
   .actions { width: 100% }
-  .source { margin-right: auto }
+  .source { flex: 0 1 auto; margin-right: auto }
 }

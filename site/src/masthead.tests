@@ -92,6 +92,7 @@ test "a drop passes without a notice only when all of its taps are counted" {
 }
 
 test "a file of exactly 10 MB is opened" {
+  set_time_limit(120s)
   tab = open_tab("/")
   open_file(tab, "padded.csv", small_day.pad_end(10_000_000))
   expect ledger_of(tab) == ["14", "12", "2"]

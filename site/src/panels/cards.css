@@ -19,6 +19,6 @@ li { margin: 0 }
 .ride[aria-pressed="true"] { background: color-mix(in srgb, var(--line) 12%, transparent) }
 .ends { display: flex; flex-wrap: wrap; align-items: center; gap: 0 7px; font-weight: 600 }
 time { width: 2.5rem; font-variant-numeric: tabular-nums; font-weight: 400 }
-.why, .truth { padding-left: calc(2.5rem + 7px) }
+.why, .truth { padding-left: calc(2.5rem + 7px); overflow-wrap: anywhere }
 .truth { font-style: italic }
 .lost { padding: 0 7px; border: 1px dashed var(--unknown); border-radius: 5px; background: var(--unknown-soft) }

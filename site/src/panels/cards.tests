@@ -1,6 +1,7 @@
 import test_tabs { BrowserTab, css, open_tab }
 import ../helpers {
-  download_rows, exits_of, header, ledger_of, note_of, open_file, open_rows, open_small_day, school_day,
+  download_rows, exits_of, header, ledger_of, note_of, open_file, open_rows, open_small_day,
+  school_day,
 }
 import ../rules/day { Day }
 import ../rules/taps { on_town_lines }

@@ -22,3 +22,8 @@ header { display: flex; flex-wrap: wrap; align-items: center; justify-content: s
   .crowded .run { padding-inline: 0 }
   .highest small { font-size: 0.75rem }
 }
+
+@media (width < 22rem) {
+  .crowded :global(td), .crowded :global(th) { padding-inline: 2px; font-size: 0.75rem }
+  .highest { flex-wrap: wrap; gap: 0 6px }
+}

@@ -1,9 +1,10 @@
-header { display: flex; align-items: center; justify-content: space-between; gap: 12px; min-height: 44px; outline: none }
+header { display: flex; flex-wrap: wrap; align-items: center; justify-content: space-between; gap: 6px 12px; min-height: 44px; outline: none }
 hgroup { display: block }
 h2 { margin: 0; font-size: 1.125rem; line-height: 1.3 }
 hgroup p { margin: 0; color: var(--muted-foreground); font-size: 0.8125rem }
 
-.picks { display: flex; flex-wrap: wrap; gap: 6px }
+/* Find a stop goes underneath only if the widest pick leaves no room for it. */
+.picks { display: flex; flex: 1; flex-wrap: wrap; gap: 6px }
 
 .pick {
   display: inline-flex;

@@ -22,3 +22,11 @@ p { margin: 0 }
   .walk span { flex: 0 0 8.25rem }
   .score, .left-out { order: 2 }
 }
+
+/* On a phone, each share goes under its word. The sum itself only wraps if its figures can't fit. */
+@container (width < 24rem) {
+  .sum { flex-wrap: wrap; gap: 0 6px }
+  .term b { font-size: 1.25rem }
+  .term small { font-size: 0.8125rem }
+  .term small span { display: block }
+}

@@ -21,14 +21,16 @@ pub view Ledger() {
       <span class="term">
         <b>{@tally.inferred.with_commas()}</b>
         <small>
-          <i class="swatch inferred"></i>"inferred, {percent(@tally.inferred, @tally.taps)}"
+          <i class="swatch inferred"></i>"inferred, "
+          <span>{percent(@tally.inferred, @tally.taps)}</span>
         </small>
       </span>
       <span class="sign">"+"</span>
       <span class="term">
         <b>{@tally.unknown.with_commas()}</b>
         <small>
-          <i class="swatch unknown"></i>"unknown, {percent(@tally.unknown, @tally.taps)}"
+          <i class="swatch unknown"></i>"unknown, "
+          <span>{percent(@tally.unknown, @tally.taps)}</span>
         </small>
       </span>
     </p>

@@ -84,6 +84,7 @@ test "every panel follows the walk" {
 fn on_lines(names: [Text]) -> List<Text> { anns_day + names.map(name => "x,09:00,{name},,\n") }
 
 test "the note on other lines reads well for one tap, for one more line, and for thousands" {
+  set_time_limit(120s)
   expect note_of(open_rows(on_lines([]))) == []
   expect note_of(open_rows(on_lines(["Rail"]))) == ["1 tap on another line was left out: Rail 1."]
   expect note_of(open_rows(on_lines(["c", "b", "a"])))

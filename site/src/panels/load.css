@@ -26,8 +26,8 @@ li { display: grid; grid-template-columns: 1fr var(--names) 1fr; height: 19px; m
 .estimated { background: repeating-linear-gradient(45deg, var(--line) 0 2.5px, color-mix(in srgb, var(--line) 30%, transparent) 2.5px 5px) }
 .from-stop .others { opacity: 0.35 }
 
-.aboard { width: 2.75rem; padding: 0 5px; font-variant-numeric: tabular-nums; text-align: end }
-.peak { width: 1.75rem; border-radius: 4px; font-size: 0.75rem; font-weight: 600; text-align: center }
+.aboard { flex: none; min-width: 2.75rem; padding: 0 5px; font-variant-numeric: tabular-nums; text-align: end }
+.peak { flex: none; min-width: 1.75rem; border-radius: 4px; font-size: 0.75rem; font-weight: 600; text-align: center }
 .peak, .swatch[class*="crowding-"] { background: var(--crowding); color: var(--on-crowding) }
 
 .legend { display: flex; flex-wrap: wrap; gap: 0 12px; margin-top: 4px; font-size: 0.75rem }
@@ -36,7 +36,7 @@ li { display: grid; grid-template-columns: 1fr var(--names) 1fr; height: 19px; m
 @media (width < 30rem) {
   .load { --names: 6rem }
   li { font-size: 0.75rem }
-  .aboard { width: 2.5rem; padding: 0 3px }
+  .aboard { min-width: 2.5rem; padding: 0 3px }
   .directions { grid-template-columns: 1fr 1fr }
   .directions span { order: 1 }
 }

@@ -16,4 +16,5 @@
 /* A phone keeps the figures, and leaves the usual way to the map. */
 @media (width < 32rem) {
   .links :global(.way), .links :global(th:nth-child(3)) { display: none }
+  .links :global(td), .links :global(th) { min-width: 0; padding-inline: 3px; font-size: 0.8125rem }
 }
