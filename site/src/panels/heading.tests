@@ -25,3 +25,22 @@ test "a stop can be found by typing, and finding it twice keeps it" {
   tab.type("Find a stop", "mars bar")
   expect tab.is_visible("No stop has that name.")
 }
+
+test "spaces at either end of what's typed don't matter" {
+  tab = open_small_day()
+  for (typed, name) in [
+    ("Central ", "Central"),
+    ("old market ", "Old Market"),
+    (" central", "Central"),
+    ("\u{a0} St Anne's\u{3000}\u{200b}", "St Anne's"),
+  ] {
+    tab.type("Find a stop", typed)
+    expect tab.texts(css(".option > :first-child")) == [name]
+    expect tab.value("Find a stop") == typed
+    tab.press("enter")
+    expect tab.texts(css(".pick")) == ["Boarding at {name}"]
+  }
+
+  tab.type("Find a stop", "mars bar ")
+  expect tab.is_visible("No stop has that name.")
+}
