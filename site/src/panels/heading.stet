@@ -6,6 +6,7 @@ import ../badges { LineBadge }
 import ../city/lines { lines_at }
 import ../city/stops { Stop }
 import ../dashboard
+import ../rules/spaces { trim_spaces }
 import ../words { hour_span }
 
 pub view Heading() {
@@ -51,7 +52,7 @@ view Pick(label: Str, children: view(), on.remove) {
 
 view StopFinder() {
   var typed = ""
-  live matches = Stop.all.filter(stop => text_search.contains(stop.label, @typed))
+  live matches = Stop.all.filter(stop => text_search.contains(stop.label, trim_spaces(@typed)))
 
   fn pick(stop: Stop) {
     if dashboard.selection.stop != stop { dashboard.toggle_stop(stop) }
