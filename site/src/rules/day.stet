@@ -110,6 +110,26 @@ pub fn Day.new(taps: [AnyTap], walk: Int) -> Day {
   claim every tap in result.boardings { taps.has(tap) }
   claim result.walk == walk
 
+  // Nobody is still on a bus once their card has boarded something else, on any line.
+  claim every ride in result.rides {
+    every later in taps {
+      if later.card() == ride.tap.card
+          and later.minute() > ride.tap.minute
+          and ride.exit is :inferred(exit) {
+        ride.tap.arrival_at(exit) <= later.minute()
+      }
+    }
+  }
+
+  // A transfer goes from one boarding to the next, so it can't span any of the card's taps.
+  claim every ride in result.rides {
+    every next in result.rides {
+      next.boarding != ride.boarding + 1
+        or next.tap.card != ride.tap.card
+        or is_nothing_between(taps, ride, next)
+    }
+  }
+
   ordered = taps.sorted_by(tap => order_of(tap))
   (boardings, riders) = boardings_in(ordered)
   var rides = List<Ride>()
@@ -147,6 +167,12 @@ pub fn Day.new(taps: [AnyTap], walk: Int) -> Day {
   Day { walk, boardings, rides }
 }
 
+pub spec fn is_nothing_between(taps: [AnyTap], ride: Ride, next: Ride) -> Bool {
+  every tap in taps {
+    tap.card() != ride.tap.card or not ride.tap.minute < tap.minute() < next.tap.minute
+  }
+}
+
 spec fn are_rides_on(boardings: [AnyTap], rides: [Ride]) -> Bool {
   every ride in rides {
     boardings.get(ride.boarding) == AnyTap.on_town_line(ride.tap)
@@ -173,6 +199,8 @@ fn boardings_in(ordered: [AnyTap]) -> (List<AnyTap>, List<Int>) {
   var boardings = List<AnyTap>(), riders = List<Int>(), places = Map<AnyTap, Int>()
   for row, tap in ordered {
     invariant are_boardings_of(ordered[..row], boardings, riders)
+    invariant every it, at in places { boardings.get(at) == it }
+    invariant every it in boardings { places.has(it) }
 
     if places.get(tap) is some(at) {
       riders[at] += 1

@@ -1,7 +1,8 @@
 // Joins rides into whole journeys, across the changes of bus between them.
 import ../city/stops { Stop, are_within }
-import ./day { Ride }
+import ./day { Day, Ride, is_nothing_between }
 import ./selection { Selection }
+import ./taps { AnyTap }
 
 // Someone who takes longer than this to board again had something to do there.
 pub const max_transfer_minutes = 30
@@ -141,6 +142,23 @@ proof fn longer_last_journey(before: [Journey], after: [Journey], ride: Ride) {
   require after[after.size - 1].rides == before[before.size - 1].rides + [ride]
   claim after.flat_map(journey => journey.rides)
     == before.flat_map(journey => journey.rides) + [ride]
+}
+
+// A card that boards something else between two rides, on any line, didn't just change buses.
+pub proof fn no_transfer_spans_a_boarding(taps: [AnyTap], walk: Int) {
+  claim if Day(taps, walk) returns day and link(day.rides) returns journeys {
+    every journey in journeys {
+      every i in 1..journey.rides.size {
+        is_nothing_between(taps, journey.rides[i - 1], journey.rides[i])
+      }
+    }
+  }
+
+  day = Day(taps, walk)
+  journeys = link(day.rides)
+  prove every journey in journeys {
+    every ride in journey.rides { day.rides.has(ride) }
+  }
 }
 
 // A journey is selected, from end to end, if any of its taps is.
