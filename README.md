@@ -36,22 +36,26 @@ These are proved, in site/src/rules, for any taps and any longest walk.
 - Taps with the same card, minute, line, direction and stop are one boarding, wherever they are in
   the file, and all of its riders have the same exit.
 - An inferred exit is later on the same route, and within the longest walk of the card's next
-  boarding. For the last of a card's boardings, the day's first stop stands in for the next. Putting
-  a card's boardings in order of time, which decides the next and the first, is only tested.
+  boarding on any line. For the last of a card's boardings, the day's first stop stands in for the
+  next. Putting a card's boardings in order of time, which decides the next and the first, is only
+  tested.
+- No ride's exit comes after a later minute in which its card taps again, on any line.
 - The exit is also nearer to that stop than where the ride began, and leaves time to make the next
   boarding at a jog, of 150 m a minute. A ride is timed from its tap, by the timetable's minutes
   between stops. No other stop that passes these tests leaves a shorter walk.
 - A ride is unknown exactly when no stop passes them. Its reason is the first of these that's true:
-  the card has no other boarding, no later stop is nearer, none is within a walk, or the bus is too
-  late.
+  the card has no other boarding, the one that it needs isn't at one of the town's stops, no later
+  stop is nearer, none is within a walk, or the bus is too late.
 - A longer walk never takes an exit away, and nobody gets off before they got on.
-- Every tap becomes one ride, and inferred and unknown rides add up exactly to the taps. The counts
-  for the four reasons add up to the unknown rides, and each tap is counted in its own hour.
+- Every tap on the town's lines becomes one ride, and inferred and unknown rides add up exactly to
+  those taps. The counts for the five reasons add up to the unknown rides, and each of those taps is
+  counted in its own hour.
 
 **Journeys and transfers**
 - Every ride is in exactly one journey, which never mixes cards or goes on past an unknown exit.
 - Two rides are joined exactly when the second is the same rider's on the card's next boarding, and
-  is a transfer, as that's defined below.
+  is a transfer, as that's defined below. The card has no tap, on any line, in a minute between
+  those of the two rides' taps.
 - A journey runs from its first tap to its last exit, and has no destination if that's unknown.
 - A selection picks just the taps at its stop, on its line and in its hour, and the whole of each
   journey that has one of them.
@@ -96,12 +100,13 @@ These are proved, in site/src/rules, for any taps and any longest walk.
 
 **Taps on other lines**
 
-Three steps of opening a file are each proved alone. Reading a row's cells, telling which kind of
-row it is, and passing everything from step to step are only tested. So it's tested, and not proved,
-that a whole file loses no row and gets the right note.
+Three steps of opening a file are each proved alone. Dropping spaces, refusing line breaks, reading
+a row's cells, telling which kind of row it is and at which stop, and passing everything from step
+to step are only tested. So it's tested, and not proved, that a whole file loses no row and gets the
+right note.
 - Reading goes on to the last row that the CSV reader finds, and skips none on the way.
-- Each row that was read is either kept as a tap or counted as left out, and the two add up exactly.
-  If there's none to keep, the file is refused.
+- Every row that was read is kept, in order. Those on the town's lines and those counted as left out
+  add up exactly. If there's none on the town's lines, the file is refused.
 - Counting the rows left out finds the three commonest lines, or all if there are fewer, with the
   commonest first. Each has its own count, and the number of further lines is exact.
 
@@ -119,7 +124,10 @@ say that the page passes those the right taps, walk or selection, or draws their
 
 - That each reason is counted under its own name, and which of its counts a moving bus shows.
 - The distances and timetables, and which of two equals comes first or is named, such as a card's
-  two boardings in one minute. A slow model checks shared cards' exits and journeys.
+  two boardings in one minute. A slow model checks shared cards' exits and journeys, and another
+  checks those of files with other lines.
+- That no kind of space around a cell or a heading changes an answer, and that a file that opens has
+  a tap for each line below its headings, blank ones aside, wherever its quotes are.
 - The likely share from the picked stop, the totals above the list of crowded buses, and the rows of
   the download of loads. A slow model checks the likely loads too.
 - That the switch changes nothing but the chart and the moving buses. Only the inference of exits
@@ -136,6 +144,8 @@ say that the page passes those the right taps, walk or selection, or draws their
   (site/src/helpers.tests).
 - That the legend covers no stop or name on the unzoomed map, in 33 sizes of window, and that a stop
   that the keyboard reaches on a zoomed map comes into view.
+- That the page fits 320, 360 and 390 px with each stop picked, and that no control or figure is cut
+  off in seven widths from 320 px, with a touch screen or without.
 
 The 10 MB limit and each row of a file, with its date, are checked at run time, as it's opened.
 
@@ -208,6 +218,7 @@ These must always hold:
 
 ## What the brief left open
 
+- Spaces at either end of what's typed into Find a stop don't matter.
 - The page fits a window from 320 px up, whatever is picked, with no control or figure cut off.
 - A walk is a straight line, even across the river. It's 400 m at first, and can be 0 to 1,000 m.
 - A day runs from 04:00 to 04:00, so a ride at 00:30 is the evening's last.
@@ -251,10 +262,17 @@ These must always hold:
 - **Two buses can both read "04:00",** one at each end of the day. Each has its own rows, in the
   day's order, in the list of crowded buses and the download of loads, but nothing else marks which
   is which.
+- **Taps before 04:00 are the day's last,** even in an export of one calendar day. Only a `date`
+  column's dates are checked.
+- **A late bus can be split in two, or merged with another,** since a tap goes to the nearest bus.
+- **A stand-in card, such as `cash`, is followed as one rider.** A shared card's taps in different
+  minutes are separate boardings.
+- **A pattern can rest on one ride,** and "at least" trusts the inferred exits.
+- **Bars don't show in high contrast.**
 - **No cell can have a line break in it,** in any column or heading, since two stray quotes would
   hide the rows between them. The file is refused by the row where that cell begins.
-- **A file can be up to 10 MB.** A download of taps has more columns, so that of a file over about
-  6.5 MB can be too large to open again.
+- **A file can be up to 10 MB.** A download of taps has more columns, and can be about twice the
+  file's size, so it can be too large to open again.
 
 ## The code
 
