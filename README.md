@@ -198,6 +198,7 @@ These must always hold:
   ledger, the hours, the journeys, the loads and both downloads. Its card, time and any date are
   checked as on every row, and its `toward` and `stop` may be anything, or blank. A file with only
   such rows is refused.
+- Equal rows on another line are one boarding, whatever the case of their `toward` and `stop`.
 - Such a row is still a boarding of its card, ordered like the others, and no transfer spans it. If
   its stop is one of the town's, matched as on any row, it serves as the next boarding or the day's
   first stop, under the usual tests. If not, the ride that needs it is unknown, as `other_line`.
