@@ -1,7 +1,7 @@
 import test_tabs { BrowserTab, css, open_blank_tab, open_tab, role, wait }
 import ./city/stops { Stop }
 import ./dashboard { Topic }
-import ./helpers { commuters, header, ledger_of, note_of, one_way, open_file, open_small_day }
+import ./page_helpers { commuters, header, ledger_of, note_of, one_way, open_file, open_small_day }
 
 with test_tabs
 

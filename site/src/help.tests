@@ -1,5 +1,5 @@
 import test_tabs { css, open_tab }
-import ./helpers { ledger_of, open_file }
+import ./page_helpers { ledger_of, open_file }
 
 with test_tabs
 

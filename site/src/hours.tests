@@ -1,5 +1,5 @@
 import test_tabs { css }
-import ./helpers { open_file, open_small_day }
+import ./page_helpers { open_file, open_small_day }
 
 with test_tabs
 

@@ -1,5 +1,5 @@
 import test_tabs { BrowserTab, css, wait }
-import ./helpers {
+import ./page_helpers {
   anns_day, crowded_morning, ledger_of, one_way_crowd, open_file, open_rows, open_small_day,
 }
 

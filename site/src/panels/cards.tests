@@ -1,5 +1,5 @@
 import test_tabs { BrowserTab, css, open_tab }
-import ../helpers {
+import ../page_helpers {
   download_rows, exits_of, header, ledger_of, note_of, open_file, open_rows, open_small_day,
   school_day,
 }

@@ -1,6 +1,6 @@
 import test_tabs { BrowserTab, css, open_tab, wait }
 import ../city/stops { Stop }
-import ../helpers { commuters, crowded_morning, one_way, open_rows }
+import ../page_helpers { commuters, crowded_morning, one_way, open_rows }
 
 with test_tabs
 

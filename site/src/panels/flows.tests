@@ -1,5 +1,5 @@
 import test_tabs { BrowserTab, css, open_tab }
-import ../helpers { anns_day, ledger_of, open_file, open_rows, open_small_day }
+import ../page_helpers { anns_day, ledger_of, open_file, open_rows, open_small_day }
 
 with test_tabs
 

@@ -1,5 +1,5 @@
 import test_tabs { css }
-import ../helpers { ledger_of, open_small_day }
+import ../page_helpers { ledger_of, open_small_day }
 
 with test_tabs
 

@@ -1,5 +1,5 @@
 import test_tabs { css, open_tab }
-import ../helpers { anns_day, ledger_of, note_of, open_rows, open_small_day }
+import ../page_helpers { anns_day, ledger_of, note_of, open_rows, open_small_day }
 import ../rules/day { Day }
 import ../rules/taps { on_town_lines }
 

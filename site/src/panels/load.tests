@@ -1,5 +1,5 @@
 import test_tabs { BrowserTab, css, role, wait }
-import ../helpers { anns_day, ledger_of, one_way_crowd, open_file, open_rows, open_small_day }
+import ../page_helpers { anns_day, ledger_of, one_way_crowd, open_file, open_rows, open_small_day }
 import ../words { hour_span }
 
 with test_tabs

@@ -1,5 +1,5 @@
 import test_tabs { BrowserTab, css }
-import ../helpers { commuters, crowded_morning, ledger_of, one_way, open_rows }
+import ../page_helpers { commuters, crowded_morning, ledger_of, one_way, open_rows }
 
 with test_tabs
 

@@ -1,5 +1,5 @@
 import test_tabs { BrowserTab, css, open_tab }
-import ../helpers { open_file, small_day }
+import ../page_helpers { open_file, small_day }
 
 with test_tabs
 

@@ -1,6 +1,6 @@
 import ../city/lines { Line, Route }
 import ../city/stops { Stop }
-import ./helpers { Crowds, at, commuters, crowded_morning, day_of, one_way, tap, taps_of }
+import ./helpers { DrawnGroups, at, commuters, crowded_morning, day_of, one_way, tap, taps_of }
 import ./likely { likely_runs }
 import ./taps { Tap }
 
@@ -64,8 +64,8 @@ test "a bus counts as packed with 49 riders, and as crowded too" {
   expect count_over_limits([32, 33, 48, 49]) == Counts { crowded: 3, packed: 1 }
 }
 
-test "a row says what its bus's run does, over the stops that are kept" (crowds: Crowds) {
-  runs = likely_runs(day_of(taps_of(crowds), 400).rides)
+test "a row says what its bus's run does, over the stops that are kept" (groups: DrawnGroups) {
+  runs = likely_runs(day_of(taps_of(groups), 400).rides)
   for stop in [none, Stop.quarry_road, Stop.library] {
     for hour in [none, 4, 8, 27] {
       rows = crowded_buses(runs, Selection { stop, hour })

@@ -21,10 +21,10 @@ pub fn day_of(taps: [Tap], walk: Int) -> Day { Day(on_town_lines(taps), walk) }
 pub type Card = ann | bo | cy
 
 // A tap for a test to generate. There are few cards, so that most have several taps.
-pub data Boarding { card: Card, minute: Minute, route: Route, position: u8 }
+pub data DrawnTap { card: Card, minute: Minute, route: Route, position: u8 }
 
-pub fn taps_from(boardings: [Boarding]) -> List<Tap> {
-  boardings.map(it => Tap {
+pub fn taps_from(drawn: [DrawnTap]) -> List<Tap> {
+  drawn.map(it => Tap {
     card: it.card.name,
     minute: it.minute,
     route: it.route,
@@ -76,13 +76,13 @@ pub const crowded_morning = commuters(2, "07:00", :elm_cross)
 // Cards for a test to generate, which board line 3 together and may be seen going back. They have
 // few stops and times, so that they share patterns and buses. The times are round 08:00, and at
 // both ends of the day.
-pub data Crowd { cards: u8, time: u8, is_outbound: Bool, from: u8, back_from: u8? }
-pub type Crowds = List<Crowd> where it.size <= 10
+pub data DrawnGroup { cards: u8, time: u8, is_outbound: Bool, from: u8, back_from: u8? }
+pub type DrawnGroups = List<DrawnGroup> where it.size <= 10
 
-pub fn taps_of(crowds: [Crowd]) -> List<Tap> {
+pub fn taps_of(groups: [DrawnGroup]) -> List<Tap> {
   times = ["07:50", "07:58", "08:05", "08:20", "04:00", "03:59"]
   var taps = List<Tap>()
-  for i, it in crowds {
+  for i, it in groups {
     route = Route { line: :market, is_outbound: it.is_outbound }
     back = Route { line: :market, is_outbound: not it.is_outbound }
     for number in 0..=Int(it.cards) % 40 {

@@ -1,6 +1,6 @@
 import ../city/lines { Line }
 import ./helpers {
-  Boarding, Crowds, at, commuters, crowded_morning, day_of, one_way, tap, taps_from, taps_of,
+  DrawnGroups, DrawnTap, at, commuters, crowded_morning, day_of, one_way, tap, taps_from, taps_of,
 }
 import ./taps { Tap }
 
@@ -38,7 +38,7 @@ test "a tap at a route's last stop isn't on, off, aboard or without a pattern" {
   expect without_pattern(runs) == 10
 }
 
-// The slow model, from the ticket's words.
+// The slow model, from the rules in README.md.
 fn model_pattern(bus: Bus, from: Int, rides: [Ride]) -> List<Ride> {
   all_day = rides.filter(
     it => it.tap.route == bus.route and it.tap.position == from and it.exit_position() is not none
@@ -87,10 +87,10 @@ fn expect_model_agrees(rides: [Ride]) {
   )
 }
 
-test "a slow model agrees on crowds that share buses and hours" (crowds: Crowds) {
-  expect_model_agrees(day_of(taps_of(crowds), 400).rides)
+test "a slow model agrees on crowds that share buses and hours" (groups: DrawnGroups) {
+  expect_model_agrees(day_of(taps_of(groups), 400).rides)
 }
 
-test "a slow model agrees on taps all over town" (boardings: List<Boarding>) {
-  expect_model_agrees(day_of(taps_from(boardings), 1000).rides)
+test "a slow model agrees on taps all over town" (drawn: List<DrawnTap>) {
+  expect_model_agrees(day_of(taps_from(drawn), 1000).rides)
 }

@@ -1,5 +1,5 @@
 import ../city/lines { Line }
-import ./helpers { Crowds, at, commuters, crowded_morning, day_of, one_way, taps_of }
+import ./helpers { DrawnGroups, at, commuters, crowded_morning, day_of, one_way, taps_of }
 import ./likely { likely_runs }
 import ./loads { line_load }
 import ./taps { Tap }
@@ -38,9 +38,9 @@ test "of two buses that are likely as full, the earlier is named, and an empty o
 }
 
 test "the chart adds up its buses' likely loads, and its stops' shares add up to it" (
-  crowds: Crowds,
+  groups: DrawnGroups,
 ) {
-  rides = day_of(taps_of(crowds), 400).rides
+  rides = day_of(taps_of(groups), 400).rides
   runs = likely_runs(rides)
   route = Line.market.outbound()
   for hour in [none, 4, 7, 8, 27] {

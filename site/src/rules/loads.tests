@@ -1,4 +1,4 @@
-import ./helpers { Boarding, at, clerk, day_of, nurse, tap, taps_from, visitor }
+import ./helpers { DrawnTap, at, clerk, day_of, nurse, tap, taps_from, visitor }
 import ./journeys { link }
 
 const southbound = Line.ferry.outbound()
@@ -96,8 +96,8 @@ test "traffic adds up both directions" {
   expect traffic(:market, link(day_of(nurse("a"), 400).rides)) == [2, 2, 2, 2, 0, 0, 0, 0]
 }
 
-test "the load is everyone who got on, less everyone who got off" (boardings: List<Boarding>) {
-  day = day_of(taps_from(boardings), 1000)
+test "the load is everyone who got on, less everyone who got off" (drawn: List<DrawnTap>) {
+  day = day_of(taps_from(drawn), 1000)
   for route in lines.routes {
     on_route = day.rides.filter(ride => ride.tap.route == route)
     var aboard = 0, maybe_aboard = 0

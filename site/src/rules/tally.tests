@@ -1,5 +1,5 @@
 import ../city/lines { Line }
-import ./helpers { Boarding, day_of, tap, taps_from }
+import ./helpers { DrawnTap, day_of, tap, taps_from }
 
 test "rides are counted in the hour of their tap" {
   day = day_of(
@@ -14,8 +14,8 @@ test "rides are counted in the hour of their tap" {
   expect busy.map(it => (it.hour, it.tally.inferred, it.tally.unknown)) == [(7, 1, 1), (24, 1, 0)]
 }
 
-test "the hours and the outcomes add up to the taps" (boardings: List<Boarding>) {
-  rides = day_of(taps_from(boardings), 400).rides
-  expect by_hour(rides).sum(it => it.tally.taps) == boardings.size
-  expect Outcome.all.sum(outcome => count_of(outcome, rides)) == boardings.size
+test "the hours and the outcomes add up to the taps" (drawn: List<DrawnTap>) {
+  rides = day_of(taps_from(drawn), 400).rides
+  expect by_hour(rides).sum(it => it.tally.taps) == drawn.size
+  expect Outcome.all.sum(outcome => count_of(outcome, rides)) == drawn.size
 }

@@ -1,4 +1,4 @@
-import ./helpers { Boarding, clerk, day_of, tap, taps_from, visitor }
+import ./helpers { DrawnTap, clerk, day_of, tap, taps_from, visitor }
 
 const header = "card,time,line,toward,stop\n"
 
@@ -47,14 +47,14 @@ test "rides are written with their exits, or why they have none" {
   ]
 }
 
-test "written rides read back as the same taps" (boardings: List<Boarding>) {
-  taps = taps_from(boardings) + visitor(each("007", "1E5", "=1+1", "'a", "a,b"))
+test "written rides read back as the same taps" (drawn: List<DrawnTap>) {
+  taps = taps_from(drawn) + visitor(each("007", "1E5", "=1+1", "'a", "a,b"))
   rides = day_of(taps, 400).rides
   expect taps_in(write_rides(rides)) == rides.map(ride => ride.tap)
 }
 
-test "a bad row refuses the file wherever it is" (boardings: List<Boarding>, place: u8) {
-  var rows = write_rides(day_of(taps_from(boardings), 400).rides).lines().map(row => "{row}")
+test "a bad row refuses the file wherever it is" (drawn: List<DrawnTap>, place: u8) {
+  var rows = write_rides(day_of(taps_from(drawn), 400).rides).lines().map(row => "{row}")
   index = 1 + Int(place) % rows.size
   rows.insert(index, "a,08:00,2,Lighthouse,Mars,,,")
   expect refusal(rows.join("\n")) == "Row {index + 1}: there's no stop called “Mars”."
@@ -187,10 +187,10 @@ test "a row on another line can be the first to give a date, by its own time" {
 }
 
 // What a fare system adds to a tap: its seconds, and perhaps the same card's ride on another line.
-data Exported { boarding: Boarding, second: u8, other_line: u8? }
+data Exported { tap: DrawnTap, second: u8, other_line: u8? }
 
 test "seconds and other lines change no town tap, and every row is counted" (rows: List<Exported>) {
-  taps = taps_from(rows.map(row => row.boarding))
+  taps = taps_from(rows.map(row => row.tap))
   var text: Text = header
   for i, it in taps {
     time = "{clock_time(it.minute)}:{(rows[i].second % 60).zero_pad(2)}"

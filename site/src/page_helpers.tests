@@ -1,6 +1,7 @@
-// A day that's small enough to work out by hand, for the page's tests.
+// Shorthand for the tests that open the page: files of taps, and ways to read the figures back.
 import test_tabs { BrowserTab, css, open_tab }
 
+// A day that's small enough to work out by hand.
 // ann and bo change at Old Market between Highfield and the Hospital, there and back.
 // cy rides to Central, walks 390 m to the Museum, and changes at Central on the way home.
 // di taps only once.
