@@ -1,7 +1,8 @@
 import test_tabs { BrowserTab, css, open_blank_tab, open_tab, role, wait }
 import ./city/stops { Stop }
 import ./dashboard { Topic }
-import ./page_helpers { commuters, header, ledger_of, note_of, one_way, open_file, open_small_day }
+import ./page_helpers { ledger_of, note_of, open_file, open_small_day }
+import ./rules/helpers { as_rows, commuters, header, one_way }
 
 with test_tabs
 
@@ -149,7 +150,8 @@ test "nothing is cut off from 320 px up, on any tab, in the help or in the list 
 test "nor is it by a file with long names and large counts" {
   set_time_limit(240s)
   long = "W".repeat(60)
-  rows = commuters(12_000, "07:00", "Old Market") + one_way(12_000, "07:00", "Quarry Road") + [
+  crowds = commuters(12_000, "07:00", :old_market) + one_way(12_000, "07:00", :quarry_road)
+  rows = as_rows(crowds) + [
     "A{long},06:00,6,Weavers,Container Port\n",
     "A{long},06:30,4,Science Park,Theater\n",
     "A{long},08:00,{long},,Observatory\n",
@@ -174,7 +176,7 @@ fn adds_up(figures: [Text]) -> Bool {
 
 test "the largest file opens, even when one card has half of its taps" {
   set_time_limit(180s)
-  var text = "card,time,line,toward,stop\n"
+  var text: Text = header
   for card in 0..75_000 {
     text.add("r{card},08:00,2,Lighthouse,Pinecrest\nr{card},17:10,2,Pinecrest,Central\n")
     text.add("cash,{5 + card % 18}:00,3,Dunes,Library\ncash,{5 + card % 18}:30,3,Highfield,Dunes\n")
@@ -199,7 +201,7 @@ test "the largest file opens, even when one card has half of its taps" {
 
 test "the largest file opens, even when nearly every row is on a line of its own" {
   set_time_limit(180s)
-  var text = "card,time,line,toward,stop\na,08:00:30,2,Lighthouse,Pinecrest\n"
+  var text = header + "a,08:00:30,2,Lighthouse,Pinecrest\n"
   for number in 0..500_000 { text.add("r,8:00:59,S{number},,\n") }
   text.add("r,8:00:59,S499999,,\n")
 

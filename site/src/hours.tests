@@ -1,5 +1,6 @@
 import test_tabs { css }
 import ./page_helpers { open_file, open_small_day }
+import ./rules/helpers { header }
 
 with test_tabs
 
@@ -16,6 +17,6 @@ test "the hours follow the selected stop, and stay drawn when one of them is pic
 test "a tap in the small hours gets a bar of its own" {
   tab = open_small_day()
   expect not tab.is_visible("02:00–02:59")
-  open_file(tab, "late.csv", "card,time,line,toward,stop\na,02:30,2,Lighthouse,Central")
+  open_file(tab, "late.csv", header + "a,02:30,2,Lighthouse,Central")
   expect tab.attribute("02:00–02:59", "aria-description") == "0 inferred, 1 unknown"
 }

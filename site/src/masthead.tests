@@ -1,8 +1,9 @@
 import test_tabs { css, open_tab }
 import ./page_helpers {
-  download_rows, exits_of, header, ledger_of, note_of, open_file, open_rows, open_small_day,
-  school_day, small_day,
+  download_rows, exits_of, ledger_of, note_of, open_file, open_rows, open_small_day, school_day,
+  small_day,
 }
+import ./rules/helpers { header }
 
 with test_tabs
 
@@ -49,7 +50,7 @@ test "a notice that quotes the widest letters stays on a phone's screen" {
 }
 
 test "a file of several days is refused, but one that runs past midnight is opened" {
-  columns = "date,card,time,line,toward,stop\n"
+  columns = "date," + header
   tab = open_small_day()
   open_file(
     tab,

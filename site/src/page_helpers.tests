@@ -1,13 +1,14 @@
 // Shorthand for the tests that open the page: files of taps, and ways to read the figures back.
 import test_tabs { BrowserTab, css, open_tab }
+import ./rules/helpers { as_rows, header }
+import ./rules/taps { Tap }
 
 // A day that's small enough to work out by hand.
 // ann and bo change at Old Market between Highfield and the Hospital, there and back.
 // cy rides to Central, walks 390 m to the Museum, and changes at Central on the way home.
 // di taps only once.
 // ed rides to Eastbank, walks 362 m to the Arcade, and takes line 7 to nobody knows where.
-pub const small_day = """
-  card,time,line,toward,stop
+pub const small_day = header + """
   ann,07:00,3,Dunes,Highfield
   bo,07:00,3,Dunes,Highfield
   ann,07:19,1,Larkhill,Old Market
@@ -24,8 +25,6 @@ pub const small_day = """
   cy,17:45,1,Westgate,Central
   """
 
-pub const header = "card,time,line,toward,stop\n"
-
 // The small day's rows for ann.
 pub const anns_day: List<Text> = [
   "ann,07:00,3,Dunes,Highfield\n",
@@ -33,9 +32,6 @@ pub const anns_day: List<Text> = [
   "ann,17:03,1,Westgate,Hospital\n",
   "ann,17:27,3,Highfield,Old Market\n",
 ]
-
-// Sixty cards that board ann's first bus with her, and are never seen again.
-pub const one_way_crowd = List.filled_by(60, card => "{card},07:00,3,Dunes,Highfield\n")
 
 pub fn open_file(tab: BrowserTab, name: Str, text: Str) {
   tab.add_file(name, "text/csv", text.bytes)
@@ -54,30 +50,23 @@ pub fn open_rows(rows: [Text]) -> BrowserTab {
   tab
 }
 
+pub fn open_taps(taps: [Tap]) -> BrowserTab { open_rows(as_rows(taps)) }
+
 // The taps, the inferred exits and the unknown ones.
 pub fn ledger_of(tab: BrowserTab) -> List<Text> { tab.texts(css(".ledger .term b")) }
 
-// Cards that ride line 3 from Highfield to `stop` at `time`, and come home from there at 17:00.
-pub fn commuters(count: Size, time: Str, stop: Str) -> List<Text> {
-  List
-    .filled_by(count, i => "{stop} {time} {i}")
-    .map(card => "{card},{time},3,Dunes,Highfield\n{card},17:00,3,Highfield,{stop}\n")
-}
-
-// Cards that tap once, on line 3 toward Dunes.
-pub fn one_way(count: Size, time: Str, stop: Str) -> List<Text> {
-  List.filled_by(count, i => "once {stop} {time} {i},{time},3,Dunes,{stop}\n")
-}
-
-// The 07:00 to Dunes has six commuters, and 49 riders who are never seen again.
-pub const crowded_morning = commuters(2, "07:00", "Elm Cross")
-  + commuters(3, "07:00", "Old Market")
-  + commuters(1, "07:00", "Dunes")
-  + one_way(39, "07:00", "Highfield")
-  + one_way(10, "07:03", "Quarry Road")
-
 // The note on the taps that were left out, if there is one. Its quote marks are drawn by CSS.
 pub fn note_of(tab: BrowserTab) -> List<Text> { tab.texts(css(".ledger .left-out")) }
+
+// A column of the load chart. It reads down the page, which is against the direction of travel on
+// the inbound side.
+pub fn column(tab: BrowserTab, selector: Str) -> Text {
+  tab.texts(css(".load {selector}")).join(" ")
+}
+
+pub fn number_in(figure: Str) -> Int {
+  figure.replace(",", "").to_int() else panic("that isn't a number")
+}
 
 pub fn download_rows(tab: BrowserTab, button: Str) -> List<Text> {
   tab.click(button)

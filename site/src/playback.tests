@@ -1,7 +1,6 @@
 import test_tabs { BrowserTab, css, wait }
-import ./page_helpers {
-  anns_day, crowded_morning, ledger_of, one_way_crowd, open_file, open_rows, open_small_day,
-}
+import ./page_helpers { anns_day, ledger_of, open_file, open_rows, open_small_day, open_taps }
+import ./rules/helpers { as_rows, crowded_morning, header, one_way }
 
 with test_tabs
 
@@ -79,7 +78,7 @@ test "the day plays from the picked hour, even if that's its last" {
 test "a file that's opened while the day plays takes over the buses and the figures" {
   tab = playing()
   wait(1s)
-  open_file(tab, "one.csv", "card,time,line,toward,stop\na,07:00,2,Lighthouse,Pinecrest")
+  open_file(tab, "one.csv", header + "a,07:00,2,Lighthouse,Pinecrest")
   expect tab.texts(css(".bus.line-ferry")) == ["0"] and tab.count(css(".bus")) == 1
   expect ledger_of(tab) == ["1", "0", "1"]
   wait(10s)
@@ -110,8 +109,7 @@ test "the day plays on until its last rider has got off" {
   open_file(
     tab,
     "late.csv",
-    """
-      card,time,line,toward,stop
+    header + """
       a,08:00,2,Lighthouse,Pinecrest
       a,17:59,2,Pinecrest,Lighthouse
       """,
@@ -127,7 +125,7 @@ test "the day plays on until its last rider has got off" {
 
 test "a bus shows its one-way riders as far as the next stop" {
   // It leaves Quarry Road at 07:03.
-  tab = open_rows(anns_day + one_way_crowd)
+  tab = open_rows(anns_day + as_rows(one_way(60, "07:00", :highfield)))
   tab.set_frame_rate(10)
   tab.click("Play the day")
   wait(400ms)
@@ -141,7 +139,7 @@ test "a bus shows its one-way riders as far as the next stop" {
 
 test "on Likely, a bus shows its likely load, whatever is picked and whichever tab is open" {
   // It leaves Quarry Road at 07:03, and Elm Cross at 07:06.
-  tab = open_rows(crowded_morning)
+  tab = open_taps(crowded_morning)
   tab.set_frame_rate(10)
   tab.click("Play the day")
   wait(800ms)

@@ -1,5 +1,6 @@
 import test_tabs { BrowserTab, css, open_tab, wait }
-import ./page_helpers { anns_day, header, ledger_of, open_file, small_day }
+import ./page_helpers { anns_day, ledger_of, open_file, small_day }
+import ./rules/helpers { header }
 
 // The first file has the small day, and is held back. Any other has ann's day, and is read at once.
 type SlowReading { first: File? = none, is_held: Bool = true }

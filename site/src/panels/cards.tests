@@ -1,8 +1,8 @@
 import test_tabs { BrowserTab, css, open_tab }
 import ../page_helpers {
-  download_rows, exits_of, header, ledger_of, note_of, open_file, open_rows, open_small_day,
-  school_day,
+  download_rows, exits_of, ledger_of, note_of, open_file, open_rows, open_small_day, school_day,
 }
+import ../rules/helpers { header }
 import ../rules/day { Day }
 import ../rules/taps { on_town_lines }
 import ../sample/sample
@@ -37,8 +37,7 @@ test "a ride that leaves no time for the walk is counted as too soon" {
   open_file(
     tab,
     "rushed.csv",
-    """
-      card,time,line,toward,stop
+    header + """
       a,07:00,3,Dunes,Highfield
       a,07:09,1,Larkhill,Old Market
       """,
@@ -118,8 +117,7 @@ test "a followed ride gives way to the first selected one when another file lack
   open_file(
     tab,
     "other.csv",
-    """
-      card,time,line,toward,stop
+    header + """
       ann,06:00,2,Lighthouse,Pinecrest
       ann,09:00,3,Dunes,Library
       bo,10:00,3,Dunes,Weavers
@@ -169,8 +167,7 @@ test "each of two taps in the same minute on a shared card can be followed" {
   open_file(
     tab,
     "shared.csv",
-    """
-      card,time,line,toward,stop
+    header + """
       a,08:00,2,Lighthouse,Pinecrest
       a,08:00,2,Lighthouse,Pinecrest
       a,17:10,2,Pinecrest,Central

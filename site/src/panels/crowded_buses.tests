@@ -1,11 +1,14 @@
 import test_tabs { BrowserTab, css, open_tab, wait }
+import ../city/lines { Line }
 import ../city/stops { Stop }
-import ../page_helpers { commuters, crowded_morning, one_way, open_rows }
+import ../page_helpers { download_rows, number_in, open_taps }
+import ../rules/helpers { commuters, crowded_morning, one_way, tap }
+import ../rules/taps { Tap }
 
 with test_tabs
 
-fn open_list(rows: [Text]) -> BrowserTab {
-  tab = open_rows(rows)
+fn open_list(taps: [Tap]) -> BrowserTab {
+  tab = open_taps(taps)
   tab.click("Crowded buses")
   tab
 }
@@ -48,7 +51,7 @@ test "a picked stop narrows the rows and the counts, but not the riders who had 
 }
 
 test "33 riders crowd a bus and 32 don't, and an hour keeps the stretches that leave in it" {
-  tab = open_list(commuters(33, "07:45", "Dunes"))
+  tab = open_list(commuters(33, "07:45", :dunes))
   expect rows_of(tab) == [
     "3 | 07:45 to Dunes | 33 | from Highfield | 33 | 23",
     "3 | 17:00 to Highfield | 33 | from Dunes | 33 | 23",
@@ -57,14 +60,15 @@ test "33 riders crowd a bus and 32 don't, and an hour keeps the stretches that l
   tab.click("08:00–08:59")
   expect rows_of(tab) == ["3 | 07:45 to Dunes | 33 | from Brickfields | 33 | 6"]
 
-  expect counts_of(open_list(commuters(32, "07:45", "Dunes"))) == "No bus is crowded."
+  expect counts_of(open_list(commuters(32, "07:45", :dunes))) == "No bus is crowded."
 }
 
 test "a longer walk can give riders a pattern" {
-  tab = open_list(
-    ["a,07:00,3,Dunes,Highfield\n", "a,17:00,1,Larkhill,Guildhall\n"]
-      + one_way(40, "07:00", "Highfield")
-  )
+  walker = [
+    tap("a", "07:00", Line.market.outbound(), :highfield),
+    tap("a", "17:00", Line.crosstown.outbound(), :guildhall),
+  ]
+  tab = open_list(walker + one_way(40, "07:00", :highfield))
   expect rows_of(tab) == ["3 | 07:00 to Dunes | 41 | from Highfield | 41 | 3"]
   expect without_pattern(tab) == ["42 riders"]
   tab.type("Longest walk", "550")
@@ -73,7 +77,7 @@ test "a longer walk can give riders a pattern" {
 }
 
 test "the 04:00 buses at the two ends of a day each have their own row" {
-  tab = open_list(one_way(33, "04:00", "Highfield") + one_way(34, "03:59", "Highfield"))
+  tab = open_list(one_way(33, "04:00", :highfield) + one_way(34, "03:59", :highfield))
   expect rows_of(tab) == [
     "3 | 04:00 to Dunes | 34 | from Highfield | 34 | 3",
     "3 | 04:00 to Dunes | 33 | from Highfield | 33 | 3",
@@ -155,7 +159,7 @@ test "a chosen bus shows its whole run whatever is picked, for as long as it's l
 }
 
 test "one bus is chosen at a time, and the map marks the stretches in its own direction" {
-  tab = open_list(commuters(33, "07:00", "Elm Cross"))
+  tab = open_list(commuters(33, "07:00", :elm_cross))
   tab.click(to_dunes)
   expect marked(tab) == ["Highfield", "Quarry Road"]
   tab.click("Line 3, 16:45 to Highfield")
@@ -180,14 +184,9 @@ test "the run that's chosen comes into view, and fits a phone" {
   }
 }
 
-fn download_loads(tab: BrowserTab) -> List<Text> {
-  tab.click("Download loads")
-  (tab.downloads().last() else panic("it was saved")).text().lines().map(row => "{row}")
-}
-
 test "the download has the run of every bus that somebody rides, whatever is picked" {
   tab = open_list(crowded_morning)
-  rows = download_loads(tab)
+  rows = download_rows(tab, "Download loads")
   expect rows.size == 28
     and rows[..10] == [
       "line,toward,departure,stop,time,on,likely_off,at_least,likely",
@@ -204,21 +203,22 @@ test "the download has the run of every bus that somebody rides, whatever is pic
   expect rows[10..19].all(row => row.starts_with("3,Highfield,16:45,"))
   expect rows[19..].all(row => row.starts_with("3,Highfield,17:00,"))
   for name in ["Line 1 Crosstown", "12:00–12:59", "Likely"] { tab.click(name) }
-  expect download_loads(tab) == rows
+  expect download_rows(tab, "Download loads") == rows
 }
 
 test "the first made-up day's download has 9,993 rows, and agrees with the list and the chart" {
   tab = open_tab("/")
   tab.click("Crowded buses")
-  rows = download_loads(tab)[1..].map(row => row.split(',').list().map(cell => "{cell}"))
+  rows = download_rows(tab, "Download loads")[1..]
+    .map(row => row.split(',').list().map(cell => "{cell}"))
   expect rows.size == 9993
 
   tab.click("Show 86 more buses")
   var from_file = List<Text>()
   for run in rows.chunks_by(row => row[..3].join(" ")) {
-    top = run.max_by(row => number(row[8])) else panic("a run has stops")
-    at_least = run.map(row => number(row[7])).max() else panic("a run has stops")
-    if number(top[8]) <= 32 { continue }
+    top = run.max_by(row => number_in(row[8])) else panic("a run has stops")
+    at_least = run.map(row => number_in(row[7])).max() else panic("a run has stops")
+    if number_in(top[8]) <= 32 { continue }
     from_file.push("{top[0]} | {top[2]} to {top[1]} | {top[8]} | from {top[3]} | {at_least}")
   }
 
@@ -227,11 +227,7 @@ test "the first made-up day's download has 9,993 rows, and agrees with the list 
   for name in ["Riders", "Likely", "Chart line 2"] { tab.click(name) }
   leaving = rows.filter(row => row[1] == "Lighthouse" and row[3] != "Lighthouse")
   loads =
-    leaving.group_by(row => copy row[3]).map((_, at_stop) => at_stop.map(row => number(row[8])))
-  expect tab.texts(css(".load .outbound .aboard")).map(number) == loads.map(it => it.sum())
-  expect tab.texts(css(".load .outbound .peak")).map(number) == loads.filter_map(it => it.max())
-}
-
-fn number(text: Str) -> Int {
-  text.replace(",", "").to_int() else panic("that isn't a number")
+    leaving.group_by(row => copy row[3]).map((_, at_stop) => at_stop.map(row => number_in(row[8])))
+  expect tab.texts(css(".load .outbound .aboard")).map(number_in) == loads.map(it => it.sum())
+  expect tab.texts(css(".load .outbound .peak")).map(number_in) == loads.filter_map(it => it.max())
 }

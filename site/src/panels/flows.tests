@@ -1,5 +1,6 @@
 import test_tabs { BrowserTab, css, open_tab }
-import ../page_helpers { anns_day, ledger_of, open_file, open_rows, open_small_day }
+import ../page_helpers { anns_day, ledger_of, number_in, open_file, open_rows, open_small_day }
+import ../rules/helpers { header }
 
 with test_tabs
 
@@ -91,14 +92,10 @@ test "the map draws the same journeys" {
     == [4, 6, 0]
 }
 
-fn number_in(text: Str) -> Int {
-  text.cut(' ').0.replace(",", "").to_int() else panic("that's a number")
-}
-
 test "a long list adds up to its heading, whether it's folded or not" {
   tab = open_tab("/")
   for list in [".destinations", ".transfers"] {
-    total = number_in(tab.texts(css("{list} h3 small"))[0])
+    total = number_in(tab.texts(css("{list} h3 small"))[0].cut(' ').0)
     expect tab.count(css("{list} li")) == 7 and tab.texts(css("{list} b")).sum(number_in) == total
     tab.click(css("{list} button"))
     expect tab.count(css("{list} li")) > 20 and tab.texts(css("{list} b")).sum(number_in) == total
@@ -120,7 +117,7 @@ test "a list is folded only when a row doesn't fit, and says how many are folded
   tab = open_tab("/")
   tab.click("Westgate")
   for (cards, folded) in [(5, ""), (6, "1 more stop 1"), (7, "2 more stops 2, 1 more 1")] {
-    open_file(tab, "changes.csv", "card,time,line,toward,stop\n" + changers[..cards].join(""))
+    open_file(tab, "changes.csv", header + changers[..cards].join(""))
     expect tab.texts(css(".flows .rest")).join(", ") == folded
     expect tab.count(css(".arc")) == 5
   }

@@ -1,11 +1,9 @@
 import test_tabs { BrowserTab, css, role, wait }
-import ../page_helpers { anns_day, ledger_of, one_way_crowd, open_file, open_rows, open_small_day }
+import ../page_helpers { anns_day, column, ledger_of, open_file, open_rows, open_small_day }
+import ../rules/helpers { as_rows, header, one_way }
 import ../words { hour_span }
 
 with test_tabs
-
-// These read down the page, which is against the direction of travel on the inbound side.
-fn column(tab: BrowserTab, selector: Str) -> Text { tab.texts(css(".load {selector}")).join(" ") }
 
 test "the busiest line is charted, with riders and the fullest bus for each direction" {
   tab = open_small_day()
@@ -133,7 +131,7 @@ test "another line can be charted without selecting it, until a stop is picked" 
 }
 
 test "a bus is marked when its riders have to stand, and when it's packed" {
-  var text = "card,time,line,toward,stop\n"
+  var text: Text = header
   for card in 0..49 {
     work = if card < 16 { "Reservoir" } else { "Linden Park" }
     text.add("{card},08:00,2,Lighthouse,Pinecrest\n{card},{10 + card % 8}:00,2,Pinecrest,{work}\n")
@@ -146,7 +144,7 @@ test "a bus is marked when its riders have to stand, and when it's packed" {
 }
 
 test "one-way riders are aboard as far as the next stop, and maybe aboard after that" {
-  tab = open_rows(anns_day + one_way_crowd)
+  tab = open_rows(anns_day + as_rows(one_way(60, "07:00", :highfield)))
   expect ledger_of(tab) == ["64", "4", "60"]
   tips = [1, 2, 5].map(
     row => tab.attribute(css(".load li:nth-child({row}) .outbound .bars"), "data-tip")
@@ -176,8 +174,7 @@ test "a bus that leaves just before 04:00 is in the day's first hour, with its r
   open_file(
     tab,
     "early.csv",
-    """
-      card,time,line,toward,stop
+    header + """
       a,04:00,2,Lighthouse,Central
       a,17:00,2,Pinecrest,Fish Market
       """,
@@ -192,8 +189,7 @@ test "the hour after the last tap can be picked, if its bus is still carrying so
   open_file(
     tab,
     "late.csv",
-    """
-      card,time,line,toward,stop
+    header + """
       a,19:00,2,Pinecrest,Lighthouse
       a,00:56,2,Lighthouse,Central
       """,
@@ -219,7 +215,7 @@ test "the hours that can be picked add up to the whole day's load, wherever the 
     each(("04:00", "03:59"), ("05:00", "00:59"), ("04:30", "02:00"), ("07:00", "02:59"))
 
   // Everyone boards line 7 first thing and last thing, at every pair of its stops.
-  var text = "card,time,line,toward,stop\n"
+  var text: Text = header
   stops = Line.eastside.outbound().calls().map(call => call.stop.label)
   for out in stops {
     for back in stops {

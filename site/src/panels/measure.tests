@@ -1,9 +1,8 @@
 import test_tabs { BrowserTab, css }
-import ../page_helpers { commuters, crowded_morning, ledger_of, one_way, open_rows }
+import ../page_helpers { column, ledger_of, open_rows, open_taps }
+import ../rules/helpers { as_rows, commuters, crowded_morning, one_way }
 
 with test_tabs
-
-fn column(tab: BrowserTab, selector: Str) -> Text { tab.texts(css(".load {selector}")).join(" ") }
 
 fn tip(tab: BrowserTab, row: Int) -> Text? {
   tab.attribute(css(".load li:nth-child({row}) .outbound .bars"), "data-tip")
@@ -23,7 +22,7 @@ fn widths(tab: BrowserTab, row: Int) -> List<Text> {
 }
 
 test "the chart starts on At least, and on Likely its totals, peaks and colors are likely ones" {
-  tab = open_rows(crowded_morning)
+  tab = open_taps(crowded_morning)
   expect tab.texts(css(".measure [aria-pressed=true]")) == ["At least"]
   expect tab.count(css(".load .estimated")) == 0
   at_least = tab.texts(css(".load"))
@@ -47,7 +46,7 @@ test "the chart starts on At least, and on Likely its totals, peaks and colors a
 }
 
 test "estimated riders are drawn apart from sure ones, and count for the stop they came from" {
-  tab = open_rows(crowded_morning)
+  tab = open_taps(crowded_morning)
   tab.click("Likely")
   expect tab.is_visible("Likely aboard, estimated")
 
@@ -64,7 +63,7 @@ test "an estimate follows the walk, and isn't changed by a picked hour" {
   // allowed.
   tab = open_rows(
     ["a,07:00,3,Dunes,Highfield\n", "a,17:00,1,Larkhill,Guildhall\n"]
-      + one_way(40, "08:00", "Highfield")
+      + as_rows(one_way(40, "08:00", :highfield))
   )
   for name in ["Likely", "08:00–08:59"] { tab.click(name) }
   expect column(tab, ".outbound .aboard") == "40 0 0 0 0 0 0 0"
@@ -75,8 +74,7 @@ test "an estimate follows the walk, and isn't changed by a picked hour" {
 test "the switch doesn't change which line is charted" {
   // After 08:00, line 2 has at least 8 riders. Line 3 has at least 2, but likely 22.
   tab = open_rows(
-    commuters(1, "07:45", "Dunes")
-      + one_way(10, "07:45", "Highfield")
+    as_rows(commuters(1, "07:45", :dunes) + one_way(10, "07:45", :highfield))
       + ["b,07:59,2,Pinecrest,Lighthouse\n", "b,17:00,2,Lighthouse,Pinecrest\n"]
   )
   for name in ["08:00–08:59", "Likely"] { tab.click(name) }
@@ -102,7 +100,7 @@ fn all_but_loads(tab: BrowserTab) -> List<Text> {
 }
 
 test "an estimate never becomes an exit" {
-  tab = open_rows(crowded_morning)
+  tab = open_taps(crowded_morning)
   expect ledger_of(tab) == ["61", "12", "49"]
   before = all_but_loads(tab)
   tab.click("Likely")

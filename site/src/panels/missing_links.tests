@@ -1,5 +1,6 @@
 import test_tabs { BrowserTab, css, open_tab }
 import ../page_helpers { open_file, small_day }
+import ../rules/helpers { header }
 
 with test_tabs
 
@@ -40,7 +41,7 @@ fn open_pairs(pairs: Int) -> BrowserTab {
     ("Dunes", "Highfield"),
   ]
   places = ["Guildhall", "Iron Bridge", "Foundry Lane", "Larkhill"]
-  var text = "card,time,line,toward,stop\n"
+  var text: Text = header
   for pair in 0..pairs {
     (home, toward) = homes[pair / 4]
     for rider in 0..=pair {

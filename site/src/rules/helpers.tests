@@ -1,8 +1,8 @@
-// Shorthand for the tests of the rules.
+// Shorthand for making taps, and files of them. The tests that open the page use it too.
 import ../city/lines { Line, Route }
 import ../city/stops { Stop }
 import ./day { Day }
-import ./taps { AnyTap, Minute, OtherTap, Place, Tap, on_town_lines, parse_time }
+import ./taps { AnyTap, Minute, OtherTap, Place, Tap, clock_time, on_town_lines, parse_time }
 
 pub fn at(time: Str) -> Minute { parse_time(time) else panic("that isn't a time") }
 
@@ -17,6 +17,16 @@ pub fn other_tap(card: Str, time: Str, line: Str, place: Place) -> AnyTap {
 
 // A day with no taps on other lines.
 pub fn day_of(taps: [Tap], walk: Int) -> Day { Day(on_town_lines(taps), walk) }
+
+pub const header = "card,time,line,toward,stop\n"
+
+// The taps as a file has them, below its header.
+pub fn as_rows(taps: [Tap]) -> List<Text> {
+  taps.map(it => {
+    (line, toward) = (it.route.line.number, it.route.terminus().label)
+    "{it.card},{clock_time(it.minute)},{line},{toward},{it.stop().label}\n"
+  })
+}
 
 pub type Card = ann | bo | cy
 

@@ -1,6 +1,6 @@
 import ../city/stops { Stop, meters_between }
 import ./day { Day }
-import ./helpers { at }
+import ./helpers { at, header }
 import ./journeys { link }
 import ./tap_file { read_taps }
 import ./taps { Tap, clock_time }
@@ -106,7 +106,7 @@ fn model_exit(boardings: [Cells], tap: Tap) -> Text {
 fn expect_as_modeled(rows: [Cells]) {
   if not rows.any(row => row.is_towns()) { return }
   lines = rows.map(it => "{it.card},{clock_time(it.minute)},{it.line},{it.toward},{it.stop}\n")
-  rides = Day(read_taps("card,time,line,toward,stop\n" + lines.join("")).taps, 400).rides
+  rides = Day(read_taps(header + lines.join("")).taps, 400).rides
   expect rides.size == rows.count(row => row.is_towns())
   for ride in rides {
     found: Text = match ride.exit {

@@ -1,6 +1,4 @@
-import ./helpers { DrawnTap, clerk, day_of, tap, taps_from, visitor }
-
-const header = "card,time,line,toward,stop\n"
+import ./helpers { DrawnTap, clerk, day_of, header, tap, taps_from, visitor }
 
 fn town_taps(file: TapFile) -> List<Tap> {
   file.taps.filter_map(it => if it is :on_town_line(tap) { some(tap) } else { none })
