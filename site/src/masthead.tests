@@ -121,6 +121,17 @@ test "the download has the exits for the walk that's in use" {
   expect files[1].lines()[13] == "ed,08:00,1,Larkhill,Westgate,,,too_far"
 }
 
+test "each download has its name, and the rides open again without their other lines" {
+  tab = open_rows(school_day())
+  expect exits_of(tab)[0] == "Library 07:09"
+  for name in ["Crowded buses", "Download loads"] { tab.click(name) }
+  expect tab.downloads().map(file => file.name) == ["rides.csv", "loads.csv"]
+
+  open_file(tab, "rides.csv", tab.downloads()[0].text())
+  expect ledger_of(tab) == ["2", "2", "0"] and note_of(tab) == []
+  expect exits_of(tab)[0] == "Dunes 07:23"
+}
+
 // A fare system's own export, with seconds and with taps on other lines.
 const exported: List<Text> = [
   "a,07:00:59,3,Dunes,Highfield\n",

@@ -1,7 +1,7 @@
 import test_tabs { BrowserTab, css, open_tab, wait }
 import ../city/lines { Line }
 import ../city/stops { Stop }
-import ../page_helpers { download_rows, number_in, open_taps }
+import ../page_helpers { download_rows, ledger_of, number_in, open_rows, open_taps }
 import ../rules/helpers { commuters, crowded_morning, one_way, tap }
 import ../rules/taps { Tap }
 
@@ -74,6 +74,23 @@ test "a longer walk can give riders a pattern" {
   tab.type("Longest walk", "550")
   expect rows_of(tab) == ["3 | 07:00 to Dunes | 41 | from Highfield | 41 | 11"]
   expect without_pattern(tab) == ["1 rider"]
+}
+
+test "rides that end at another line are a pattern for those that it leaves unknown" {
+  tab = open_rows(List.filled_by(35, card => {
+    onward = if card < 5 { "07:15,S1,,Library" } else { "07:30,Rail,,Far Away" }
+    "{card},07:00,3,Dunes,Highfield\n{card},{onward}\n"
+  }))
+
+  expect ledger_of(tab) == ["35", "5", "30"]
+  tab.click("Crowded buses")
+  expect rows_of(tab) == ["3 | 07:00 to Dunes | 35 | from Highfield | 35 | 9"]
+  expect download_rows(tab, "Download loads")[1..5] == [
+    "3,Dunes,07:00,Highfield,07:00,35,0,35,35",
+    "3,Dunes,07:00,Quarry Road,07:03,0,0,5,35",
+    "3,Dunes,07:00,Elm Cross,07:06,0,0,5,35",
+    "3,Dunes,07:00,Library,07:09,0,35,0,0",
+  ]
 }
 
 test "the 04:00 buses at the two ends of a day each have their own row" {

@@ -1,5 +1,7 @@
 import test_tabs { BrowserTab, css, open_tab }
-import ../page_helpers { anns_day, ledger_of, number_in, open_file, open_rows, open_small_day }
+import ../page_helpers {
+  anns_day, ledger_of, number_in, open_file, open_rows, open_small_day, school_day,
+}
 import ../rules/helpers { header }
 
 with test_tabs
@@ -62,6 +64,12 @@ test "a second rider who joins at a change of bus begins a journey there" {
   expect destinations_of(tab) == ["Hospital 1", "Unknown 0"]
   tab.click("Every stop")
   expect ranking_of(tab) == ["Highfield ↔ Hospital", "2"]
+}
+
+test "two riders on a card both get off for its one boarding on another line" {
+  tab = open_rows([school_day()[0]] + school_day())
+  expect ledger_of(tab) == ["3", "3", "0"]
+  expect destinations_of(tab) == ["Library 2", "Highfield 1", "Unknown 0"]
 }
 
 test "two riders on a card's only boarding are both aboard, with no exit" {

@@ -1,5 +1,5 @@
 import test_tabs { css, open_tab }
-import ../page_helpers { anns_day, ledger_of, note_of, open_rows, open_small_day }
+import ../page_helpers { anns_day, ledger_of, note_of, open_rows, open_small_day, school_day }
 import ../rules/day { Day }
 import ../rules/taps { on_town_lines }
 
@@ -79,6 +79,13 @@ test "every panel follows the walk" {
   expect tab.attribute("08:00–08:59", "aria-description") == "0 inferred, 4 unknown"
   tab.click("Missing links")
   expect tab.has_text(css(".summary"), "Of the 5 journeys whose end is known, 4 (80%) have no")
+}
+
+test "a stop that's only boarded on another line has no taps, and the note still counts it" {
+  tab = open_rows(school_day())
+  tab.click("Library")
+  expect ledger_of(tab) == ["0", "0", "0"]
+  expect note_of(tab) == ["1 tap on another line was left out: S1 1."]
 }
 
 fn on_lines(names: [Text]) -> List<Text> { anns_day + names.map(name => "x,09:00,{name},,\n") }

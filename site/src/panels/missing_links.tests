@@ -69,6 +69,14 @@ test "the ranking shows the top 12, and says when there are more" {
   expect rows_of(whole).size == 12 and not whole.has_text(css(".links"), "These are the top")
 }
 
+test "a tie keeps its order, as in rows 10 and 11 of the first made-up day" {
+  tab = open_tab("/")
+  tab.click("Missing links")
+  expect tab.texts(css(".links .row-link"))[9..11]
+    == ["Shipyard ↔ Westgate", "Container Port ↔ Larkhill"]
+  expect tab.texts(css(".links tbody tr > :last-child"))[9..11] == ["74", "74"]
+}
+
 test "a row that's clicked is drawn on the map, until it drops out of the ranking" {
   tab = open_ranking()
   tab.click("Pinecrest ↔ University")

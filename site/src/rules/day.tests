@@ -1,7 +1,9 @@
+import test_tabs
 import ../city/lines { Line }
+import ../page_helpers { exits_of, ledger_of, note_of, open_rows }
 import ./helpers { day_of, tap }
 
-fn exits_of(taps: [Tap]) -> List<Stop?> { day_of(taps, 400).rides.map(ride => ride.exit_stop()) }
+fn exit_stops(taps: [Tap]) -> List<Stop?> { day_of(taps, 400).rides.map(ride => ride.exit_stop()) }
 
 test "each exit comes from the next boarding, and the last from the day's first stop" {
   taps = [
@@ -10,8 +12,8 @@ test "each exit comes from the next boarding, and the last from the day's first 
     tap("a", "17:00", Line.northern.inbound(), :st_annes),
     tap("a", "17:30", Line.market.inbound(), :elm_cross),
   ]
-  expect exits_of(taps) == [:old_market, :hospital, :elm_cross, :highfield]
-  expect exits_of(taps.reversed()) == exits_of(taps)
+  expect exit_stops(taps) == [:old_market, :hospital, :elm_cross, :highfield]
+  expect exit_stops(taps.reversed()) == exit_stops(taps)
 }
 
 test "one card's taps say nothing about another's" {
@@ -35,18 +37,31 @@ test "a card's taps in one minute are taken in the order that they're given" {
   north = tap("a", "08:00", Line.ferry.inbound(), :central)
   south = tap("a", "08:00", Line.ferry.outbound(), :central)
   home = tap("a", "17:00", Line.ferry.inbound(), :lighthouse)
-  expect exits_of([home, north, south]) == [none, :lighthouse, :central]
-  expect exits_of([home, south, north]) == [none, none, :central]
+  expect exit_stops([home, north, south]) == [none, :lighthouse, :central]
+  expect exit_stops([home, south, north]) == [none, none, :central]
 }
 
 test "equal taps are one boarding wherever they are, and its first row sets its order" {
   north = tap("a", "08:00", Line.ferry.inbound(), :central)
   south = tap("a", "08:00", Line.ferry.outbound(), :central)
   home = tap("a", "17:00", Line.ferry.inbound(), :lighthouse)
-  expect exits_of([north, south, home, north]) == [none, none, :lighthouse, :central]
-  expect exits_of([south, north, home, south]) == [none, none, none, :central]
-  expect exits_of([home, north, south, home, south])
+  expect exit_stops([north, south, home, north]) == [none, none, :lighthouse, :central]
+  expect exit_stops([south, north, home, south]) == [none, none, none, :central]
+  expect exit_stops([home, north, south, home, south])
     == [none, :lighthouse, :lighthouse, :central, :central]
 }
 
 expect day_of([], 400).rides.is_empty()
+
+test "equal rows on another line are one boarding, whatever the case of their stop" with test_tabs {
+  (stop, first_exit) = each(("FAR AWAY", "Dunes 07:23"), ("Gate 2", "other_line"))
+  tab = open_rows([
+    "a,07:00,S1,,Far Away\n",
+    "a,07:00,3,Dunes,Highfield\n",
+    "a,07:00,S1,,{stop}\n",
+    "a,17:00,3,Highfield,Dunes\n",
+  ])
+  expect exits_of(tab) == [first_exit, "other_line"]
+  expect ledger_of(tab) == if stop == "Gate 2" { ["2", "0", "2"] } else { ["2", "1", "1"] }
+  expect note_of(tab) == ["2 taps on other lines were left out: S1 2."]
+}

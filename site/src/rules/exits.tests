@@ -1,4 +1,6 @@
+import test_tabs
 import ../city/lines { Line }
+import ../page_helpers { exits_of, open_rows, school_day }
 import ./helpers { other_tap, tap }
 
 // The bus reaches Central at 08:12, after four stretches of three minutes.
@@ -73,4 +75,13 @@ test "a stop that's only as near as the start is no closer" {
   boarding = tap("a", "08:00", Line.campus.outbound(), :theater)
   expect guess_exit(boarding, :first_boarding(seen("06:00", :guildhall)), 600)
     == :unknown(:no_closer)
+}
+
+test "the walk and the jog both limit the way to a boarding on another line" with test_tabs {
+  // The bus reaches Old Market at 07:11, and the Guildhall is 510 m from there.
+  (time, with_longer_walk) = each(("07:15", "Old Market 07:11"), ("07:14", "too_soon"))
+  tab = open_rows(school_day(time: time, stop: "Guildhall"))
+  expect exits_of(tab)[0] == "too_far"
+  tab.type("Longest walk", "550")
+  expect exits_of(tab)[0] == with_longer_walk
 }

@@ -1,3 +1,5 @@
+import test_tabs { open_tab }
+import ../page_helpers { exits_of, ledger_of, open_file, school_day }
 import ./helpers { DrawnTap, clerk, day_of, header, tap, taps_from, visitor }
 
 fn town_taps(file: TapFile) -> List<Tap> {
@@ -14,6 +16,18 @@ fn refusal(text: Str) -> Text {
 test "columns are found by name, whatever their case, order or separator" {
   expect taps_in("Stop; Line ;fare;Toward;Time;Card\n central ;2;1.50;PINECREST;7:05;x1\n")
     == [tap("x1", "07:05", Line.ferry.inbound(), :central)]
+}
+
+test "a file opens as a spreadsheet saves it, and a blank line counts as a row" with test_tabs {
+  rows = [header, school_day()[0], "   \n"] + school_day()[1..]
+  text = "\u{feff}" + rows.join("").replace(",", ";").replace("\n", "\r\n")
+  tab = open_tab("/")
+  open_file(tab, "saved.csv", text)
+  expect ledger_of(tab) == ["2", "2", "0"]
+  expect exits_of(tab) == ["Library 07:09", "Highfield 17:23"]
+
+  open_file(tab, "bad.csv", text.replace("Highfield;Dunes", "Highfield;Mars"))
+  expect tab.is_visible("bad.csv wasn't opened. Row 5: there's no stop called “Mars”.")
 }
 
 test "a file is refused with the reason, and the row that it's in" {
