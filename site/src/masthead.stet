@@ -4,7 +4,7 @@ import icons { Icon }
 import uploads
 import ./dashboard
 import ./help { Help }
-import ./rules/tap_file
+import ./rules/files/tap_file
 import ./source
 
 pub view Masthead() {

@@ -1,9 +1,9 @@
 // The taps that are open, which are either made up here or read from a file.
 import widgets/toasts
 import ./city/stops { Stop }
-import ./rules/tap_file { TapFile }
-import ./sample/sample { Sample }
+import ./rules/files/tap_file { TapFile }
 import ./rules/taps { Tap, on_town_lines }
+import ./sample/sample { Sample }
 
 // A day of taps in a town this size is under a megabyte, and a far larger file would hang the page.
 const most_megabytes = 10

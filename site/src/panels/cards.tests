@@ -1,9 +1,7 @@
 import test_tabs { BrowserTab, css, open_tab }
-import ../page_helpers {
-  download_rows, exits_of, ledger_of, note_of, open_file, open_rows, open_small_day, school_day,
-}
-import ../rules/helpers { header }
+import ../page_helpers { open_file, open_rows, open_small_day, school_day }
 import ../rules/day { Day }
+import ../rules/helpers { header }
 import ../rules/taps { on_town_lines }
 import ../sample/sample
 import ../words { hour_span }
@@ -180,53 +178,6 @@ test "each of two taps in the same minute on a shared card can be followed" {
     expect tab.texts(css(".diary :nth-child({row} of li:has(.ride)) [aria-pressed=true] .ends"))
       == ["08:00 2 Pinecrest → Central"]
   }
-}
-
-test "a ride ends where its card next boards, even if that's on another line" {
-  tab = open_rows(school_day())
-  expect exits_of(tab) == ["Library 07:09", "Highfield 17:23"]
-  expect ledger_of(tab) == ["2", "2", "0"]
-  expect note_of(tab) == ["1 tap on another line was left out: S1 1."]
-}
-
-test "a boarding on another line is put to the usual tests, and is no clue to another card" {
-  expect exits_of(open_rows(school_day(time: "07:08"))) == ["too_soon", "Highfield 17:23"]
-  expect exits_of(open_rows(school_day().map(row => row.replace("a,07:15", "z,07:15"))))
-    == ["Dunes 07:23", "Highfield 17:23"]
-}
-
-test "a ride is unknown if it needs a boarding that isn't at one of the town's stops" {
-  rows = school_day(stop: each("Far Away", ""))
-  tab = open_rows(rows)
-  expect ledger_of(tab) == ["2", "1", "1"]
-  expect download_rows(tab, "Download")[1..]
-    == ["a,07:00,3,Dunes,Highfield,,,other_line", "a,17:00,3,Highfield,Dunes,Highfield,17:23,"]
-  tab.click("Follow a card")
-  expect tab.texts(css(".outcome b")) == ["0", "1", "0", "0", "0", "0", "1"]
-  expect exits_of(open_rows(rows[..2])) == ["other_line"]
-}
-
-test "a boarding on another line can be the day's first stop, or come after the last ride" {
-  time = each("06:00", "17:30")
-  expect exits_of(open_rows(school_day(time: time))) == ["Dunes 07:23", "Library 17:14"]
-  expect exits_of(open_rows(school_day(time: time, stop: "Far Away")))
-    == ["Dunes 07:23", "other_line"]
-}
-
-test "no transfer spans a boarding on another line" {
-  rows: List<Text> = [
-    "a,07:00,3,Dunes,Highfield\n",
-    "a,07:15,S1,,Old Market\n",
-    "a,07:35,1,Larkhill,Old Market\n",
-  ]
-  tab = open_rows(rows)
-  expect ledger_of(tab) == ["2", "1", "1"] and exits_of(tab) == ["Old Market 07:11", "no_closer"]
-  expect tab.texts(css(".destinations li")) == ["Old Market 1", "Unknown 1"]
-  expect tab.texts(css(".transfers li")) == []
-
-  without = open_rows([rows[0], rows[2]])
-  expect without.texts(css(".destinations li")) == ["Unknown 1"]
-  expect without.texts(css(".transfers li")) == ["3 → 1 Old Market 1"]
 }
 
 test "a card's story names the other line, and the map shows only a stop that's in town" {

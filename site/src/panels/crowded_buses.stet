@@ -6,9 +6,9 @@ import extra/data_table { Query }
 import ../badges { LineBadge }
 import ../crowds { usual_rows }
 import ../dashboard
-import ../rules/crowded { CrowdedBus, count_over_limits }
+import ../rules/crowded { count_over_limits }
+import ../rules/files/load_file
 import ../rules/likely { LikelyRun }
-import ../rules/load_file
 import ../rules/loads { Bus, comfortable_load, crowding, seats }
 import ../rules/taps { clock_time }
 

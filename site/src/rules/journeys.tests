@@ -1,4 +1,6 @@
+import test_tabs { css }
 import ../city/lines { Line }
+import ../page_helpers { exits_of, ledger_of, open_rows }
 import ./exits { Clue, Exit, guess_exit }
 import ./helpers { day_of, tap }
 import ./taps { Tap }
@@ -76,6 +78,22 @@ test "a ride is the way home if it ends 390 m from the start, but not at 418 m" 
     tap("a", "09:10", Line.crosstown.outbound(), :central),
     tap("a", "15:00", Line.crosstown.outbound(), :iron_bridge),
   ])[0] == (:mill_bridge, :iron_bridge)
+}
+
+test "no transfer spans a boarding on another line" with test_tabs {
+  rows: List<Text> = [
+    "a,07:00,3,Dunes,Highfield\n",
+    "a,07:15,S1,,Old Market\n",
+    "a,07:35,1,Larkhill,Old Market\n",
+  ]
+  tab = open_rows(rows)
+  expect ledger_of(tab) == ["2", "1", "1"] and exits_of(tab) == ["Old Market 07:11", "no_closer"]
+  expect tab.texts(css(".destinations li")) == ["Old Market 1", "Unknown 1"]
+  expect tab.texts(css(".transfers li")) == []
+
+  without = open_rows([rows[0], rows[2]])
+  expect without.texts(css(".destinations li")) == ["Unknown 1"]
+  expect without.texts(css(".transfers li")) == ["3 → 1 Old Market 1"]
 }
 
 test "a journey is selected whole, by any of its taps" {

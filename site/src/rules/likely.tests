@@ -1,6 +1,6 @@
 import ../city/lines { Line }
 import ./helpers {
-  DrawnGroups, DrawnTap, at, commuters, crowded_morning, day_of, one_way, tap, taps_from, taps_of,
+  DrawnGroups, DrawnTap, at, commuters, crowded_morning, day_of, one_way, taps_from, taps_of,
 }
 import ./taps { Tap }
 

@@ -1,7 +1,7 @@
-import ../city/lines { Line }
-import ./helpers { day_of, one_way, tap }
-import ./likely { likely_runs }
-import ./taps { Tap }
+import ../../city/lines { Line }
+import ../helpers { day_of, one_way, tap }
+import ../likely { likely_runs }
+import ../taps { Tap }
 
 fn rows_for(taps: [Tap]) -> List<Text> {
   write_loads(likely_runs(day_of(taps, 400).rides)).lines().map(row => "{row}")

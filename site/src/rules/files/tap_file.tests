@@ -1,6 +1,6 @@
 import test_tabs { open_tab }
-import ../page_helpers { exits_of, ledger_of, open_file, school_day }
-import ./helpers { DrawnTap, clerk, day_of, header, tap, taps_from, visitor }
+import ../../page_helpers { exits_of, ledger_of, open_file, school_day }
+import ../helpers { DrawnTap, clerk, day_of, header, tap, taps_from, visitor }
 
 fn town_taps(file: TapFile) -> List<Tap> {
   file.taps.filter_map(it => if it is :on_town_line(tap) { some(tap) } else { none })

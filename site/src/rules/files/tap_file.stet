@@ -1,11 +1,11 @@
 // Reads taps from a CSV file, and writes rides to one.
 import csv
-import ../city/lines { Line }
-import ../city/stops { Stop }
-import ./day { Ride }
-import ./other_lines { LeftOut, count_left_out }
-import ./spaces { trim_spaces }
-import ./taps { AnyTap, Minute, OtherTap, Place, Tap, clock_time, parse_time }
+import ../../city/lines { Line }
+import ../../city/stops { Stop }
+import ../day { Ride }
+import ../spaces { trim_spaces }
+import ../taps { AnyTap, Minute, OtherTap, Place, Tap, clock_time, parse_time }
+import ./left_out { LeftOut, count_left_out }
 
 pub const columns: List<Text> = ["card", "time", "line", "toward", "stop"]
 

@@ -1,7 +1,7 @@
 // Writes each bus's run to a CSV file.
 import csv
-import ./likely { LikelyRun }
-import ./taps { clock_time }
+import ../likely { LikelyRun }
+import ../taps { clock_time }
 
 const columns: List<Text> = [
   "line", "toward", "departure", "stop", "time", "on", "likely_off", "at_least", "likely",
