@@ -4,7 +4,7 @@ import icons { Icon }
 import uploads
 import ./dashboard
 import ./help { Help }
-import ./rules/files/tap_file
+import ./rules/files/ride_file
 import ./source
 
 pub view Masthead() {
@@ -54,5 +54,5 @@ pub view Masthead() {
 }
 
 fn download() {
-  Files.download(File([tap_file.write_rides(dashboard.day.rides)], "rides.csv"))
+  Files.download(File([ride_file.write_rides(dashboard.day.rides)], "rides.csv"))
 }

@@ -2,7 +2,7 @@
 import ./city/stops { meters_between }
 import ./rules/day { Ride }
 import ./rules/exits { nearest_later_stop }
-import ./rules/files/tap_file { quoted }
+import ./rules/quoting { quoted }
 import ./rules/taps { AnyTap, clock_time }
 
 pub fn explain(ride: Ride) -> Text {

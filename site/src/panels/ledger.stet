@@ -1,7 +1,7 @@
 // Accounts for every selected tap, as an inferred exit or an unknown one.
 import ../dashboard
 import ../rules/files/left_out { LeftOut }
-import ../rules/files/tap_file { cut_short }
+import ../rules/quoting { cut_short }
 import ../sample/sample
 import ../source
 import ../words { percent, share }

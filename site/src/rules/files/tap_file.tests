@@ -1,6 +1,9 @@
 import test_tabs { open_tab }
+import ../../city/lines { Line }
 import ../../page_helpers { exits_of, ledger_of, open_file, school_day }
 import ../helpers { DrawnTap, clerk, day_of, header, tap, taps_from, visitor }
+import ../taps { Tap, clock_time }
+import ./ride_file { write_rides }
 
 fn town_taps(file: TapFile) -> List<Tap> {
   file.taps.filter_map(it => if it is :on_town_line(tap) { some(tap) } else { none })
