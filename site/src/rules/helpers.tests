@@ -2,6 +2,7 @@
 import ../city/lines { Line, Route }
 import ../city/stops { Stop }
 import ./day { Day }
+import ./files/tap_file { TapFile, read_taps }
 import ./taps { AnyTap, Minute, OtherTap, Place, Tap, clock_time, on_town_lines, parse_time }
 
 pub fn at(time: Str) -> Minute { parse_time(time) else panic("that isn't a time") }
@@ -26,6 +27,17 @@ pub fn as_rows(taps: [Tap]) -> List<Text> {
     (line, toward) = (it.route.line.number, it.route.terminus().label)
     "{it.card},{clock_time(it.minute)},{line},{toward},{it.stop().label}\n"
   })
+}
+
+pub fn town_taps(file: TapFile) -> List<Tap> {
+  file.taps.filter_map(it => if it is :on_town_line(tap) { some(tap) } else { none })
+}
+
+pub fn taps_in(text: Str) -> List<Tap> { town_taps(read_taps(text)) }
+
+pub fn refusal(text: Str) -> Text {
+  _ = read_taps(text) catch e { return e.reason }
+  "accepted"
 }
 
 pub type Card = ann | bo | cy
