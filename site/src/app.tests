@@ -1,7 +1,7 @@
 import test_tabs { BrowserTab, css, open_blank_tab, open_tab, role, wait }
 import ./city/stops { Stop }
 import ./dashboard { Topic }
-import ./page_helpers { ledger_of, note_of, open_file, open_small_day }
+import ./page_helpers { ledger_of, open_file, open_small_day }
 import ./rules/helpers { as_rows, commuters, header, one_way }
 
 with test_tabs
@@ -172,44 +172,4 @@ fn adds_up(figures: [Text]) -> Bool {
   [taps, inferred, unknown] =
     figures.filter_map(figure => figure.replace(",", "").to_int()) else return figures.is_empty()
   inferred + unknown == taps
-}
-
-test "the largest file opens, even when one card has half of its taps" {
-  set_time_limit(180s)
-  var text: Text = header
-  for card in 0..75_000 {
-    text.add("r{card},08:00,2,Lighthouse,Pinecrest\nr{card},17:10,2,Pinecrest,Central\n")
-    text.add("cash,{5 + card % 18}:00,3,Dunes,Library\ncash,{5 + card % 18}:30,3,Highfield,Dunes\n")
-  }
-
-  expect 9_000_000 < text.size <= 10_000_000
-  tab = open_tab("/")
-  open_file(tab, "large.csv", text)
-  expect ledger_of(tab)[0] == "300,000"
-  tab.click("Follow a card")
-  expect tab.has_text(css(".diary h3"), "Card cash") and tab.count(css(".diary .ride")) < 100
-
-  // The 75,000 ride from Pinecrest to Central, and back.
-  for name in ["Likely", "Crowded buses", "Line 2, 08:00 to Lighthouse", "Download loads"] {
-    tab.click(name)
-  }
-
-  expect tab.texts(css(".run .riders"))[..5] == ["75,000", "75,000", "75,000", "75,000", "0"]
-  expect tab.downloads()[0].text().lines()[1]
-    == "2,Lighthouse,08:00,Pinecrest,08:00,75000,0,75000,75000"
-}
-
-test "the largest file opens, even when nearly every row is on a line of its own" {
-  set_time_limit(180s)
-  var text = header + "a,08:00:30,2,Lighthouse,Pinecrest\n"
-  for number in 0..500_000 { text.add("r,8:00:59,S{number},,\n") }
-  text.add("r,8:00:59,S499999,,\n")
-
-  expect 9_000_000 < text.size <= 10_000_000
-  tab = open_tab("/")
-  open_file(tab, "large.csv", text)
-  expect ledger_of(tab) == ["1", "0", "1"]
-  expect note_of(tab) == [
-    "500,001 taps on other lines were left out: S499999 2, S0 1 and S1 1, and 499,997 more lines.",
-  ]
 }

@@ -82,3 +82,14 @@ pub fn exits_of(tab: BrowserTab) -> List<Text> {
 pub fn school_day(time: Str = "07:15", stop: Str = "Library") -> List<Text> {
   ["a,07:00,3,Dunes,Highfield\n", "a,{time},S1,Academy,{stop}\n", "a,17:00,3,Highfield,Dunes\n"]
 }
+
+// A fare system's own export, with seconds and with taps on other lines.
+pub const exported: List<Text> = [
+  "a,07:00:59,3,Dunes,Highfield\n",
+  "r,07:10:00,Rail,,Alder Bay Station\n",
+  "s,07:40,S1,Academy,Library\n",
+  "a,17:00:01,3,Highfield,Old Market\n",
+  "r,18:05:30, Rail ,,\n",
+]
+
+pub const exported_note = "3 taps on other lines were left out: Rail 2 and S1 1."

@@ -1,6 +1,10 @@
 import test_tabs { css, open_tab }
-import ../page_helpers { anns_day, ledger_of, note_of, open_rows, open_small_day, school_day }
+import ../page_helpers {
+  anns_day, exported, exported_note, ledger_of, note_of, open_file, open_rows, open_small_day,
+  school_day, small_day,
+}
 import ../rules/day { Day }
+import ../rules/helpers { header }
 import ../rules/taps { on_town_lines }
 
 with test_tabs
@@ -79,6 +83,37 @@ test "every panel follows the walk" {
   expect tab.attribute("08:00–08:59", "aria-description") == "0 inferred, 4 unknown"
   tab.click("Missing links")
   expect tab.has_text(css(".summary"), "Of the 5 journeys whose end is known, 4 (80%) have no")
+}
+
+test "an export opens, and its note stays whatever is picked" {
+  tab = open_rows(exported)
+  expect ledger_of(tab) == ["2", "2", "0"] and note_of(tab) == [exported_note]
+  expect tab.attribute("07:00–07:59", "aria-description") == "1 inferred, 0 unknown"
+  tab.click("Line 1 Crosstown")
+  expect ledger_of(tab) == ["0", "0", "0"] and note_of(tab) == [exported_note]
+  tab.click("Line 1 Crosstown")
+  tab.click("Highfield")
+  expect ledger_of(tab) == ["1", "1", "0"] and note_of(tab) == [exported_note]
+  tab.click("18:00–18:59")
+  expect ledger_of(tab) == ["0", "0", "0"] and note_of(tab) == [exported_note]
+}
+
+test "New day takes the note away, and so does a file with no other lines" {
+  tab = open_rows(exported)
+  tab.click("New day")
+  expect note_of(tab) == []
+  open_file(tab, "again.csv", header + exported.join(""))
+  expect note_of(tab) == [exported_note]
+  open_file(tab, "small.csv", small_day)
+  expect note_of(tab) == []
+}
+
+test "the note names an export's three commonest other lines, and counts the rest" {
+  lines = ["9", "Ferry", "Ferry", "8", "9", "Ferry"]
+  tab = open_rows(exported + List.filled_by(6, i => "c{i},09:00,{lines[i]},,\n"))
+  expect ledger_of(tab) == ["2", "2", "0"]
+  expect note_of(tab)
+    == ["9 taps on other lines were left out: Ferry 3, Rail 2 and 9 2, and 2 more lines."]
 }
 
 test "a stop that's only boarded on another line has no taps, and the note still counts it" {

@@ -1,3 +1,5 @@
+import test_tabs { css, open_tab }
+import ../page_helpers { open_file, open_small_day, small_day }
 import ./helpers { header, refusal }
 
 test "no refusal quotes more than 40 characters of a cell, whichever cell it is" {
@@ -31,4 +33,22 @@ test "no refusal quotes more than 40 characters of a cell, whichever cell it is"
       expect refusal(text) != "accepted" and not refusal(text).contains(letter.repeat(41))
     }
   }
+}
+
+test "a huge bad cell is quoted only as far as its 40th character" with test_tabs {
+  tab = open_small_day()
+  forty = "x".repeat(40)
+  open_file(tab, "huge.csv", small_day + "\nfay,09:00,3,Dunes," + "x".repeat(30_000))
+  expect tab.is_visible("huge.csv wasn't opened. Row 16: there's no stop called “{forty}…”.")
+  open_file(tab, "long.csv", small_day + "\nfay,09:00,3,Dunes," + forty)
+  expect tab.is_visible("long.csv wasn't opened. Row 16: there's no stop called “{forty}”.")
+}
+
+test "a notice that quotes the widest letters stays on a phone's screen" with test_tabs {
+  tab = open_tab("/")
+  tab.resize(360, 700)
+  open_file(tab, "wide.csv", small_day + "\nfay,09:00,3,Dunes," + "W".repeat(30_000))
+  notice = tab.bounding_box(css(".toast"))
+  expect notice.x >= 0.0 and notice.x + notice.width <= 360.0 and notice.y >= 0.0
+  expect not tab.overflows_horizontally(css(".toast"))
 }

@@ -1,4 +1,6 @@
-import ../helpers { refusal, taps_in }
+import test_tabs { css, open_tab }
+import ../../page_helpers { exported, exported_note, ledger_of, note_of, open_file, open_small_day }
+import ../helpers { header, refusal, taps_in }
 
 // The times are at each end of the two parts of a day. The first two dates differ only in spaces.
 table When     | time: Str | part: Str {
@@ -38,4 +40,34 @@ test "a row on another line can be the first to give a date, by its own time" {
   expect refusal(dated + "a,08:00,3,Dunes,Library,Monday") == "accepted"
   expect refusal(dated + "a,08:00,3,Dunes,Library,Tuesday").starts_with("Row 4: its date is")
   expect refusal(dated + "a,03:59,3,Dunes,Library,Monday").starts_with("Row 4: its date is")
+}
+
+test "a file of several days is refused, but one that runs past midnight is opened" with test_tabs {
+  columns = "date," + header
+  tab = open_small_day()
+  open_file(
+    tab,
+    "week.csv",
+    columns + "2027-01-04,a,07:00,3,Dunes,Highfield\n2027-01-08,a,17:27,3,Highfield,Old Market",
+  )
+  expect ledger_of(tab) == ["14", "12", "2"] and tab.texts(css(".source")) == ["small.csv"]
+  expect tab.is_visible(
+    "week.csv wasn't opened. Row 3: its date is “2027-01-08”, but earlier rows from 04:00 to 23:59 have “2027-01-04”. A file can hold only one day."
+  )
+
+  open_file(
+    tab,
+    "night.csv",
+    columns + "2027-01-04,a,22:00,3,Dunes,Highfield\n2027-01-05,a,00:27,3,Highfield,Old Market",
+  )
+  expect ledger_of(tab) == ["2", "2", "0"]
+}
+
+test "a row on another line has its date checked" with test_tabs {
+  text = "date," + header + exported.map(row => "2027-01-04,{row}").join("")
+  tab = open_tab("/")
+  open_file(tab, "two.csv", text.replace("2027-01-04,s,", "2027-01-05,s,"))
+  expect tab.has_text(css(".toast"), "two.csv wasn't opened. Row 4: its date is “2027-01-05”")
+  open_file(tab, "one.csv", text)
+  expect ledger_of(tab) == ["2", "2", "0"] and note_of(tab) == [exported_note]
 }

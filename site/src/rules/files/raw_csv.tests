@@ -1,5 +1,37 @@
+import test_tabs { css, open_tab }
+import ../../page_helpers {
+  exits_of, ledger_of, note_of, open_file, open_rows, open_small_day, school_day,
+}
 import ../helpers { header, refusal, town_taps }
 import ./tap_file { TapFile, read_taps }
+
+test "a no-break space at either end of a cell counts as a plain one" with test_tabs {
+  tab = open_rows(["a,07:00,3,Dunes,Highfield\n", "a\u{a0},17:00,3,Highfield,Old Market\n"])
+  expect exits_of(tab) == ["Old Market 07:11", "Highfield 17:11"]
+
+  rows = "a,07:00,3,Dunes,Highfield\u{a0}\na\u{a0},\u{a0}17:00,3,Highfield,Old Market\n"
+  open_file(tab, "copied.csv", header + rows)
+  expect tab.texts(css(".source")) == ["copied.csv"] and ledger_of(tab) == ["2", "2", "0"]
+  expect exits_of(tab) == ["Old Market 07:11", "Highfield 17:11"]
+
+  open_file(tab, "school.csv", header + school_day(stop: "library\u{a0}")[..2].join(""))
+  expect ledger_of(tab) == ["1", "1", "0"] and exits_of(tab) == ["Library 07:09"]
+}
+
+test "a card that's only a no-break space is blank" with test_tabs {
+  tab = open_rows(["\u{a0},07:00,3,Dunes,Highfield\n"])
+  expect tab.is_visible("rows.csv wasn't opened. Row 2: the card is blank.")
+}
+
+test "a no-break space hides neither the date's column nor a date" with test_tabs {
+  start = "card,time,line,toward,stop,date\u{a0}\na,07:00,3,Dunes,Highfield,2027-01-04\n"
+    + "a,17:00,3,Highfield,Old Market,"
+  tab = open_tab("/")
+  open_file(tab, "week.csv", start + "2027-01-08")
+  expect tab.has_text(css("body"), "week.csv wasn't opened. Row 3: its date is “2027-01-08”")
+  open_file(tab, "day.csv", start + "2027-01-04\u{a0}")
+  expect ledger_of(tab) == ["2", "2", "0"]
+}
 
 // Whatever Stet counts as blank, apart from the two characters that end a row.
 const all_spaces: List<Text> = List
@@ -87,6 +119,36 @@ test "nor does any mix of them" (picks: List<(List<u8>, List<u8>, Padding)>, las
   expect_no_change(last_rows[Int(last_row) % last_rows.size], ",", pads)
 }
 
+const unclosed = "a cell has a line break in it. A quote may be unclosed."
+
+const stray_quotes: List<Text> = [
+  "a,07:00,3,Dunes,Highfield\n",
+  "r,07:10,Rail,,\"Alder Bay\n",
+  "b,07:00,3,Dunes,Highfield\n",
+  "a,17:00,3,Highfield,Old Market\n",
+  "r,18:05,Rail,,Gate 2\"\n",
+]
+
+test "two stray quotes refuse a file, but a quoted comma doesn't" with test_tabs {
+  tab = open_small_day()
+  text = header + stray_quotes.join("")
+  open_file(tab, "q.csv", text)
+  expect ledger_of(tab) == ["14", "12", "2"] and tab.texts(css(".source")) == ["small.csv"]
+  expect tab.is_visible("q.csv wasn't opened. Row 3: {unclosed}")
+
+  open_file(tab, "mended.csv", text.replace("2\"", "2").replace("Bay", "Bay, Gate 2\""))
+  expect ledger_of(tab) == ["3", "2", "1"]
+  expect note_of(tab) == ["2 taps on other lines were left out: Rail 2."]
+}
+
+test "a line break refuses a file even in a column that isn't read" with test_tabs {
+  notes = ["\"two\nlines\"", "", ""]
+  rows = List.filled_by(3, i => "{school_day()[i].trim()},{notes[i]}\n")
+  tab = open_tab("/")
+  open_file(tab, "noted.csv", "{header.trim()},note\n" + rows.join(""))
+  expect tab.is_visible("noted.csv wasn't opened. Row 2: {unclosed}")
+}
+
 // Any cell here but a time can be anything, so rows that run together are hard to notice.
 const loose_rows: List<Text> = [
   "card,time,line,toward,stop,note",
@@ -121,7 +183,7 @@ test "wherever its quotes are, a file that opens has a tap for each line" (
 
 test "a quote that's open at its line's end refuses the file by that row, whatever follows" {
   (row, line_end) = (each(0, 1, 3, 4), each("\n", "\r\n", "\r\r\n"))
-  reason = "Row {row + 1}: a cell has a line break in it. A quote may be unclosed."
+  reason = "Row {row + 1}: {unclosed}"
   for column in 0..6 {
     for later in (row + 1) * 6..36 {
       for is_before in [false, true] {
@@ -137,7 +199,7 @@ test "a quote that's open at its line's end refuses the file by that row, whatev
 test "a line break refuses a file anywhere in a cell, unless an earlier row is bad" {
   stop = each("\nGate", "Ga\rte", "Gate\r\n", "\n", " \r ")
   row = "r,07:10,Rail,,\"{stop}\"\n"
-  expect refusal(header + row) == "Row 2: a cell has a line break in it. A quote may be unclosed."
+  expect refusal(header + row) == "Row 2: {unclosed}"
   expect refusal(header + ",07:00,3,Dunes,Library\n" + row) == "Row 2: the card is blank."
 }
 

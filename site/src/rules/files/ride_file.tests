@@ -1,3 +1,8 @@
+import test_tabs
+import ../../page_helpers {
+  download_rows, exits_of, exported, ledger_of, note_of, open_file, open_rows, open_small_day,
+  school_day,
+}
 import ../helpers { DrawnTap, clerk, day_of, header, taps_from, taps_in, visitor }
 
 test "rides are written with their exits, or why they have none" {
@@ -45,4 +50,51 @@ test "a name of marks, spaces, signs and numbers, in any order, survives a downl
       }
     }
   }
+}
+
+test "the download has a row for every tap, whatever is selected" with test_tabs {
+  tab = open_small_day()
+  tab.click("Central")
+  tab.click("Download")
+  rows = tab.downloads()[0].text().lines()
+  expect rows.size == 15
+  expect rows[1] == "ann,07:00,3,Dunes,Highfield,Old Market,07:11,"
+  expect rows[14] == "ed,08:45,7,East Pier,Arcade,,,too_far"
+}
+
+test "the download has the exits for the walk that's in use" with test_tabs {
+  tab = open_small_day()
+  tab.click("Download")
+  tab.type("Longest walk", "350")
+  tab.click("Download")
+
+  // ed's first exit leaves a walk of 362 m.
+  files = tab.downloads().map(file => file.text())
+  expect files[0].lines()[13] == "ed,08:00,1,Larkhill,Westgate,Eastbank,08:21,"
+  expect files[1].lines()[13] == "ed,08:00,1,Larkhill,Westgate,,,too_far"
+}
+
+test "each download has its name, and the rides open again without their other lines"
+    with test_tabs {
+  tab = open_rows(school_day())
+  expect exits_of(tab)[0] == "Library 07:09"
+  for name in ["Crowded buses", "Download loads"] { tab.click(name) }
+  expect tab.downloads().map(file => file.name) == ["rides.csv", "loads.csv"]
+
+  open_file(tab, "rides.csv", tab.downloads()[0].text())
+  expect ledger_of(tab) == ["2", "2", "0"] and note_of(tab) == []
+  expect exits_of(tab)[0] == "Dunes 07:23"
+}
+
+test "an export's downloads have neither its seconds nor its other lines" with test_tabs {
+  tab = open_rows(exported)
+  expect download_rows(tab, "Download") == [
+    "card,time,line,toward,stop,exit_stop,exit_time,why_unknown",
+    "a,07:00,3,Dunes,Highfield,Old Market,07:11,",
+    "a,17:00,3,Highfield,Old Market,Highfield,17:11,",
+  ]
+
+  tab.click("Crowded buses")
+  buses = download_rows(tab, "Download loads")[1..].map(row => row.split(',').list()[..3].join(" "))
+  expect buses == List<Text>.filled(9, "3 Dunes 07:00") + List<Text>.filled(9, "3 Highfield 16:45")
 }

@@ -1,6 +1,8 @@
-import test_tabs { open_tab }
+import test_tabs { css, open_tab }
 import ../../city/lines { Line }
-import ../../page_helpers { exits_of, ledger_of, open_file, school_day }
+import ../../page_helpers {
+  exits_of, exported, exported_note, ledger_of, note_of, open_file, open_rows, school_day,
+}
 import ../helpers { DrawnTap, day_of, header, refusal, tap, taps_from, taps_in, town_taps }
 import ../taps { clock_time }
 import ./ride_file { write_rides }
@@ -65,4 +67,25 @@ test "seconds and other lines change no town tap, and every row is counted" (row
   }
 
   expect town_taps(file) == taps and taps.size + file.left_out.taps == text.lines().size - 1
+}
+
+test "any other bad row refuses an export, and the open taps keep their note" with test_tabs {
+  tab = open_rows(exported)
+  for i, (row, reason) in [
+    ("t,08:00,,Dunes,Highfield", "the line is blank."),
+    ("t,08:00,3,Dunes,Alder Bay Station", "there's no stop called “Alder Bay Station”."),
+    ("t,noon,Rail,,", "“noon” isn't a time such as 07:45."),
+    (",08:00,Rail,,", "the card is blank."),
+  ] {
+    open_file(tab, "{i}.csv", header + exported.join("") + row)
+    expect tab.is_visible("{i}.csv wasn't opened. Row 7: {reason}")
+    expect tab.texts(css(".source")) == ["rows.csv"]
+    expect ledger_of(tab) == ["2", "2", "0"] and note_of(tab) == [exported_note]
+  }
+}
+
+test "a file with only other lines is refused" with test_tabs {
+  tab = open_rows(exported.filter(row => not row.starts_with("a,")))
+  expect tab.is_visible("rows.csv wasn't opened. It has no taps on the town's lines.")
+  expect tab.texts(css(".source")) == ["Made-up day 1"] and note_of(tab) == []
 }
