@@ -44,67 +44,51 @@ test "clicking a line on the map picks it, and dragging a zoomed map picks nothi
   expect tab.texts(css(".pick")) == ["6 Docks"]
 }
 
-test "every tab fits a phone, a tablet and a small laptop" {
+test "whatever is clicked, the inferred and the unknown add up to the taps" {
   set_time_limit(120s)
-  tab = open_tab("/")
-  for width in [360, 800, 1024] {
-    tab.resize(width, 700)
-    for topic in ["Missing links", "Follow a card", "Crowded buses", "Riders"] {
-      tab.click(topic)
-      expect not tab.overflows_horizontally(css("html"))
-        and not tab.overflows_horizontally(css(".findings"))
-    }
-  }
+  tab = open_small_day()
+  always(() => adds_up(ledger_of(tab)), () => tab.run_random_steps(60))
 }
 
-fn expect_fits_phones(tab: BrowserTab) {
-  for width in [320, 360, 390] {
-    tab.resize(width, 700)
-    finder = tab.bounding_box("Find a stop")
-    expect not tab.overflows_horizontally(css("html"))
-    expect finder.x >= 0.0 and finder.x + finder.width <= F64(width)
-  }
+fn adds_up(figures: [Text]) -> Bool {
+  [taps, inferred, unknown] =
+    figures.filter_map(figure => figure.replace(",", "").to_int()) else return figures.is_empty()
+  inferred + unknown == taps
 }
 
-test "the page fits a phone with nothing picked, and with each stop" {
-  set_time_limit(240s)
-  tab = open_tab("/")
-  expect_fits_phones(tab)
-  for stop in Stop.all {
-    tab.press_in(stop.label, "enter")
-    expect tab.texts(css(".pick")) == ["Boarding at {stop.label}"]
-    expect_fits_phones(tab)
-  }
-}
+const phones: List<Int> = [320, 360, 390]
 
-test "every tab fits a phone with a stop, a line and an hour picked" {
-  set_time_limit(120s)
-  tab = open_tab("/")
-  for name in ["Customs House", "Line 6 Docks", "07:00–07:59"] { tab.click(name) }
-  expect tab.count(css(".pick")) == 3
-  for topic in Topic.all {
-    tab.click(topic.label)
-    expect_fits_phones(tab)
-  }
-}
-
-// The layout changes at 480, 512, 640 and 960 pixels across.
-const widths = [320, 360, 400, 480, 512, 640, 960]
+// The styles give their limits in rem, and each layout is tightest just as it begins. So these are
+// mostly those limits, with a tablet and a small laptop.
+const widths = phones + [352, 400, 480, 512, 640, 800, 960, 1024, 1216]
 
 // No control, figure or text reaches past the window, and no part of the page has to be scrolled
 // sideways.
 fn expect_all_within(tab: BrowserTab, width: Int) {
   boxes = tab.bounding_boxes(css("button, input, [role=option], b, small, td, th, p, h1, h2, h3"))
-  expect boxes.filter(it => it.x < 0.0 or it.x + it.width > F64(width) + 0.5) == []
+  expect boxes.filter(it => it.x < 0.0 or it.x + it.width > F64(width)) == []
   parts = css("html, header, dialog, pre, .findings, .ledger, .data-table, .findings li")
   expect not tab.overflows_horizontally(parts)
 }
 
-fn expect_nothing_cut_off(tab: BrowserTab) {
-  for width in widths {
+fn expect_fits(tab: BrowserTab, windows: [Int]) {
+  for width in windows {
     tab.resize(width, 700)
     expect_all_within(tab, width)
   }
+}
+
+fn expect_every_tab_fits(tab: BrowserTab, windows: [Int]) {
+  for topic in Topic.all {
+    tab.click(topic.label)
+    expect_fits(tab, windows)
+  }
+}
+
+fn expect_top_run_fits(tab: BrowserTab) {
+  tab.click(css(".bus-row:first-child .bus-name"))
+  expect tab.count(css(".run")) == 1
+  expect_fits(tab, widths)
 }
 
 // A touch screen gets larger text and controls.
@@ -115,28 +99,21 @@ fn open_on(is_touch: Bool) -> BrowserTab {
   tab
 }
 
-fn expect_no_tab_cut_off(tab: BrowserTab) {
-  for topic in Topic.all {
-    tab.click(topic.label)
-    expect_nothing_cut_off(tab)
-  }
-
-  tab.click(css(".bus-row:first-child .bus-name"))
-  expect tab.count(css(".run")) == 1
-  expect_nothing_cut_off(tab)
-}
-
-test "nothing is cut off from 320 px up, on any tab, in the help or in the list of stops" {
+test "the page fits with nothing picked, on any tab" {
   set_time_limit(240s)
   tab = open_on(each(false, true))
-  expect_no_tab_cut_off(tab)
-  for name in ["Likely", "Riders", "Ropewalk", "Line 6 Docks", "07:00–07:59"] {
-    tab.press_in(name, "enter")
-  }
+  expect_every_tab_fits(tab, widths)
+  expect_top_run_fits(tab)
+}
 
-  expect_no_tab_cut_off(tab)
+test "the page fits with picks, on any tab, in the help and in the list of stops" {
+  set_time_limit(240s)
+  tab = open_on(each(false, true))
+  for name in ["Likely", "Ropewalk", "Line 6 Docks", "07:00–07:59"] { tab.press_in(name, "enter") }
+  expect_every_tab_fits(tab, widths)
+  expect_top_run_fits(tab)
   tab.click("How it works")
-  expect_nothing_cut_off(tab)
+  expect_fits(tab, widths)
   tab.press("escape")
   for width in widths {
     tab.resize(width, 700)
@@ -147,7 +124,21 @@ test "nothing is cut off from 320 px up, on any tab, in the help or in the list 
   }
 }
 
-test "nor is it by a file with long names and large counts" {
+test "the page fits a phone with each stop picked, and the widest one with a line and an hour" {
+  set_time_limit(240s)
+  tab = open_tab("/")
+  for stop in Stop.all {
+    tab.press_in(stop.label, "enter")
+    expect tab.texts(css(".pick")) == ["Boarding at {stop.label}"]
+    expect_fits(tab, phones)
+  }
+
+  for name in ["Customs House", "Line 6 Docks", "07:00–07:59"] { tab.press_in(name, "enter") }
+  expect tab.count(css(".pick")) == 3
+  expect_every_tab_fits(tab, phones)
+}
+
+test "the page fits a file with long names and large counts" {
   set_time_limit(240s)
   long = "W".repeat(60)
   crowds = commuters(12_000, "07:00", :old_market) + one_way(12_000, "07:00", :quarry_road)
@@ -159,17 +150,6 @@ test "nor is it by a file with long names and large counts" {
   tab = open_on(each(false, true))
   open_file(tab, "{long}.csv", header + rows.join(""))
   expect ledger_of(tab) == ["36,002", "24,002", "12,000"]
-  expect_no_tab_cut_off(tab)
-}
-
-test "whatever is clicked, the inferred and the unknown add up to the taps" {
-  set_time_limit(120s)
-  tab = open_small_day()
-  always(() => adds_up(ledger_of(tab)), () => tab.run_random_steps(60))
-}
-
-fn adds_up(figures: [Text]) -> Bool {
-  [taps, inferred, unknown] =
-    figures.filter_map(figure => figure.replace(",", "").to_int()) else return figures.is_empty()
-  inferred + unknown == taps
+  expect_every_tab_fits(tab, widths)
+  expect_top_run_fits(tab)
 }

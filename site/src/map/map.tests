@@ -22,7 +22,7 @@ test "the legend covers no stop or name, whatever the window's size" {
   set_time_limit(180s)
   tab = open_tab("/")
 
-  // The layout changes at 640 and at 960 pixels across.
+  // The map's own styles change at 640 and at 960 pixels across.
   for width in [320, 639, 640, 959, 960, 1280, 1920, 3440] {
     for height in [240, 480, 720, 1440] {
       tab.resize(width, height)
