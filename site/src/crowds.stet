@@ -1,7 +1,7 @@
 // The list of crowded buses, how much of it is in view, and the bus that's chosen from it.
 import ./dashboard
+import ./rules/buses { Bus }
 import ./rules/crowded
-import ./rules/loads { Bus }
 
 pub const usual_rows = 12
 

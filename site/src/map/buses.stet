@@ -1,8 +1,8 @@
 // The buses that are on the road while the day plays.
 import ../dashboard
 import ../playback
+import ../rules/capacity { crowding }
 import ../rules/fleet { Underway }
-import ../rules/loads { crowding }
 import ../rules/taps { clock_time }
 
 // Buses keep to the right, so that two can pass without hiding each other.

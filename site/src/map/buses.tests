@@ -1,5 +1,5 @@
 import ../city/lines { Line }
-import ../rules/loads { Bus }
+import ../rules/buses { Bus }
 
 test "a bus is drawn part of the way to its next stop, on the right of the road" {
   bus = Bus { route: Line.crosstown.outbound(), departure: 480 }

@@ -2,7 +2,7 @@
 import ../crowds
 import ../dashboard
 import ../ranking
-import ../rules/loads { comfortable_load, seats }
+import ../rules/capacity { comfortable_load, seats }
 import ./destinations { Arcs, Bubbles }
 import ./links { Links }
 import ./network { Lines, Stops }

@@ -3,7 +3,7 @@ import ../city/lines { Line, lines_at }
 import ../city/stops { Stop }
 import ../dashboard
 import ../rules/journeys { Journey }
-import ../rules/loads
+import ../rules/traffic { riders_along }
 import ./labels { landmarks, side_of }
 
 const thinnest = 2.5
@@ -16,7 +16,7 @@ pub fn path_through(stops: [Stop]) -> Text {
 // Every line is drawn faintly, and over that, as wide as the riders that `journeys` put on it.
 // Clicking one is a shortcut for its button, which is what a keyboard reaches.
 pub view Lines(journeys: [Journey]) {
-  live traffic = Line.all.map(line => loads.traffic(line, journeys))
+  live traffic = Line.all.map(line => riders_along(line, journeys))
   live most = @traffic.flatten().max() else 0
 
   for line in Line.all {

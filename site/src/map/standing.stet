@@ -1,6 +1,6 @@
 // Draws the chosen bus's route, and marks the stretches where its riders likely stand.
+import ../rules/capacity { crowding }
 import ../rules/likely { LikelyRun }
-import ../rules/loads { crowding }
 import ./network { path_through }
 
 pub view Standing(run: LikelyRun) {

@@ -6,10 +6,11 @@ import extra/data_table { Query }
 import ../badges { LineBadge }
 import ../crowds { usual_rows }
 import ../dashboard
+import ../rules/buses { Bus }
+import ../rules/capacity { comfortable_load, crowding, seats }
 import ../rules/crowded { count_over_limits }
 import ../rules/files/load_file
 import ../rules/likely { LikelyRun }
-import ../rules/loads { Bus, comfortable_load, crowding, seats }
 import ../rules/taps { clock_time }
 
 pub view CrowdedBuses() {

@@ -2,8 +2,9 @@
 import ../badges { LineBadge }
 import ../city/lines { Line, lines_at }
 import ../dashboard
+import ../rules/capacity { comfortable_load, crowding, seats }
 import ../rules/likely_chart { with_estimates }
-import ../rules/loads { Fullest, Stretch, comfortable_load, crowding, seats }
+import ../rules/loads { Fullest, Stretch }
 import ../rules/taps { clock_time }
 import ../words { share }
 

@@ -1,6 +1,7 @@
 // Lists the buses whose riders likely have to stand.
+import ./buses { Bus }
+import ./capacity { comfortable_load, seats }
 import ./likely { LikelyRun }
-import ./loads { Bus, comfortable_load, seats }
 import ./selection { Selection }
 
 // A bus's figures, over the stretches that the selection keeps.

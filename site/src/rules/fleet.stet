@@ -1,7 +1,7 @@
 // Where each bus is at a moment of the day, and how many riders it has.
 import ../city/stops { Stop }
+import ./buses { Bus, bus_of, is_aboard, load_on }
 import ./day { Ride }
-import ./loads { Bus, bus_of, is_aboard, load_on }
 
 // A bus that somebody boarded, with its riders on each stretch of its route.
 pub data Run { bus: Bus, aboard: List<Int> }

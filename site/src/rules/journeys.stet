@@ -4,6 +4,8 @@ import ./day { Day, Ride, is_nothing_between }
 import ./selection { Selection }
 import ./taps { AnyTap }
 
+part proofs/journeys
+
 // Someone who takes longer than this to board again had something to do there.
 pub const max_transfer_minutes = 30
 
@@ -134,14 +136,6 @@ pub fn link(rides: [Ride]) -> List<Journey> {
   }
 
   journeys
-}
-
-proof fn longer_last_journey(before: [Journey], after: [Journey], ride: Ride) {
-  require after.size == before.size > 0
-  require after[..after.size - 1] == before[..before.size - 1]
-  require after[after.size - 1].rides == before[before.size - 1].rides + [ride]
-  claim after.flat_map(journey => journey.rides)
-    == before.flat_map(journey => journey.rides) + [ride]
 }
 
 // A card that boards something else between two rides, on any line, didn't just change buses.

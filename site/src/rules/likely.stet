@@ -1,9 +1,9 @@
 // Each bus's likely load, which takes its riders with unknown exits to travel like the others. It
 // counts riders and names none of them, so no ride gains an exit here.
 import ../city/stops { Stop }
+import ./buses { Bus, bus_of, is_aboard, load_on }
 import ./day { Ride }
 import ./fleet { Run }
-import ./loads { Bus, bus_of, is_aboard, load_on }
 import ./patterns { Pattern, Patterns, count_past, is_pattern, pattern_rides, rounded_share }
 
 part proofs/likely

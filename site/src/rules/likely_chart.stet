@@ -1,8 +1,9 @@
 // The likely load along a line, which is its "at least" load and each of its buses' estimates.
 import ../city/lines { Route }
+import ./buses { Bus, bus_of, load_on }
 import ./day { Ride }
 import ./likely { LikelyRun, are_runs_of, likely_load_is_possible, maybe_on }
-import ./loads { LineLoad, Peak, Stretch, bus_of, line_load, load_on, may_ride_on, rides_on }
+import ./loads { LineLoad, Peak, Stretch, line_load, may_ride_on, rides_on }
 import ./selection { Selection }
 
 part proofs/likely_chart

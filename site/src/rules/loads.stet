@@ -1,61 +1,10 @@
-// How many riders are aboard along each route, and how full the buses get.
+// The chart's "at least" load along a line: the riders on each stretch, and its fullest bus.
 import ../city/lines { Line, Route }
+import ./buses { Bus, bus_of, is_aboard, load_on }
 import ./day { Ride }
-import ./journeys { Journey }
 import ./selection { Selection }
-import ./taps { Tap, first_hour, last_hour }
 
-pub const seats = 32
-pub const comfortable_load = 48
-
-pub type Crowding = seated | standing | packed
-
-pub fn crowding(riders: Int) -> Crowding {
-  claim (result == :seated) == (riders <= 32) and (result == :packed) == (riders > 48)
-
-  if riders <= seats { :seated } else if riders <= comfortable_load { :standing } else { :packed }
-}
-
-// One run of a route, known by the minute that it sets out.
-pub data Bus { route: Route, departure: Int }
-
-// Buses run a little early or late, so a tap belongs to the nearest one in the timetable.
-pub fn bus_of(tap: Tap) -> Bus {
-  claim result.route == tap.route and result.departure % tap.route.line.headway == 0
-  claim 2 * (result.minute_at(tap.position) - tap.minute).abs() <= tap.route.line.headway
-
-  headway = tap.route.line.headway
-  Bus { route: tap.route, departure: (tap.arrival_at(0) + headway / 2) / headway * headway }
-}
-
-pub fn Bus.minute_at(self, position: Int) -> Int {
-  claim result == @departure + @route.calls()[position].minutes
-
-  @departure + @route.minutes_between(0, position)
-}
-
-// The bus for a tap at either end of the day can run just outside it, and counts in the nearest
-// hour.
-pub fn Bus.hour_at(self, position: Int) -> Int {
-  spec minute = @minute_at(position)
-  claim 4 <= result <= 27
-  claim (result == 4 or result * 60 <= minute) and (result == 27 or minute < result * 60 + 60)
-  claim @leaves_in(result, position)
-
-  (@minute_at(position) / 60).clamp(first_hour, last_hour)
-}
-
-// The same rule for claims, where it can't overflow.
-pub spec fn Bus.leaves_in(self, hour: Int, position: Int) -> Bool {
-  minute = @departure + @route.calls()[position].minutes
-  4 <= hour <= 27 and (hour == 4 or hour * 60 <= minute) and (hour == 27 or minute < hour * 60 + 60)
-}
-
-// Whether a ride is known to go on from the stop at `position` to the next. Whoever taps rides at
-// least one stop, even if their exit is unknown.
-pub fn is_aboard(ride: Ride, position: Int) -> Bool {
-  ride.tap.position <= position < (ride.exit_position() else (ride.tap.position + 1))
-}
+part proofs/loads
 
 pub data Peak { riders: Int, minute: Int }
 
@@ -74,14 +23,6 @@ pub data Stretch {
 // Whether a ride has begun by the stop at `position`, on a bus that leaves there during `hour`.
 spec fn has_boarded(ride: Ride, position: Int, hour: Int?) -> Bool {
   ride.tap.position <= position and (hour is none or hour == bus_of(ride.tap).hour_at(position))
-}
-
-// A planner who goes through the day's 24 hours sees each rider at each stop, and only once.
-pub proof fn every_load_is_in_one_hour(ride: Ride, position: Int) {
-  require ride.tap.position <= position < ride.tap.route.calls().size
-  claim any hour in 4..28 {
-    every other in 4..28 { has_boarded(ride, position, other) == (other == hour) }
-  }
 }
 
 // Whether it's also known to go on from that stop, by its tap there or by its exit further on.
@@ -143,28 +84,6 @@ pub fn along(route: Route, rides: [Ride], selection: Selection) -> List<Stretch>
 
   on_route = rides.filter(ride => ride.tap.route == route)
   List.filled_by(route.calls().size - 1, position => stretch_at(position, on_route, selection))
-}
-
-// Whoever else is riding, one more tap is one more rider leaving its stop. On no stretch is it two,
-// as it would be if its rider were both aboard and maybe aboard.
-pub proof fn a_tap_is_one_rider(ride: Ride, others: [Ride], position: Int, selection: Selection) {
-  require others.size < Size.max_items() and 0 <= position < ride.tap.route.calls().size - 1
-  require selection.hour is none or selection.hour == bus_of(ride.tap).hour_at(position)
-  claim if along(ride.tap.route, others, selection) returns without
-      and along(ride.tap.route, others + [ride], selection) returns including {
-    aboard = including[position].aboard - without[position].aboard
-    maybe = including[position].maybe_aboard - without[position].maybe_aboard
-    aboard >= 0
-      and maybe >= 0
-      and aboard + maybe <= 1
-      and (position != ride.tap.position or aboard == 1)
-  }
-
-  // It's on its own bus, and on no other.
-  claim every bus: Bus {
-    load_on(bus, ride.tap.position, others + [ride])
-      == load_on(bus, ride.tap.position, others) + Int(bus == bus_of(ride.tap))
-  }
 }
 
 fn stretch_at(position: Int, rides: [Ride], selection: Selection) -> Stretch {
@@ -260,13 +179,34 @@ fn peaks_along(route: Route, stretches: [Stretch]) -> List<Fullest> {
   found
 }
 
-// The known riders on one bus as it leaves the stop at `position`.
-pub spec fn load_on(bus: Bus, position: Int, rides: [Ride]) -> Int {
-  rides.count(
-    ride => bus_of(ride.tap) == bus
-      and (ride.tap.position == position
-        or (ride.exit is :inferred(exit) and ride.tap.position < position < exit))
-  )
+// A planner who goes through the day's 24 hours sees each rider at each stop, and only once.
+pub proof fn every_load_is_in_one_hour(ride: Ride, position: Int) {
+  require ride.tap.position <= position < ride.tap.route.calls().size
+  claim any hour in 4..28 {
+    every other in 4..28 { has_boarded(ride, position, other) == (other == hour) }
+  }
+}
+
+// Whoever else is riding, one more tap is one more rider leaving its stop. On no stretch is it two,
+// as it would be if its rider were both aboard and maybe aboard.
+pub proof fn a_tap_is_one_rider(ride: Ride, others: [Ride], position: Int, selection: Selection) {
+  require others.size < Size.max_items() and 0 <= position < ride.tap.route.calls().size - 1
+  require selection.hour is none or selection.hour == bus_of(ride.tap).hour_at(position)
+  claim if along(ride.tap.route, others, selection) returns without
+      and along(ride.tap.route, others + [ride], selection) returns including {
+    aboard = including[position].aboard - without[position].aboard
+    maybe = including[position].maybe_aboard - without[position].maybe_aboard
+    aboard >= 0
+      and maybe >= 0
+      and aboard + maybe <= 1
+      and (position != ride.tap.position or aboard == 1)
+  }
+
+  // It's on its own bus, and on no other.
+  claim every bus: Bus {
+    load_on(bus, ride.tap.position, others + [ride])
+      == load_on(bus, ride.tap.position, others) + Int(bus == bus_of(ride.tap))
+  }
 }
 
 // A planner is never told that a line's fullest bus is emptier than one that ran in the hour.
@@ -290,76 +230,4 @@ pub proof fn no_bus_is_fuller(bus: Bus, position: Int, rides: [Ride], selection:
     ] == stretch
     prove (stretch.fullest?.riders else 0) <= (named?.peak.riders else 0)
   }
-}
-
-// A stretch tells its buses apart by the minute that they leave it.
-proof fn one_bus_leaves_at_a_time(bus: Bus, position: Int, rides: [Ride], hour: Int?) {
-  require 0 <= position < bus.route.calls().size - 1
-  require hour is none or hour == bus.hour_at(position)
-  claim load_on(bus, position, rides)
-    == riders_at(bus.minute_at(position), position, rides_of(bus.route, rides), hour)
-
-  if rides.size > 0 {
-    one_bus_leaves_at_a_time(bus, position, rides[..rides.size - 1], hour)
-    ride = rides[rides.size - 1]
-    prove rides == rides[..rides.size - 1] + [ride]
-    prove (bus_of(ride.tap) == bus)
-      == (ride.tap.route == bus.route
-        and bus_of(ride.tap).minute_at(position) == bus.minute_at(position))
-  }
-}
-
-// Whether a ride is known to cover the stretch that starts at `stretch` on the line's outbound
-// route.
-spec fn covers(ride: Ride, line: Line, stretch: Int) -> Bool {
-  :inferred(exit) = ride.exit else return false
-  last = line.outbound().calls().size - 1
-  ride.tap.route.line == line
-    and if ride.tap.route.is_outbound {
-      ride.tap.position <= stretch < exit
-    } else {
-      last - exit <= stretch < last - ride.tap.position
-    }
-}
-
-// For each stretch of a line, counted outbound, the riders that these journeys put on it either
-// way.
-pub fn traffic(line: Line, journeys: [Journey]) -> List<Int> {
-  claim result.size == line.outbound().calls().size - 1
-  claim every stretch, count in result {
-    count == journeys.sum(journey => journey.rides.count(ride => covers(ride, line, stretch)))
-  }
-
-  var riders = List.filled(line.outbound().calls().size - 1, 0)
-  for at, journey in journeys {
-    invariant every stretch, count in riders {
-      count == journeys[..at].sum(it => it.rides.count(ride => covers(ride, line, stretch)))
-    }
-
-    spec before_journey = riders
-    for leg, ride in journey.rides {
-      invariant every stretch, count in riders {
-        count
-          == before_journey[stretch] + journey.rides[..leg].count(it => covers(it, line, stretch))
-      }
-
-      if ride.tap.route.line != line { continue }
-      exit = ride.exit_position() else continue
-      spec before_ride = riders
-      for position in ride.tap.position..exit {
-        invariant every stretch, count in riders {
-          count
-            == before_ride[stretch] + Int(
-              ride.tap.position
-                <= (if ride.tap.route.is_outbound { stretch } else { riders.size - 1 - stretch })
-                < position
-            )
-        }
-
-        riders[if ride.tap.route.is_outbound { position } else { riders.size - 1 - position }] += 1
-      }
-    }
-  }
-
-  riders
 }

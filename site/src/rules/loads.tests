@@ -1,5 +1,4 @@
-import ./helpers { DrawnTap, at, clerk, day_of, nurse, tap, taps_from, visitor }
-import ./journeys { link }
+import ./helpers { DrawnTap, at, clerk, day_of, tap, taps_from, visitor }
 
 const southbound = Line.ferry.outbound()
 
@@ -80,20 +79,6 @@ test "a line's fullest bus can be going either way" {
   expect line_load(:ferry, rides, Selection { hour: 8 }).fullest()
     == Fullest { route: southbound, position: 0, peak: Peak { riders: 3, minute: at("08:00") } }
   expect line_load(:ferry, rides, Selection { hour: 12 }).fullest() is none
-}
-
-test "a tap belongs to the nearest bus in the timetable" {
-  expect bus_of(tap("a", each("07:59", "08:06", "08:13"), southbound, :linden_park)).departure
-    == at("08:00")
-  expect bus_of(tap("a", "08:14", southbound, :linden_park)).departure == at("08:15")
-}
-
-test "a bus is packed only above its comfortable load" {
-  expect [32, 33, 48, 49].map(crowding) == [:seated, :standing, :standing, :packed]
-}
-
-test "traffic adds up both directions" {
-  expect traffic(:market, link(day_of(nurse("a"), 400).rides)) == [2, 2, 2, 2, 0, 0, 0, 0]
 }
 
 test "the load is everyone who got on, less everyone who got off" (drawn: List<DrawnTap>) {

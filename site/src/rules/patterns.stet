@@ -1,7 +1,7 @@
 // How far the inferred rides from each stop go, which is the guide to how far the unknown ones do.
 import ../city/lines { Route }
+import ./buses { Bus, bus_of }
 import ./day { Ride }
-import ./loads { Bus, bus_of }
 
 pub const fewest_rides_in_an_hour = 5
 

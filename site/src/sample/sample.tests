@@ -1,7 +1,7 @@
 import test_tabs { css, open_tab }
 import ../page_helpers { ledger_of }
+import ../rules/buses { bus_of }
 import ../rules/helpers { day_of }
-import ../rules/loads
 import ../rules/tally { Tally }
 
 test "a seed always makes the same day, and another seed a different one" {
@@ -12,7 +12,7 @@ test "a seed always makes the same day, and another seed a different one" {
 test "every made-up tap is on a bus in the timetable, and its rider gets off further on" {
   sample = make_up(each(1, 2))
   for tap in sample.taps {
-    expect loads.bus_of(tap).minute_at(tap.position) == tap.minute
+    expect bus_of(tap).minute_at(tap.position) == tap.minute
     expect tap.route.position_of(sample.true_exits[tap]) is some(exit) and exit > tap.position
   }
 }

@@ -105,7 +105,7 @@ proof fn one_more_ride(position: Int, runs: [LikelyRun], others: [Ride], ride: R
   if runs.size > 0 { one_more_ride(position, runs[..runs.size - 1], others, ride) }
 }
 
-proof fn one_run_has(bus: loads.Bus, route: Route, position: Int, hour: Int?, runs: [LikelyRun]) {
+proof fn one_run_has(bus: Bus, route: Route, position: Int, hour: Int?, runs: [LikelyRun]) {
   require 0 <= position < route.calls().size - 1 and runs.all_distinct(run => run.bus)
   claim runs.filter(run => is_leaving(run, route, position, hour)).count(run => run.bus == bus)
     == Int(any run in runs { run.bus == bus and is_leaving(run, route, position, hour) })
