@@ -6,6 +6,7 @@ import ./rules/fleet
 import ./rules/flows
 import ./rules/journeys
 import ./rules/likely
+import ./rules/runs
 import ./rules/selection { Selection }
 import ./rules/tally { Tally }
 import ./source
@@ -34,6 +35,7 @@ pub var selection = Selection {}
 pub live day = Day(source.taps, @walk)
 pub live all_journeys = journeys.link(@day.rides)
 pub live busy_hours = fleet.busy_hours(@day.rides) else panic("a day has at least one tap")
+pub live sure_runs = runs.sure_runs(@day.rides)
 pub live likely_runs = likely.likely_runs(@day.rides)
 
 pub live selected_rides = @selection.rides_among(@day.rides)

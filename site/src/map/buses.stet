@@ -2,22 +2,23 @@
 import ../dashboard
 import ../playback
 import ../rules/capacity { crowding }
-import ../rules/fleet { Underway }
+import ../rules/fleet { Underway, underway }
 import ../rules/taps { clock_time }
 
 // Buses keep to the right, so that two can pass without hiding each other.
 const lane_offset = 11.0
 
+// Estimates take time to work out, so At least plays without them.
 live runs = match dashboard.measure {
-  :at_least => fleet.runs(dashboard.day.rides)
-  :likely => dashboard.likely_runs.map(run => run.to_play())
+  :at_least => dashboard.sure_runs
+  :likely => dashboard.likely_runs
 }
 
 pub view Buses() {
   minute = playback.minute else return
 
   <g class="buses">
-    for it in @runs.filter_map(run => run.at(minute)) {
+    for it in @runs.filter_map(run => underway(run, minute)) {
       if dashboard.selection.line is some(line) and line != it.bus.route.line { continue }
       <g
         class="bus line-{it.bus.route.line.name} crowding-{crowding(it.riders).name}"

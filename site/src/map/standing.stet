@@ -1,9 +1,9 @@
 // Draws the chosen bus's route, and marks the stretches where its riders likely stand.
 import ../rules/capacity { crowding }
-import ../rules/likely { LikelyRun }
+import ../rules/runs { Run }
 import ./network { path_through }
 
-pub view Standing(run: LikelyRun) {
+pub view Standing(run: Run) {
   stops = run.bus.route.calls().map(call => call.stop)
 
   <g class="chosen-bus line-{run.bus.route.line.name}">

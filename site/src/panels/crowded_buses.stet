@@ -10,7 +10,8 @@ import ../rules/buses { Bus }
 import ../rules/capacity { comfortable_load, crowding, seats }
 import ../rules/crowded { count_over_limits }
 import ../rules/files/load_file
-import ../rules/likely { LikelyRun }
+import ../rules/likely
+import ../rules/runs { Run }
 import ../rules/taps { clock_time }
 
 pub view CrowdedBuses() {
@@ -168,7 +169,7 @@ action choose(bus: Bus) {
 data RunRow { stop: Text, time: Text, on: Int, likely_off: Int, at_least: Int, likely: Int }
 RunRow is fields.Fields
 
-view RunTable(run: LikelyRun) {
+view RunTable(run: Run) {
   live rows = run.visits().map(it => RunRow {
     stop: it.stop.label,
     time: clock_time(it.minute),

@@ -1,7 +1,7 @@
 // Lists the buses whose riders likely have to stand.
 import ./buses { Bus }
 import ./capacity { comfortable_load, seats }
-import ./likely { LikelyRun }
+import ./runs { Run }
 import ./selection { Selection }
 
 // A bus's figures, over the stretches that the selection keeps.
@@ -22,12 +22,12 @@ spec fn is_kept(bus: Bus, position: Int, selection: Selection) -> Bool {
   if selection.hour is some(hour) { bus.leaves_in(hour, position) } else { true }
 }
 
-spec fn is_crowded_at(position: Int, run: LikelyRun, selection: Selection) -> Bool {
+spec fn is_crowded_at(position: Int, run: Run, selection: Selection) -> Bool {
   is_kept(run.bus, position, selection) and run.loads[position].likely > 32
 }
 
 // The timetable's minutes on the crowded ones of a run's first `stretches`.
-spec fn crowded_minutes(run: LikelyRun, stretches: Int, selection: Selection) -> Int {
+spec fn crowded_minutes(run: Run, stretches: Int, selection: Selection) -> Int {
   require 0 <= stretches <= run.loads.size
 
   calls = run.bus.route.calls()
@@ -38,11 +38,11 @@ spec fn crowded_minutes(run: LikelyRun, stretches: Int, selection: Selection) ->
   })
 }
 
-spec fn is_crowded(run: LikelyRun, selection: Selection) -> Bool {
+spec fn is_crowded(run: Run, selection: Selection) -> Bool {
   any position in 0..run.loads.size { is_crowded_at(position, run, selection) }
 }
 
-spec fn CrowdedBus.is_of(self, run: LikelyRun, selection: Selection) -> Bool {
+spec fn CrowdedBus.is_of(self, run: Run, selection: Selection) -> Bool {
   opaque
 
   @bus == run.bus
@@ -73,7 +73,7 @@ spec fn may_come_before(a: CrowdedBus, b: CrowdedBus) -> Bool {
 }
 
 // There's a row for each crowded bus and no other, with that bus's own figures.
-spec fn are_rows_of(rows: [CrowdedBus], runs: [LikelyRun], selection: Selection) -> Bool {
+spec fn are_rows_of(rows: [CrowdedBus], runs: [Run], selection: Selection) -> Bool {
   rows.size == runs.count(run => is_crowded(run, selection))
     and (every row in rows {
       any run in runs { row.is_of(run, selection) }
@@ -83,7 +83,7 @@ spec fn are_rows_of(rows: [CrowdedBus], runs: [LikelyRun], selection: Selection)
     }
 }
 
-pub fn crowded_buses(runs: [LikelyRun], selection: Selection) -> List<CrowdedBus> {
+pub fn crowded_buses(runs: [Run], selection: Selection) -> List<CrowdedBus> {
   claim are_rows_of(result, runs, selection)
   claim every i in 1..result.size { may_come_before(result[i - 1], result[i]) }
 
@@ -97,7 +97,7 @@ pub fn crowded_buses(runs: [LikelyRun], selection: Selection) -> List<CrowdedBus
   rows.sorted_by(row => (-row.likely, row.bus.departure, row.bus.route.index()))
 }
 
-fn row_for(run: LikelyRun, selection: Selection) -> CrowdedBus? {
+fn row_for(run: Run, selection: Selection) -> CrowdedBus? {
   claim (result is not none) == is_crowded(run, selection)
   claim if result is some(row) { row.is_of(run, selection) }
 
@@ -123,7 +123,7 @@ fn keeps(selection: Selection, bus: Bus, position: Int) -> Bool {
     and (selection.hour is none or selection.hour == bus.hour_at(position))
 }
 
-fn minutes_standing(run: LikelyRun, selection: Selection) -> Int {
+fn minutes_standing(run: Run, selection: Selection) -> Int {
   claim result == crowded_minutes(run, run.loads.size, selection)
 
   var minutes = 0

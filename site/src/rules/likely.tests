@@ -4,11 +4,9 @@ import ./helpers {
 }
 import ./taps { Tap }
 
-fn runs_of(taps: [Tap], walk: Int = 400) -> List<LikelyRun> {
-  likely_runs(day_of(taps, walk).rides)
-}
+fn runs_of(taps: [Tap], walk: Int = 400) -> List<Run> { likely_runs(day_of(taps, walk).rides) }
 
-fn visits_to_dunes(time: Str, runs: [LikelyRun]) -> List<Visit> {
+fn visits_to_dunes(time: Str, runs: [Run]) -> List<Visit> {
   bus = Bus { route: Line.market.outbound(), departure: at(time) }
   (runs.first_where(run => run.bus == bus) else panic("nobody boarded that bus")).visits()
 }

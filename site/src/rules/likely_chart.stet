@@ -2,40 +2,46 @@
 import ../city/lines { Route }
 import ./buses { Bus, bus_of, load_on }
 import ./day { Ride }
-import ./likely { LikelyRun, are_runs_of, likely_load_is_possible, maybe_on }
+import ./likely { are_likely_runs, is_likely_run, likely_load_is_possible, maybe_on }
 import ./loads { LineLoad, Peak, Stretch, line_load, may_ride_on, rides_on }
+import ./runs { Run }
 import ./selection { Selection }
 
 part proofs/likely_chart
 
-pub fn with_estimates(sure: LineLoad, runs: [LikelyRun], selection: Selection) -> LineLoad {
+pub fn with_estimates(sure: LineLoad, runs: [Run], selection: Selection) -> LineLoad {
   claim result.line == sure.line
   claim are_estimated(result.outbound, sure.outbound, sure.line.outbound(), runs, selection)
   claim are_estimated(result.inbound, sure.inbound, sure.line.inbound(), runs, selection)
 
   LineLoad {
     line: sure.line,
-    outbound: along(sure.line.outbound(), sure.outbound, runs, selection),
-    inbound: along(sure.line.inbound(), sure.inbound, runs, selection),
+    outbound: route_with_estimates(sure.line.outbound(), sure.outbound, runs, selection),
+    inbound: route_with_estimates(sure.line.inbound(), sure.inbound, runs, selection),
   }
 }
 
-fn along(route: Route, sure: [Stretch], runs: [LikelyRun], selection: Selection) -> List<Stretch> {
+fn route_with_estimates(
+  route: Route,
+  sure: [Stretch],
+  runs: [Run],
+  selection: Selection,
+) -> List<Stretch> {
   require sure.size == route.calls().size - 1
   claim are_estimated(result, sure, route, runs, selection)
 
   List.filled_by(sure.size, position => {
     leaving = runs_leaving(route, position, selection.hour, runs)
     picked = if selection.stop is some(stop) { route.position_of(stop) } else { none }
-    stretch_at(position, sure[position], leaving, picked)
+    stretch_with_estimates(position, sure[position], leaving, picked)
   })
 }
 
-spec fn is_leaving(run: LikelyRun, route: Route, position: Int, hour: Int?) -> Bool {
+spec fn is_leaving(run: Run, route: Route, position: Int, hour: Int?) -> Bool {
   run.bus.route == route and if hour is some(it) { run.bus.leaves_in(it, position) } else { true }
 }
 
-fn runs_leaving(route: Route, position: Int, hour: Int?, runs: [LikelyRun]) -> List<LikelyRun> {
+fn runs_leaving(route: Route, position: Int, hour: Int?, runs: [Run]) -> List<Run> {
   require 0 <= position < route.calls().size - 1
   claim identical(result, runs.filter(run => is_leaving(run, route, position, hour)))
 
@@ -46,7 +52,7 @@ spec fn are_estimated(
   stretches: [Stretch],
   sure: [Stretch],
   route: Route,
-  runs: [LikelyRun],
+  runs: [Run],
   selection: Selection,
 ) -> Bool {
   stretches.size == sure.size == route.calls().size - 1 and every position, stretch in stretches {
@@ -57,7 +63,7 @@ spec fn are_estimated(
 
 // The buses' estimated riders are aboard and no longer maybe aboard, and the peak is the highest of
 // those buses' likely loads.
-spec fn is_estimated(stretch: Stretch, position: Int, sure: Stretch, leaving: [LikelyRun]) -> Bool {
+spec fn is_estimated(stretch: Stretch, position: Int, sure: Stretch, leaving: [Run]) -> Bool {
   has_right_peak = match stretch.fullest {
     none => every run in leaving { run.loads[position].likely <= 0 }
     some(peak) => (every run in leaving { run.loads[position].likely <= peak.riders })
@@ -74,7 +80,7 @@ spec fn is_estimated(stretch: Stretch, position: Int, sure: Stretch, leaving: [L
 }
 
 // `picked` is the selected stop's position, if the route calls there.
-fn stretch_at(position: Int, sure: Stretch, leaving: [LikelyRun], picked: Int?) -> Stretch {
+fn stretch_with_estimates(position: Int, sure: Stretch, leaving: [Run], picked: Int?) -> Stretch {
   claim is_estimated(result, position, sure, leaving)
 
   estimated = leaving.sum(run => run.loads[position].estimated.sum())
@@ -104,10 +110,10 @@ pub proof fn chart_adds_up_its_buses(
   route: Route,
   position: Int,
   rides: [Ride],
-  runs: [LikelyRun],
+  runs: [Run],
   selection: Selection,
 ) {
-  require are_runs_of(runs, rides) and 0 <= position < route.calls().size - 1
+  require are_likely_runs(runs, rides) and 0 <= position < route.calls().size - 1
 
   spec leaving = runs.filter(run => is_leaving(run, route, position, selection.hour))
   claim if line_load(route.line, rides, selection) returns sure

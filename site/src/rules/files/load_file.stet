@@ -1,13 +1,13 @@
 // Writes each bus's run to a CSV file.
 import csv
-import ../likely { LikelyRun }
+import ../runs { Run }
 import ../taps { clock_time }
 
 const columns: List<Text> = [
   "line", "toward", "departure", "stop", "time", "on", "likely_off", "at_least", "likely",
 ]
 
-pub fn write_loads(runs: [LikelyRun]) -> Text {
+pub fn write_loads(runs: [Run]) -> Text {
   // Nobody rides a bus whose only taps are at its last stop.
   ridden = runs.filter(run => run.loads.any(load => load.on > 0))
 

@@ -14,8 +14,8 @@ proof fn balance(visits: [Visit], count: Int) {
   if count > 1 { balance(visits, count - 1) }
 }
 
-proof fn load_grows_only_by_taps(run: LikelyRun, position: Int, rides: [Ride]) {
-  require run.is_of(rides) and 0 < position < run.loads.size
+proof fn load_grows_only_by_taps(run: Run, position: Int, rides: [Ride]) {
+  require is_likely_run(run, rides) and 0 < position < run.loads.size
   claim run.loads[position].likely <= run.loads[position - 1].likely + run.loads[position].on
 
   (before, after) = (run.loads[position - 1].estimated, run.loads[position].estimated)

@@ -5,12 +5,12 @@ proof fn leaving_runs_are_true(
   route: Route,
   position: Int,
   hour: Int?,
-  runs: [LikelyRun],
+  runs: [Run],
   rides: [Ride],
 ) {
-  require 0 <= position < route.calls().size - 1 and every run in runs { run.is_of(rides) }
+  require 0 <= position < route.calls().size - 1 and every run in runs { is_likely_run(run, rides) }
   claim every run in runs.filter(run => is_leaving(run, route, position, hour)) {
-    run.is_of(rides) and position < run.loads.size
+    is_likely_run(run, rides) and position < run.loads.size
   }
 
   if runs.size > 0 {
@@ -18,8 +18,8 @@ proof fn leaving_runs_are_true(
   }
 }
 
-proof fn estimates_add_up(position: Int, runs: [LikelyRun], rides: [Ride]) {
-  require every run in runs { run.is_of(rides) and 0 <= position < run.loads.size }
+proof fn estimates_add_up(position: Int, runs: [Run], rides: [Ride]) {
+  require every run in runs { is_likely_run(run, rides) and 0 <= position < run.loads.size }
 
   spec estimated = runs.sum(run => run.loads[position].estimated.sum())
   claim 0 <= estimated <= runs.sum(run => maybe_on(run.bus, position, rides))
@@ -32,7 +32,7 @@ proof fn estimates_add_up(position: Int, runs: [LikelyRun], rides: [Ride]) {
   }
 }
 
-proof fn buses_add_up(route: Route, position: Int, hour: Int?, runs: [LikelyRun], rides: [Ride]) {
+proof fn buses_add_up(route: Route, position: Int, hour: Int?, runs: [Run], rides: [Ride]) {
   require 0 <= position < route.calls().size - 1 and runs.all_distinct(run => run.bus)
   require every ride in rides {
     any run in runs { run.bus == bus_of(ride.tap) }
@@ -93,7 +93,7 @@ proof fn one_ride(ride: Ride, route: Route, position: Int, hour: Int?) {
     == (is_in and maybe_on(bus, position, [ride]) == 1)
 }
 
-proof fn one_more_ride(position: Int, runs: [LikelyRun], others: [Ride], ride: Ride) {
+proof fn one_more_ride(position: Int, runs: [Run], others: [Ride], ride: Ride) {
   spec own = runs.count(run => run.bus == bus_of(ride.tap))
   claim runs.sum(run => load_on(run.bus, position, others + [ride]))
     == runs.sum(run => load_on(run.bus, position, others))
@@ -105,7 +105,7 @@ proof fn one_more_ride(position: Int, runs: [LikelyRun], others: [Ride], ride: R
   if runs.size > 0 { one_more_ride(position, runs[..runs.size - 1], others, ride) }
 }
 
-proof fn one_run_has(bus: Bus, route: Route, position: Int, hour: Int?, runs: [LikelyRun]) {
+proof fn one_run_has(bus: Bus, route: Route, position: Int, hour: Int?, runs: [Run]) {
   require 0 <= position < route.calls().size - 1 and runs.all_distinct(run => run.bus)
   claim runs.filter(run => is_leaving(run, route, position, hour)).count(run => run.bus == bus)
     == Int(any run in runs { run.bus == bus and is_leaving(run, route, position, hour) })
