@@ -1,5 +1,5 @@
 // A day of taps, each with its inferred exit or the reason that it has none.
-import ../city/stops { Stop, are_within, squared_meters }
+import ../city/stops { Stop, are_within }
 import ./exits { Clue, Exit, guess_exit, is_believable }
 import ./taps { AnyTap, Tap }
 
@@ -53,18 +53,10 @@ pub type Day { pub readonly walk: Int, boardings: List<AnyTap>, pub readonly rid
         and are_within(@walk, ride.tap.route.stop_at(exit), target)
     }
   }
-  // Nobody has to go faster than a jog, of 150 m a minute, to make their next boarding.
-  claim every ride in @rides {
-    if ride.exit is :inferred(exit) and ride.clue is :next_boarding(next) {
-      reach = 150 * (next.minute() - ride.tap.arrival_at(exit))
-      reach >= 0
-        and next.stop() is some(stop)
-        and squared_meters(ride.tap.route.stop_at(exit), stop) <= reach * reach
-    }
-  }
   // Each exit is the best guess that its clue allows.
   claim every ride in @rides { ride.exit == guess_exit(ride.tap, ride.clue, @walk) }
-  // A ride is unknown just when it has no believable exit.
+  // A ride is unknown just when it has no believable exit. To be believed, an exit also has to
+  // leave time to make the next boarding at a jog.
   claim every ride in @rides {
     match ride.exit {
       :inferred(exit) => is_believable(ride.tap, ride.clue, @walk, exit)

@@ -11,7 +11,7 @@ pub type Clue = next_boarding(AnyTap) | first_boarding(AnyTap) | nothing
 
 // Why a ride has no believable exit.
 pub type Doubt =
-  | only_tap    // The card wasn't seen again.
+  | only_tap    // The card has no other boarding, on any line.
   | no_closer   // The bus goes no nearer to the clue than where it was boarded.
   | too_far     // It goes nearer, but not within a walk.
   | too_soon    // It passes within a walk, but too late to make the card's next boarding.
@@ -26,7 +26,8 @@ pub fn Clue.stop(self) -> Stop? {
   }
 }
 
-// Whether someone could have got off at `position` and gone on to where the clue has them.
+// Whether someone could have got off at `position` and gone on to where the clue has them. The
+// jog's 150 m is written out, so that a slip in the constant can't change this rule too.
 pub spec fn is_believable(tap: Tap, clue: Clue, walk: Int, position: Int) -> Bool {
   target = clue.stop() else return false
   if not tap.position < position < tap.route.calls().size { return false }

@@ -87,15 +87,8 @@ pub fn link(rides: [Ride]) -> List<Journey> {
   // Every ride is in exactly one journey.
   claim is_permutation(result.flat_map(journey => journey.rides), rides)
 
-  // A journey is never two people's, and never goes on past an exit that's unknown.
-  claim every journey in result {
-    every i in 1..journey.rides.size {
-      journey.rides[i - 1].tap.card == journey.rides[i].tap.card
-        and journey.rides[i - 1].exit is :inferred(_)
-    }
-  }
-
-  // Two rides in a row are joined if the second carries the journey on, and only then.
+  // Two rides in a row are joined if the second carries the journey on, and only then. So a journey
+  // is never two people's, and never goes on past an exit that's unknown.
   claim every journey in result {
     every i in 1..journey.rides.size {
       carries_on(journey.rides[0], journey.rides[i - 1], journey.rides[i])

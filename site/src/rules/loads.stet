@@ -207,6 +207,9 @@ pub proof fn a_tap_is_one_rider(ride: Ride, others: [Ride], position: Int, selec
     load_on(bus, ride.tap.position, others + [ride])
       == load_on(bus, ride.tap.position, others) + Int(bus == bus_of(ride.tap))
   }
+
+  // Stating this keeps the search for the proof short.
+  prove rides_of(ride.tap.route, others + [ride]) == rides_of(ride.tap.route, others) + [ride]
 }
 
 // A planner is never told that a line's fullest bus is emptier than one that ran in the hour.
