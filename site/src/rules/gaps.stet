@@ -82,10 +82,6 @@ pub fn ranking(journeys: [Journey]) -> List<Gap> {
   claim every i in 1..result.size { result[i - 1].journeys.size >= result[i].journeys.size }
 
   groups = journeys.group_by(ends_of)
-  prove every known_ends, group in groups {
-    group == journeys.filter(it => ends_of(it) == known_ends)
-  }
-
   gaps = unserved(groups)
 
   // Stating this before the sort keeps the search for the proof short.
@@ -108,10 +104,6 @@ fn unserved(groups: Map<Ends?, List<Journey>>) -> List<Gap> {
 
   var gaps = List<Gap>()
   for known_ends, group in groups {
-    invariant every gap in gaps {
-      not has_direct_service(gap.ends) and groups.get(gap.ends) == gap.journeys
-    }
-
     invariant every ends: Ends {
       gaps.count(gap => gap.ends == ends)
         == Int(groups.has(ends) and not _rest.has(ends) and not has_direct_service(ends))

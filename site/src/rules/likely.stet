@@ -44,7 +44,12 @@ pub fn likely_runs(rides: [Ride]) -> List<Run> {
   claim are_likely_runs(result, rides)
 
   patterns = Patterns(rides)
-  sure_runs(rides).map(run => run_with_estimates(run, patterns))
+  sure = sure_runs(rides)
+  likely = sure.map(run => run_with_estimates(run, patterns))
+
+  // Stating this keeps the search for the proof short.
+  prove every i, run in likely { run.bus == sure[i].bus and is_likely_run(run, rides) }
+  likely
 }
 
 fn run_with_estimates(sure: Run, patterns: Patterns) -> Run {
@@ -132,7 +137,6 @@ pub proof fn riders_off_add_up(run: Run, rides: [Ride]) {
 
   likely_load_is_possible(run, run.loads.size - 1, rides)
   prove run.loads[0].likely == run.loads[0].on
-  prove run.loads[run.loads.size - 1].likely >= 0
 
   if run.visits() returns visits { balance(visits, visits.size) }
 }
