@@ -72,15 +72,6 @@ test "two riders on a card both get off for its one boarding on another line" {
   expect destinations_of(tab) == ["Library 2", "Highfield 1", "Unknown 0"]
 }
 
-test "two riders on a card's only boarding are both aboard, with no exit" {
-  tab = open_rows([anns_day[0], anns_day[0]])
-  expect ledger_of(tab) == ["2", "0", "2"]
-  expect tab.texts(css(".load li:first-child .outbound :is(.aboard, .peak)")) == ["2", "2"]
-  tab.click("Download")
-  expect tab.downloads()[0].text().lines()[1..]
-    == ["ann,07:00,3,Dunes,Highfield,,,only_tap", "ann,07:00,3,Dunes,Highfield,,,only_tap"]
-}
-
 test "the map draws the same journeys" {
   tab = open_small_day()
   expect tab.attribute(css(".bubble[data-stop=hospital]"), "r") == "40.0"

@@ -1,7 +1,9 @@
 import test_tabs { css }
 import ../city/lines { Line }
 import ../city/stops { meters_between }
-import ../page_helpers { download_rows, exits_of, ledger_of, note_of, open_rows, school_day }
+import ../page_helpers {
+  anns_day, download_rows, exits_of, ledger_of, note_of, open_rows, school_day,
+}
 import ./files/tap_file { read_taps }
 import ./helpers { at, day_of, header, tap }
 import ./journeys { link }
@@ -56,6 +58,15 @@ test "equal taps are one boarding wherever they are, and its first row sets its 
 }
 
 expect day_of([], 400).rides.is_empty()
+
+test "two riders on a card's only boarding are both aboard, with no exit" with test_tabs {
+  tab = open_rows([anns_day[0], anns_day[0]])
+  expect ledger_of(tab) == ["2", "0", "2"]
+  expect tab.texts(css(".load li:first-child .outbound :is(.aboard, .peak)")) == ["2", "2"]
+  tab.click("Download")
+  expect tab.downloads()[0].text().lines()[1..]
+    == ["ann,07:00,3,Dunes,Highfield,,,only_tap", "ann,07:00,3,Dunes,Highfield,,,only_tap"]
+}
 
 test "a ride ends where its card next boards, even if that's on another line" with test_tabs {
   tab = open_rows(school_day())
