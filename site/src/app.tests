@@ -1,10 +1,28 @@
 import test_tabs { BrowserTab, css, open_blank_tab, open_tab, role, wait }
 import ./city/stops { Stop }
 import ./dashboard { Topic }
-import ./page_helpers { ledger_of, open_file, open_small_day }
+import ./page_helpers { anns_day, download_rows, ledger_of, open_file, open_rows, open_small_day }
 import ./rules/helpers { as_rows, commuters, header, one_way }
 
 with test_tabs
+
+test "README.md's example gives the ledger, the exits and the missing link that it shows" {
+  tab = open_rows(anns_day + ["di,08:00,3,Dunes,Highfield\n"])
+  expect tab.texts(css(".ledger :is(.term > *, .sign)")).join(" ")
+    == "5 taps = 4 inferred, 80% + 1 unknown, 20%"
+  expect download_rows(tab, "Download") == [
+    "card,time,line,toward,stop,exit_stop,exit_time,why_unknown",
+    "ann,07:00,3,Dunes,Highfield,Old Market,07:11,",
+    "ann,07:19,1,Larkhill,Old Market,Hospital,07:37,",
+    "ann,17:03,1,Westgate,Hospital,Old Market,17:21,",
+    "ann,17:27,3,Highfield,Old Market,Highfield,17:38,",
+    "di,08:00,3,Dunes,Highfield,,,only_tap",
+  ]
+
+  tab.click("Missing links")
+  expect tab.texts(css(".links tbody :is(.row-link, tr > :last-child)"))
+    == ["Highfield ↔ Hospital", "2"]
+}
 
 test "a stop and a line are picked by a click, and let go by another" {
   tab = open_tab("/")
